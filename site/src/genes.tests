@@ -1,0 +1,39 @@
+import random
+
+fn kittens(mother: Genome, father: Genome) -> List<Coat> {
+  var luck = random.new(1), coats = List<Coat>()
+  for _ in 0..4000 { coats.push(conceive(mother, father, edit luck).coat()) }
+  coats
+}
+
+// Whether `count` of 4,000 is within two points of a percentage.
+fn is_about(count: Int, percent: F64) -> Bool { (F64(count) / 40.0 - percent).abs() < 2.0 }
+
+test "a black mother and an orange father have black sons and tortoiseshell daughters" {
+  coats = kittens(Genome { mothers_x: :black, fathers_x: :black }, Genome { mothers_x: :orange })
+  expect coats.all(coat => coat.base == if coat.sex == :male { :black } else { :tortoiseshell })
+  expect is_about(coats.count(coat => coat.sex == :male), 50.0)
+}
+
+test "a tortoiseshell passes on each of her colors half the time" {
+  coats = kittens(Genome { mothers_x: :black, fathers_x: :orange }, Genome { mothers_x: :black })
+  expect is_about(coats.count(coat => coat.base == :orange), 25.0)
+  expect is_about(coats.count(coat => coat.base == :tortoiseshell), 25.0)
+}
+
+test "a quarter of two carriers' kittens show each gene, whatever else they show" {
+  father = Genome { mothers_x: :black, gray: 1, long: 1, chocolate: 1, points: 1, plain: 1 }
+  coats = kittens(Genome { ..father, fathers_x: :black }, father)
+  for gene in Gene.all { expect is_about(coats.count(coat => coat.shows(gene)), 25.0) }
+  expect is_about(coats.count(coat => coat.is_gray and coat.is_long), 6.25)
+}
+
+test "strays have each gene as often as the odds assume" {
+  var luck = random.new(2), strays = List<Genome>()
+  for _ in 0..4000 { strays.push(stray(:female, edit luck)) }
+  for gene in Gene.all {
+    share = gene.frequency
+    expect is_about(strays.count(cat => cat.copies(gene) == 2), 100.0 * share * share)
+    expect is_about(strays.count(cat => cat.copies(gene) == 1), 200.0 * share * (1.0 - share))
+  }
+}
