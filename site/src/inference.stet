@@ -1,0 +1,85 @@
+// The chance that each cat has 0, 1 or 2 copies of a gene, given all the evidence.
+//
+// This is variable elimination, which stays exact when a family has loops, as when cousins pair.
+// Going forward, each cat is summed out of the tables that mention it. Going back, what was learned
+// from the later cats is handed to the earlier ones.
+import ./evidence { Clue, Evidence, Parents }
+import ./factor { Factor }
+import ./genes { Copies }
+
+// The chances of 0, 1 and 2 copies.
+pub type Spread = [F64; 3]
+
+pub fn spreads(evidence: Evidence, frequency: F64) -> List<Spread> {
+  order = elimination_order(evidence)
+  var turns = List.filled(order.size, 0)
+  for turn, cat in order { turns[cat] = turn }
+
+  // Each table waits with the first of its cats to be summed out.
+  var tables = List.filled(order.size, Factor.one())
+  for cat, clue in evidence.clues {
+    hand_on(likelihood(cat, clue, frequency), turns, edit tables)
+  }
+
+  for cat in order {
+    rest = tables[cat].summed_to(tables[cat].cats.filter(other => other != cat))
+    tables[cat] = tables[cat].as_shares_of(rest)
+    hand_on(rest, turns, edit tables)
+  }
+
+  for cat in reverse order {
+    others = tables[cat].cats.filter(other => other != cat)
+    next = others.min_by(other => turns[other]) else continue
+    tables[cat] = tables[cat].times(tables[next].summed_to(others))
+  }
+
+  List.filled_by(order.size, cat => {
+    own = tables[cat].summed_to([cat]).weights
+    [own[0], own[1], own[2]]
+  })
+}
+
+// Tables are normalized as they grow, since the chance of a long history is too small for an F64.
+fn hand_on(factor: Factor, turns: [Int], edit tables: List<Factor>) {
+  next = factor.cats.min_by(cat => turns[cat]) else return
+  tables[next] = tables[next].times(factor).normalized()
+}
+
+// Cats are summed out in the order of their last kittens. A table then only spans cats that lived
+// at home together, so it stays small however many generations there are.
+fn elimination_order(evidence: Evidence) -> List<Size> {
+  var last_kitten = List.filled(evidence.clues.size, 0)
+  for kitten, clue in evidence.clues {
+    pair = clue.parents else continue
+    last_kitten[pair.mother] = kitten
+    last_kitten[pair.father] = kitten
+  }
+
+  cats: List<Size> = List.filled_by(last_kitten.size, cat => cat)
+  cats.sorted_by(cat => last_kitten[cat])
+}
+
+// The chance of this cat's copies and its coat, for each number of copies in its parents.
+fn likelihood(cat: Size, clue: Clue, frequency: F64) -> Factor {
+  pair = clue.parents
+    else return Factor { cats: [cat], weights: allowed(clue, from_two_draws(frequency, frequency)) }
+
+  var weights = List<F64>()
+  for father in 0..=2 {
+    for mother in 0..=2 { weights.append(allowed(clue, from_parents(mother, father))) }
+  }
+
+  Factor { cats: [cat, pair.mother, pair.father], weights }
+}
+
+fn allowed(clue: Clue, spread: Spread) -> List<F64> {
+  List.filled_by(3, copies => if clue.sign.allows(copies) { spread[copies] } else { 0.0 })
+}
+
+pub fn from_parents(mother: Copies, father: Copies) -> Spread {
+  from_two_draws(F64(mother) / 2.0, F64(father) / 2.0)
+}
+
+fn from_two_draws(first: F64, second: F64) -> Spread {
+  [(1.0 - first) * (1.0 - second), first * (1.0 - second) + second * (1.0 - first), first * second]
+}
