@@ -1,0 +1,99 @@
+// The cats' real genes. They're private to this file, which lets out nothing but their coats.
+import json { Json }
+import random { Rng }
+import ./evidence { Parents, allows }
+import ./family { Cat, Family, Name }
+import ./genes { Coat, Gene, Genome, Sex, follows_orange_rule }
+
+// A cat with no known parents, who hasn't joined the family yet.
+pub type Stray { pub readonly cat: Cat, genome: Genome }
+  claim @cat.coat == @genome.coat() and @cat.parents is none
+
+pub type Bloodline { pub readonly family: Family, genomes: List<Genome> }
+  claim @genomes.size == @family.cats.size
+  claim every id in 0..@genomes.size { @family.cats[id].coat == @genomes[id].coat() }
+  claim every id in 0..@genomes.size {
+    if @family.cats[id].parents is some(pair) {
+      is_kitten_of(@genomes[id], @genomes[pair.mother], @genomes[pair.father])
+    }
+  }
+
+pub Stray is Json
+pub Bloodline is Json
+
+fn is_kitten_of(kitten: Genome, mother: Genome, father: Genome) -> Bool {
+  mother.sex() == :female and father.sex() == :male and kitten.could_be_born_to(mother, father)
+}
+
+fn new_markings(edit luck: Rng) -> Int { luck.below(1 << 48) }
+
+pub fn Stray.new(take name: Name, sex: Sex, season: Int, edit luck: Rng) -> Stray {
+  genome = genes.stray(sex, edit luck)
+  Stray {
+    cat: Cat { name, coat: genome.coat(), season, markings: new_markings(edit luck) },
+    genome,
+  }
+}
+
+// Waiting for a stray with the right coat leaves its hidden genes just as likely as the chart says.
+pub fn Stray.with_coat(name: Name, coat: Coat, edit luck: Rng) -> Stray {
+  loop {
+    stray = Stray(name, coat.sex, 1, edit luck)
+    if stray.cat.coat == coat { return stray }
+  }
+}
+
+pub fn Bloodline.new() -> Bloodline { Bloodline { family: Family(), genomes: [] } }
+
+pub fn Bloodline.welcome(edit self, stray: Stray) {
+  claim @family.cats == old @family.cats + [stray.cat]
+
+  @family.add(stray.cat)
+  @genomes.push(stray.genome)
+}
+
+pub fn Bloodline.bear_kitten(
+  edit self,
+  parents: Parents,
+  take name: Name,
+  season: Int,
+  edit luck: Rng,
+) {
+  require parents.mother < @family.cats.size and parents.father < @family.cats.size
+  require @family.cats[parents.mother].coat.sex == :female
+  require @family.cats[parents.father].coat.sex == :male
+  claim @family.cats.size == old @family.cats.size + 1
+  claim every id in 0..old @family.cats.size { @family.cats[id] == (old @family.cats)[id] }
+  claim @family.cats[old @family.cats.size].parents == parents
+
+  genome = genes.conceive(@genomes[parents.mother], @genomes[parents.father], edit luck)
+  @family.add(Cat { name, coat: genome.coat(), parents, season, markings: new_markings(edit luck) })
+  @genomes.push(genome)
+}
+
+pub fn Bloodline.rename(edit self, id: Size, take name: Name) { @family.rename(id, name) }
+
+// Every kitten in every family got its orange or black the way that the brief says.
+pub proof fn kittens_follow_the_orange_rule(bloodline: Bloodline, id: Size, pair: Parents) {
+  require id < bloodline.family.cats.size and bloodline.family.cats[id].parents == pair
+
+  spec cats = bloodline.family.cats
+  claim follows_orange_rule(
+    cats[id].coat.sex,
+    cats[pair.mother].coat.base,
+    cats[pair.father].coat.base,
+    cats[id].coat.base,
+  )
+}
+
+// The real genes are one explanation of the evidence, so a cat that's marked certain has the gene.
+pub proof fn certain_marks_are_true(bloodline: Bloodline, gene: Gene, id: Size) {
+  require id < bloodline.family.cats.size
+  claim allows(
+    bloodline.family.evidence(gene),
+    bloodline.genomes.map(genome => genome.copies(gene)),
+  )
+  claim if bloodline.family.readings(gene)[id].mark() == :certain {
+    bloodline.genomes[id].copies(gene) >= 1
+  }
+}

@@ -1,0 +1,86 @@
+// The player's own record of every cat. It holds what was seen, and no genes.
+import json { Json }
+import ./evidence { Clue, Evidence, Parents, come_before }
+import ./genes { Coat, Gene }
+import ./odds { Reading }
+
+pub const longest_name = 12
+pub type Name = Text where 1 <= it.char_count() <= longest_name, "A name has 1 to 12 letters."
+
+pub data Cat {
+  name: Name,
+  coat: Coat,
+  parents: Parents? = none,
+  // The season in which the cat was born, or came to the door.
+  season: Int = 1,
+  // The seed that its patches and its face grow from. It has nothing to do with its genes.
+  markings: Int = 0,
+}
+
+pub type Family { pub readonly cats: List<Cat> }
+  claim every id in 0..@cats.size { come_before(@cats[id].parents, id) }
+
+pub Cat is Json
+pub Family is Json
+
+pub fn Family.new() -> Family { Family { cats: [] } }
+
+pub fn Family.add(edit self, take cat: Cat) {
+  require come_before(cat.parents, @cats.size)
+
+  @cats.push(cat)
+}
+
+pub fn Family.rename(edit self, id: Size, take name: Name) { @cats[id].name = name }
+
+// The record as it stood when it had only `count` cats.
+pub fn Family.first(self, count: Size) -> Family { Family { cats: @cats[..count] } }
+
+pub fn Family.evidence(self, gene: Gene) -> Evidence {
+  Evidence(@cats.map(cat => Clue { sign: cat.coat.sign(gene), parents: cat.parents }))
+}
+
+pub fn Family.readings(self, gene: Gene) -> List<Reading> {
+  odds.readings(@evidence(gene), gene.frequency)
+}
+
+pub fn Family.ids(self) -> List<Size> { List.filled_by(@cats.size, id => id) }
+
+pub fn Family.parents_of(self, id: Size) -> List<Size> {
+  pair = @cats[id].parents else return []
+  [pair.mother, pair.father]
+}
+
+pub fn Family.kittens_of(self, id: Size) -> List<Size> {
+  @ids().filter(kitten => @cats[kitten].parents is some(pair) and pair.has(id))
+}
+
+// There's at most one litter in a season.
+pub fn Family.litter_count(self, id: Size) -> Int {
+  Set.of(@kittens_of(id).map(kitten => @cats[kitten].season)).size
+}
+
+// Cousins aren't close kin, but anyone nearer is, and so is every direct ancestor.
+pub fn Family.are_close_kin(self, a: Size, b: Size) -> Bool {
+  @is_elder_kin(a, b) or @is_elder_kin(b, a)
+}
+
+fn Family.is_elder_kin(self, elder: Size, id: Size) -> Bool {
+  @is_ancestor(elder, id)
+    or @share_a_parent(elder, id)
+    or @parents_of(id).any(parent => @share_a_parent(elder, parent))
+}
+
+fn Family.share_a_parent(self, a: Size, b: Size) -> Bool {
+  @parents_of(a).any(parent => @parents_of(b).has(parent))
+}
+
+fn Family.is_ancestor(self, elder: Size, id: Size) -> Bool {
+  var line = Set.of(@parents_of(id))
+  for between in reverse elder..id {
+    if not line.has(between) { continue }
+    for parent in @parents_of(between) { _ = line.add(parent) }
+  }
+
+  line.has(elder)
+}
