@@ -1,0 +1,139 @@
+// Words for coats, and the looks that the album collects and that neighbors wish for.
+import json { Json }
+import ./genes { Coat }
+
+pub table Look  | label: Str           | hearts: Int | recipe: Str {
+  tabby         | "brown tabby"        | 1           | "Black fur with its stripes"
+  black         | "plain black"        | 1           | "Black and plain, with no white"
+  ginger        | "ginger"             | 1           | "Orange on every X"
+  tortoiseshell | "tortoiseshell"      | 1           | "One orange X and one black, with no white"
+  tuxedo        | "tuxedo"             | 1           | "Black and plain, with some white"
+  calico        | "calico"             | 1           | "One orange X and one black, with some white"
+  gray          | "gray"               | 2           | "Black fur, softened by gray"
+  cream         | "cream"              | 2           | "Orange fur, softened by gray"
+  chocolate     | "chocolate"          | 2           | "Black fur, warmed by chocolate"
+  pastel        | "pastel patchwork"   | 2           | "A tortoiseshell or calico, softened by gray"
+  lion          | "long-haired ginger" | 2           | "Ginger, with long hair"
+  dark_point    | "dark point"         | 2           | "Points, with no orange"
+  cloud         | "long-haired gray"   | 3           | "Gray and long hair together"
+  lilac         | "lilac"              | 3           | "Gray and chocolate together, with no orange"
+  flame_point   | "flame point"        | 3           | "Points on a ginger"
+  patched_point | "patchwork point"    | 3           | "Points on a tortoiseshell or calico"
+  long_calico   | "long-haired calico" | 3           | "A calico, with long hair"
+  himalayan     | "long-haired point"  | 3           | "Points and long hair together"
+}
+
+pub Look is Json
+
+pub fn Look.matches(self, coat: Coat) -> Bool {
+  (color, is_patched) = (shade(coat), coat.base == :tortoiseshell)
+  if coat.is_pointed {
+    return match self {
+      :dark_point => coat.base == :black
+      :flame_point => color == :ginger
+      :patched_point => is_patched
+      :himalayan => coat.is_long
+      else => false
+    }
+  }
+
+  if is_patched {
+    return match self {
+      :tortoiseshell => coat.white == 0
+      :calico => coat.white > 0
+      :pastel => coat.is_gray
+      :long_calico => coat.white > 0 and coat.is_long
+      else => false
+    }
+  }
+
+  match self {
+    :tabby => color == :black and not coat.is_plain
+    :black => color == :black and coat.is_plain and coat.white == 0
+    :tuxedo => color == :black and coat.is_plain and coat.white > 0
+    :ginger => color == :ginger
+    :gray => color == :gray
+    :cream => color == :cream
+    :chocolate => color == :chocolate
+    :lilac => color == :lilac
+    :lion => color == :ginger and coat.is_long
+    :cloud => color == :gray and coat.is_long
+    else => false
+  }
+}
+
+// A coat to draw where there's no such kitten yet.
+pub fn Look.example(self) -> Coat {
+  black = Coat { sex: :female, base: :black, is_plain: true }
+  orange = Coat { sex: :female, base: :orange }
+  patched = Coat { ..black, base: :tortoiseshell }
+  match self {
+    :tabby => Coat { ..black, is_plain: false }
+    :black => black
+    :ginger => orange
+    :tortoiseshell => patched
+    :tuxedo => Coat { ..black, white: 1 }
+    :calico => Coat { ..patched, white: 2 }
+    :gray => Coat { ..black, is_gray: true }
+    :cream => Coat { ..orange, is_gray: true }
+    :chocolate => Coat { ..black, is_chocolate: true }
+    :pastel => Coat { ..patched, is_gray: true }
+    :lion => Coat { ..orange, is_long: true }
+    :dark_point => Coat { ..black, is_pointed: true }
+    :cloud => Coat { ..black, is_gray: true, is_long: true }
+    :lilac => Coat { ..black, is_gray: true, is_chocolate: true }
+    :flame_point => Coat { ..orange, is_pointed: true }
+    :patched_point => Coat { ..patched, is_pointed: true }
+    :long_calico => Coat { ..patched, white: 1, is_long: true }
+    :himalayan => Coat { ..black, is_pointed: true, is_long: true }
+  }
+}
+
+pub type Shade = black | gray | chocolate | lilac | ginger | cream
+
+pub fn orange_shade(coat: Coat) -> Shade {
+  if coat.is_gray { :cream } else { :ginger }
+}
+
+// The color of the fur, which on a tortoiseshell is the color between the orange patches.
+pub fn shade(coat: Coat) -> Shade {
+  if coat.base == :orange {
+    orange_shade(coat)
+  } else {
+    dark_shade(coat.is_gray, coat.is_chocolate)
+  }
+}
+
+table dark_shade(is_gray: Bool, is_chocolate: Bool) -> Shade {
+  false | false => :black
+  true  | false => :gray
+  false | true  => :chocolate
+  true  | true  => :lilac
+}
+
+// Says all that a coat shows, as in "long-haired gray tabby with white socks".
+pub fn describe(coat: Coat) -> Text {
+  var words = List<Text>()
+  if coat.is_long { words.push("long-haired") }
+  words.push(if coat.base == :tortoiseshell { patched_words(coat) } else { unpatched_words(coat) })
+  if coat.is_pointed { words.push("point") }
+  if coat.base != :tortoiseshell and coat.white > 0 {
+    words.push(if coat.white == 1 { "with white socks" } else { "and white" })
+  }
+
+  words.join(" ")
+}
+
+fn unpatched_words(coat: Coat) -> Text {
+  color = shade(coat)
+  if coat.base == :orange { return color.name }
+  if coat.is_plain { return "plain {color.name}" }
+  if color == :black { "brown tabby" } else { "{color.name} tabby" }
+}
+
+fn patched_words(coat: Coat) -> Text {
+  stripes = if coat.is_plain { "" } else { "striped " }
+  color = if shade(coat) == :black { "" } else { "{shade(coat).name} " }
+  pattern = if coat.white > 0 { "calico" } else { "tortoiseshell" }
+  "{stripes}{color}{pattern}"
+}
