@@ -55,6 +55,10 @@ pub fn Family.kittens_of(self, id: Size) -> List<Size> {
   @ids().filter(kitten => @cats[kitten].parents is some(pair) and pair.has(id))
 }
 
+pub fn Family.born_in(self, season: Int) -> List<Size> {
+  @ids().filter(id => @cats[id].parents is not none and @cats[id].season == season)
+}
+
 // There's at most one litter in a season.
 pub fn Family.litter_count(self, id: Size) -> Int {
   Set.of(@kittens_of(id).map(kitten => @cats[kitten].season)).size

@@ -1,0 +1,196 @@
+// The rules of the game: who may pair, how a litter arrives, and who goes where.
+import json { Json }
+import random { Rng }
+import ./bloodline { Bloodline, Stray }
+import ./evidence { Parents }
+import ./family { Family, Name }
+import ./genes { Coat, Sex }
+import ./looks { Look }
+import ./names
+import ./wishes { Wish, topped_up }
+
+pub const cushions = 6
+pub const most_litters = 4
+
+pub data Adopter { person: Text, wished_for: Look? = none }
+
+// A cat that's promised leaves when the season ends. Until then, the player can change their mind.
+pub type Home = here | promised(Adopter) | gone(Adopter)
+
+// A kitten's genes aren't drawn until the player meets it.
+pub data Litter { parents: Parents, unmet: Size }
+
+pub type Household {
+  pub readonly bloodline: Bloodline,
+  pub readonly homes: List<Home> = [],
+  pub readonly season: Int = 1,
+  pub readonly litter: Litter? = none,
+  pub readonly visitor: Stray? = none,
+  pub readonly wishes: List<Wish> = [],
+}
+  claim @homes.size == @bloodline.family.cats.size
+  claim if @litter is some(litter) { is_couple(@bloodline.family, litter.parents) }
+
+pub Adopter is Json
+pub Home is Json
+pub Litter is Json
+pub Household is Json
+
+pub type Stage = kitten | grown | retired
+pub type Obstacle = unmet_kittens | crowded | unavailable | close_kin
+
+const founders: List<(Name, Coat)> = [
+  ("Soot", Coat { sex: :female, base: :black, is_plain: true }),
+  ("Marmalade", Coat { sex: :male, base: :orange, white: 1 }),
+  ("Juniper", Coat { sex: :female, base: :tortoiseshell, white: 1, is_long: true, is_plain: true }),
+  ("Bramble", Coat { sex: :male, base: :black, is_gray: true }),
+]
+
+fn is_couple(family: Family, parents: Parents) -> Bool {
+  family.cats.get(parents.mother)?.coat.sex == Sex.female
+    and family.cats.get(parents.father)?.coat.sex == Sex.male
+}
+
+pub fn Household.new(edit luck: Rng) -> Household {
+  var household = Household { bloodline: Bloodline(), wishes: topped_up([], 1, edit luck) }
+  for (name, coat) in founders { household.welcome(Stray.with_coat(name, coat, edit luck)) }
+  household
+}
+
+pub fn Household.family(self) -> read Family { @bloodline.family }
+
+pub fn Household.staying(self) -> Int { @homes.count(home => home == :here) }
+
+pub fn Household.stage(self, id: Size) -> Stage {
+  cat = @family().cats[id]
+  if cat.parents is not none and cat.season == @season { return :kitten }
+  if @family().litter_count(id) >= most_litters { :retired } else { :grown }
+}
+
+pub fn Household.kittens(self) -> List<Size> { @family().born_in(@season) }
+
+pub fn Household.can_be_parent(self, id: Size) -> Bool {
+  @homes.get(id) == Home.here and @stage(id) == :grown
+}
+
+pub fn Household.unmet(self) -> Size { @litter?.unmet else 0 }
+
+// What keeps this season from ending, if anything does.
+pub fn Household.unfinished(self) -> Obstacle? {
+  if @unmet() > 0 { return :unmet_kittens }
+  if @staying() > cushions { :crowded } else { none }
+}
+
+pub fn Household.obstacle_to(self, parents: Parents) -> Obstacle? {
+  if @unfinished() is some(obstacle) { return obstacle }
+  are_ready = @can_be_parent(parents.mother) and @can_be_parent(parents.father)
+  if not are_ready or not is_couple(@family(), parents) { return :unavailable }
+  if @family().are_close_kin(parents.mother, parents.father) { :close_kin } else { none }
+}
+
+// Starts the next season with a litter from this pair. Like each move below, it does nothing if the
+// rules don't allow it.
+pub fn Household.pair(edit self, parents: Parents, edit luck: Rng) {
+  claim if old @obstacle_to(parents) is none {
+    @season == old @season + 1 and @litter?.parents == parents and 3 <= @unmet() <= 5
+  } else {
+    identical(self, old self)
+  }
+
+  // No litter is born into a crowded house, to a cat that's leaving, or over one that's unmet.
+  claim if @season != old @season {
+    old @staying() <= cushions
+      and old @unmet() == 0
+      and (old @homes)[parents.mother] == :here
+      and (old @homes)[parents.father] == :here
+  }
+
+  if @obstacle_to(parents) is not none { return }
+  @turn_season(edit luck)
+  @litter = Litter { parents, unmet: 3 + luck.below(3) }
+}
+
+pub fn Household.rest(edit self, edit luck: Rng) {
+  if @unfinished() is none { @turn_season(edit luck) }
+}
+
+fn Household.turn_season(edit self, edit luck: Rng) {
+  @season += 1
+  waiting = @wishes.filter(wish => wish.last_season >= @season and @promised_for(wish) is none)
+  @wishes = topped_up(waiting, @season, edit luck)
+  @homes = @homes.map(home => if home is :promised(adopter) { Home.gone(adopter) } else { home })
+  @litter = none
+  sex: Sex = if luck.chance(0.5) { :female } else { :male }
+  @visitor = Stray(@unused_name(edit luck), sex, @season, edit luck)
+}
+
+pub fn Household.meet_kitten(edit self, edit luck: Rng) {
+  litter = @litter else return
+  if litter.unmet == 0 { return }
+  name = @unused_name(edit luck)
+  @bloodline.bear_kitten(litter.parents, name, @season, edit luck)
+  @homes.push(:here)
+  @litter = Litter { ..litter, unmet: litter.unmet - 1 }
+}
+
+pub fn Household.has_room(self) -> Bool { @unmet() == 0 and @staying() < cushions }
+
+pub fn Household.take_in_visitor(edit self) {
+  if not @has_room() { return }
+  stray = @visitor.take() else return
+  @welcome(stray)
+}
+
+fn Household.welcome(edit self, stray: Stray) {
+  @bloodline.welcome(stray)
+  @homes.push(:here)
+}
+
+fn adopter_for(wish: Wish) -> Adopter { Adopter { person: wish.person, wished_for: wish.look } }
+
+pub fn Household.promised_for(self, wish: Wish) -> Size? {
+  @homes.find(Home.promised(adopter_for(wish)))
+}
+
+// Only a cat that was born here can grant a wish.
+pub fn Household.can_grant(self, wish: Wish, id: Size) -> Bool {
+  cat = @family().cats.get(id) else return false
+  @homes[id] == :here
+    and cat.parents is not none
+    and wish.look.matches(cat.coat)
+    and @wishes.has(wish)
+    and @promised_for(wish) is none
+}
+
+pub fn Household.grant(edit self, wish: Wish, id: Size) {
+  if @can_grant(wish, id) { @homes[id] = :promised(adopter_for(wish)) }
+}
+
+// There's always a kind neighbor, so no cat is ever left without a home.
+pub fn Household.find_home(edit self, id: Size, edit luck: Rng) {
+  if @homes.get(id) != Home.here { return }
+  people = names.neighbors.filter(name => @wishes.all(wish => wish.person != name))
+  @homes[id] = :promised(Adopter { person: people[luck.below(people.size)] })
+}
+
+pub fn Household.keep(edit self, id: Size) {
+  if @homes.get(id) is some(:promised(_)) { @homes[id] = :here }
+}
+
+pub fn Household.rename(edit self, id: Size, name: Name) {
+  if id < @homes.size { @bloodline.rename(id, name) }
+}
+
+pub fn Household.hearts(self) -> Int {
+  @homes.sum(home => match home {
+    :here => 0
+    :promised(adopter) | :gone(adopter) => adopter.wished_for?.hearts else 0
+  })
+}
+
+fn Household.unused_name(self, edit luck: Rng) -> Name {
+  var taken = Set<Text>()
+  for cat in @family().cats { _ = taken.add(cat.name) }
+  if @visitor is some(stray) { _ = taken.add(stray.cat.name) }
+  names.unused_name(taken, edit luck)
+}

@@ -1,0 +1,32 @@
+// Names for cats and for neighbors.
+import random { Rng }
+import ./family { Name }
+
+const cat_names = """
+  Acorn Almond Apricot Aster Bagel Basil Bean Beetle Biscuit Bobbin Bonbon Briar Brioche Button
+  Caper Cashew Chai Chestnut Chive Cinder Clove Clover Cobweb Comet Cricket Crouton Crumb Crumpet
+  Damson Dill Doodle Dumpling Echo Ember Fable Fennel Fern Fig Finch Flint Fudge Gnocchi Hazel
+  Heron Hobnob Inkwell Iris Ivy Jam Jasper Kipper Kiwi Lark Lentil Lichen Linnet Loaf Lupin Mabel
+  Mallow Mango Maple Marble Medlar Minnow Miso Mitten Mochi Moss Moth Muffin Nettle Nimbus Noodle
+  Nori Nutmeg Oats Olive Opal Orzo Otter Parsnip Peach Pebble Pepper Pesto Pickle Pip Plum Poppy
+  Pretzel Puddle Quill Quince Radish Raisin Rhubarb Rook Rye Saffron Sage Scone Sesame Sorrel
+  Sprout Tansy Teasel Thimble Thistle Toast Toffee Truffle Tuppence Turnip Velvet Waffle Walnut
+  Willow Wren Yarrow
+  """
+
+pub const neighbors: List<Text> = [
+  "Mrs. Okafor", "Old Tomas", "Priya", "Dr. Lindqvist", "Captain Reyes", "Noor", "Mr. Abernathy",
+  "Yuki", "Grandma Bea", "Mateo", "Sister Agnes", "Kwame", "Ms. Delacroix", "Ivo",
+]
+
+// Picks a name that isn't taken. When all have been used, they come round again with a number.
+pub fn unused_name(taken: Set<Text>, edit luck: Rng) -> Name {
+  var round = 1
+  loop {
+    suffix = if round == 1 { "" } else { " {round}" }
+    free =
+      cat_names.words().list().map(name => "{name}{suffix}").filter(name => not taken.has(name))
+    if luck.choice(free) is some(name) { return name }
+    round += 1
+  }
+}
