@@ -1,0 +1,15 @@
+const tortoiseshell = Coat { sex: :female, base: :tortoiseshell }
+
+test "patches grow differently on every tortoiseshell" {
+  patches = List.filled_by(300, seed => Patches(Coat { ..tortoiseshell, white: seed % 3 }, seed))
+  expect Set.of(patches.map(it => it.head)).size == 300
+  expect Set.of(patches.map(it => it.body)).size == 300
+}
+
+test "a tortoiseshell always has the same patches, and no other cat has any" (
+  coat: Coat,
+  seed: u32,
+) {
+  expect Patches(coat, seed) == Patches(coat, seed)
+  expect Patches(coat, seed).head.is_empty() == (coat.base != :tortoiseshell)
+}
