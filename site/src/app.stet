@@ -1,15 +1,14 @@
-import ./looks { Look }
-import ./portrait/portrait { Portrait }
 import ./portrait/shapes { Shapes }
+import ./views/shelf { Shelf }
 
 view Page() {
-  <main class="row light">
+  <div class="page light">
     <Shapes/>
-    for seed, look in Look.all key seed {
-      <figure style.width="11rem">
-        <Portrait coat={look.example()} seed={seed} is_kitten={seed % 4 == 2}/>
-        <figcaption>{look.label}</figcaption>
-      </figure>
-    }
-  </main>
+    <header class="masthead">
+      <h1>"What the Cat Carries"</h1>
+    </header>
+    <main>
+      <Shelf/>
+    </main>
+  </div>
 }

@@ -1,0 +1,35 @@
+// The game that's being played, which is saved in the browser after every move.
+import random { Rng }
+import storage
+import ./genes { Gene }
+import ./household { Household }
+import ./odds { Reading }
+
+var first_game = new_household()
+live save = storage.slot("household", @first_game)
+
+pub live house = @save.value
+pub live record = @house.family()
+
+live all_readings = Gene.all.map(gene => @record.readings(gene))
+
+pub fn reading(id: Size, gene: Gene) -> Reading { @all_readings[Int(gene)][id] }
+
+fn fresh_seed() -> Int { Random.below(1 << 52) }
+
+fn new_household() -> Household {
+  var luck = random.new(fresh_seed())
+  Household(edit luck)
+}
+
+fn play(move: pure fn(edit Household, edit Rng)) {
+  seed = fresh_seed()
+  @save.change(it => {
+    var luck = random.new(seed)
+    move(edit it, edit luck)
+  })
+}
+
+pub fn find_home(id: Size) { play((it, luck) => it.find_home(id, edit luck)) }
+
+pub fn keep(id: Size) { @save.change(it => it.keep(id)) }

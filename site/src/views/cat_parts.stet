@@ -1,0 +1,31 @@
+// The small pieces that show up wherever a cat does.
+import icons { Icon }
+import ../family { Cat }
+import ../game
+
+pub view CatName(cat: Cat) {
+  <span class="cat-name {cat.coat.sex.name}">
+    {cat.name}
+    <Icon name={if cat.coat.sex == :female { icons.venus } else { icons.mars }}/>
+  </span>
+  <span class="sr-only">", {cat.coat.sex.name}"</span>
+}
+
+pub view HomeButtons(id: Size) {
+  name = game.record.cats[id].name
+
+  <div class="home-buttons" tabindex="-1">
+    match game.house.homes[id] {
+      :here => {
+        <button class="small" aria-label="Find a home for {name}" on.click={game.find_home(id)}>
+          "Find a home"
+        </button>
+      }
+      :promised(adopter) => {
+        <small>"Going to {adopter.person}"</small>
+        <button class="small" aria-label="Keep {name}" on.click={game.keep(id)}>"Keep"</button>
+      }
+      :gone(adopter) => <small>"Lives with {adopter.person}"</small>
+    }
+  </div>
+}
