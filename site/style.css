@@ -44,3 +44,10 @@ body { background: #f2e7d3; color: var(--ink) }
 .cat-name.male svg { color: var(--father) }
 
 .home-buttons { display: flex; flex-wrap: wrap; align-items: center; gap: 0.25rem 0.4rem; outline: none }
+
+.face-icon { flex: none; width: var(--face-size); height: var(--face-size) }
+
+.notice { display: flex; align-items: center; margin: 0; padding: 0.4rem 0.7rem; border-radius: var(--radius); background: #fdeec4; font-size: 0.8rem }
+
+.nursery { outline: none }
+.nursery [role="tabpanel"] { margin: 0; padding: 0 }

@@ -1,4 +1,6 @@
+import ./game
 import ./portrait/shapes { Shapes }
+import ./views/nursery { Nursery }
 import ./views/shelf { Shelf }
 
 view Page() {
@@ -6,8 +8,10 @@ view Page() {
     <Shapes/>
     <header class="masthead">
       <h1>"What the Cat Carries"</h1>
+      <p id="season">"Season {game.house.season}"</p>
     </header>
     <main>
+      <Nursery/>
       <Shelf/>
     </main>
   </div>

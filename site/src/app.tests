@@ -1,4 +1,5 @@
 import test_tabs { css, open_tab }
+import ./playing { kitten_names, meet_litter, raise_one_kitten }
 
 with test_tabs
 
@@ -20,4 +21,73 @@ test "a promised cat can be kept after all, even after a reload" {
   expect tab.texts(css("#cushions")) == ["3 cats staying, 6 cushions"]
   tab.click("Keep Soot")
   expect tab.texts(css("#cushions")) == ["4 cats staying, 6 cushions"]
+}
+
+test "the forecast follows the chosen pair" {
+  tab = open_tab("/")
+  expect tab.texts(css("#orange-rule b")) == ["black", "tortoiseshell"]
+
+  // Soot passes on chocolate 3 times in 13, and Marmalade 3 times in 10.
+  expect tab.texts(css("#gene-forecast dd")) == ["8%", "7%", "7%", "4%", "60%"]
+
+  // Half are daughters, half of those have white, and 96% of those have no points.
+  expect tab.texts(css("#look-forecast li")).has("calico 24%")
+
+  tab.click("Mother: Juniper")
+  tab.click("Father: Bramble")
+  expect tab.texts(css("#orange-rule b")) == ["black or orange", "black or tortoiseshell"]
+
+  // A quarter are orange sons, who can't show chocolate or plain.
+  expect tab.texts(css("#gene-forecast dd")) == ["29%", "26%", "4%", "4%", "28%"]
+  tab.click("Pair Juniper and Bramble")
+  expect tab.is_visible("Juniper and Bramble’s kittens")
+}
+
+test "Soot and Marmalade's daughters are patched, and their sons have no orange" {
+  tab = open_tab("/")
+  tab.click("Pair Soot and Marmalade")
+  meet_litter(tab)
+  sexes = tab.texts(css(".kitten h3 .sr-only"))
+  expect sexes.size >= 3
+  for at, coat in tab.texts(css(".kitten .coat")) {
+    expect (coat.contains("tortoiseshell") or coat.contains("calico")) == (sexes[at] == ", female")
+    expect not coat.contains("ginger") and not coat.contains("cream")
+  }
+}
+
+test "a litter that's half met survives a reload, and holds up the next pairing" {
+  tab = open_tab("/")
+  tab.click(css("#pair"))
+  tab.click(css("#meet"))
+  (first, button) = (tab.texts(css(".kitten")), tab.texts(css("#meet")))
+  tab.reload()
+  expect (tab.texts(css(".kitten")), tab.texts(css("#meet"))) == (first, button)
+  tab.click("Next pairing")
+  expect tab.is_visible("Meet the rest of this litter first.") and tab.is_disabled(css("#pair"))
+
+  tab.click("This litter")
+  meet_litter(tab)
+  for name in kitten_names(tab)[3..] { tab.click("Find a home for {name}") }
+  tab.click("Next pairing")
+  expect tab.is_visible("There are only 6 cushions. Find a home for 1 more cat.")
+  expect tab.is_disabled(css("#pair")) and tab.is_disabled("Let a season pass without kittens")
+}
+
+test "a kitten grows up after one quiet season, but can't be paired with its parent" {
+  tab = open_tab("/")
+  name = raise_one_kitten(tab)
+  expect not tab.has_text(css(".pairing"), name)
+  tab.double_click("Let a season pass without kittens")
+  expect tab.texts(css("#season")) == ["Season 3"]
+  tab.click(if tab.is_visible("Mother: {name}") { "Mother: {name}" } else { "Father: {name}" })
+  expect tab.has_text(css(".notice"), "close kin") and tab.is_disabled(css("#pair"))
+}
+
+test "a chosen parent who's promised away drops out of the pairing" {
+  tab = open_tab("/")
+  tab.click("Mother: Juniper")
+  tab.click("Find a home for Juniper")
+  expect tab.texts(css("#pair")) == ["Pair Soot and Marmalade"]
+  tab.click("Find a home for Soot")
+  expect tab.count(css("#pair")) == 0 and tab.has_text(css(".pairing"), "Nobody yet.")
 }

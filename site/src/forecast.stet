@@ -3,6 +3,7 @@ import ./evidence { Clue, Evidence, Parents }
 import ./family { Family }
 import ./genes { Base, Coat, Copies, Gene, Genome, Pigment }
 import ./inference { Spread }
+import ./looks { Look }
 import ./odds { Chance }
 
 pub data Forecast { chances: Map<Coat, F64> }
@@ -45,6 +46,12 @@ pub fn Forecast.label(self, is_wanted: fn(Coat) -> Bool) -> Text {
   wanted = @chances.count((coat, _) => is_wanted(coat))
   if wanted == 0 { return "none" }
   if wanted == @chances.size { "all" } else { Chance(@chance(is_wanted)).label() }
+}
+
+// The likeliest comes first.
+pub fn Forecast.possible_looks(self) -> List<Look> {
+  chances = Look.all.map(look => @chance(coat => look.matches(coat)))
+  Look.all.filter(look => chances[Int(look)] > 0.0).sorted_by(look => -chances[Int(look)])
 }
 
 // An unborn kitten is one more cat in the family, whose coat says nothing yet. Working it out this

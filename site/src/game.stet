@@ -1,6 +1,7 @@
 // The game that's being played, which is saved in the browser after every move.
 import random { Rng }
 import storage
+import ./evidence { Parents }
 import ./genes { Gene }
 import ./household { Household }
 import ./odds { Reading }
@@ -29,6 +30,12 @@ fn play(move: pure fn(edit Household, edit Rng)) {
     move(edit it, edit luck)
   })
 }
+
+pub fn pair(parents: Parents) { play((it, luck) => it.pair(parents, edit luck)) }
+
+pub fn rest() { play((it, luck) => it.rest(edit luck)) }
+
+pub fn meet_kitten() { play((it, luck) => it.meet_kitten(edit luck)) }
 
 pub fn find_home(id: Size) { play((it, luck) => it.find_home(id, edit luck)) }
 

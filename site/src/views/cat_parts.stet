@@ -2,6 +2,14 @@
 import icons { Icon }
 import ../family { Cat }
 import ../game
+import ../genes { Coat }
+import ../portrait/portrait { Face }
+
+pub view FaceIcon(coat: Coat, seed: Int) {
+  <svg class="face-icon" viewBox="-66 -68 132 120" aria-hidden="true">
+    <Face coat={coat} seed={seed}/>
+  </svg>
+}
 
 pub view CatName(cat: Cat) {
   <span class="cat-name {cat.coat.sex.name}">

@@ -1,0 +1,21 @@
+// Steps that the page's tests share.
+import test_tabs { BrowserTab, css }
+
+pub fn meet_litter(tab: BrowserTab) {
+  while tab.count(css("#meet")) > 0 { tab.click(css("#meet")) }
+}
+
+// The litter's names, from the first that was met to the last.
+pub fn kitten_names(tab: BrowserTab) -> List<Text> {
+  tab.texts(css(".kitten .cat-name")).reversed()
+}
+
+// Pairs the chosen cats, and keeps only the first kitten, whose name it returns.
+pub fn raise_one_kitten(tab: BrowserTab) -> Text {
+  tab.click(css("#pair"))
+  meet_litter(tab)
+  names = kitten_names(tab)
+  for name in names[1..] { tab.click("Find a home for {name}") }
+  tab.click("Plan the next pairing")
+  names[0]
+}
