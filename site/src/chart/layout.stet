@@ -1,0 +1,105 @@
+// Where each cat goes on the family chart. Each generation has a row, and littermates sit together
+// as near as they can to below their parents.
+import ../evidence { Parents }
+import ../family { Family }
+
+pub const row_height = 190.0
+const large_width = 96.0
+const small_width = 70.0
+const gap_between_groups = 22.0
+
+pub data Place { x: F64, y: F64 }
+
+// A litter, or a stray by itself.
+pub data Group { cats: List<Size>, parents: Parents? }
+
+pub data Layout { places: List<Place>, groups: List<Group>, width: F64, height: F64 }
+
+pub fn Layout.new(family: Family, is_small: [Bool]) -> Layout {
+  (rows, groups) = (generations(family), group_cats(family))
+  widths = is_small.map(small => if small { small_width } else { large_width })
+  row_count = (rows.max() else 0) + 1
+
+  var xs = List.filled(rows.size, 0.0)
+  for row in 0..row_count {
+    wanted = groups
+      .filter(group => rows[group.cats[0]] == row)
+      .map(group => (wanted_x(family, group.cats[0], xs), group))
+    place_row(wanted.sorted_by(it => it.0), widths, edit xs)
+  }
+
+  left = (xs.min() else 0.0) - large_width
+  Layout {
+    places: family.ids()
+      .map(id => Place { x: xs[id] - left, y: (F64(rows[id]) + 0.5) * row_height }),
+    groups,
+    width: (xs.max() else 0.0) + large_width - left,
+    height: F64(row_count) * row_height,
+  }
+}
+
+// A kitten is a row below its lower parent. A stray joins its first mate's row, and until it has a
+// mate it waits beside the newest parents.
+fn generations(family: Family) -> List<Int> {
+  var rows: List<Int?> = List.filled(family.cats.size, none), newest_parents = 0
+  for id, cat in family.cats {
+    if cat.season == 1 { rows[id] = 0 }
+    pair = cat.parents else continue
+    mother = rows[pair.mother] else rows[pair.father] else newest_parents
+    father = rows[pair.father] else mother
+    (rows[pair.mother], rows[pair.father]) = (mother, father)
+    newest_parents = max(mother, father)
+    rows[id] = newest_parents + 1
+  }
+
+  rows.map(row => row else newest_parents)
+}
+
+fn group_cats(family: Family) -> List<Group> {
+  var groups = List<Group>(), seasons = Set<Int>()
+  for id, cat in family.cats {
+    if cat.parents is none {
+      groups.push(Group { cats: [id], parents: none })
+    } else if seasons.add(cat.season) {
+      groups.push(Group { cats: family.born_in(cat.season), parents: cat.parents })
+    }
+  }
+
+  groups
+}
+
+// A litter wants to be between its parents, and a stray beside its first mate's litter.
+fn wanted_x(family: Family, id: Size, xs: [F64]) -> F64 {
+  if below_parents(family, id, xs) is some(x) { return x }
+  kitten = family.kittens_of(id).first() else return 0.0
+  mate = family.parents_of(kitten).first_where(other => other != id) else return 0.0
+  x = below_parents(family, mate, xs) else return 0.0
+  litter = family.born_in(family.cats[mate].season)
+  if mate < litter[litter.size / 2] { x - 1.0 } else { x + 1.0 }
+}
+
+fn below_parents(family: Family, id: Size, xs: [F64]) -> F64? {
+  pair = try family.cats[id].parents
+  (xs[pair.mother] + xs[pair.father]) / 2.0
+}
+
+// Groups that would overlap are pushed right, and then the whole row slides back by the average
+// push.
+fn place_row(wanted: [(F64, Group)], widths: [F64], edit xs: List<F64>) {
+  var free_from: F64? = none, pushed = 0.0
+  for (middle, group) in wanted {
+    ideal = middle - group.cats.sum(id => widths[id]) / 2.0
+    var edge = max(ideal, free_from else ideal)
+    pushed += edge - ideal
+    for id in group.cats {
+      xs[id] = edge + widths[id] / 2.0
+      edge += widths[id]
+    }
+
+    free_from = edge + gap_between_groups
+  }
+
+  for (_, group) in wanted {
+    for id in group.cats { xs[id] -= pushed / F64(wanted.size) }
+  }
+}
