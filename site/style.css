@@ -13,7 +13,7 @@
   --father: #3a8796;
 }
 
-body { background: #f2e7d3; color: var(--ink) }
+body, .page { background: #f2e7d3; color: var(--ink) }
 
 .gene-gray { --gene: #526a8c }
 .gene-long { --gene: #44794f }
@@ -35,7 +35,7 @@ body { background: #f2e7d3; color: var(--ink) }
   box-shadow: 0 2px 0 var(--edge);
 }
 .panel > header { display: flex; flex-wrap: wrap; align-items: center; justify-content: space-between; gap: 0.3rem 1rem }
-.panel h2 { margin: 0; font-size: 1.2rem }
+h2 { margin: 0; font-family: var(--font-heading); font-size: 1.2rem }
 .panel > header p { margin: 0; font-size: 0.8rem }
 
 .cat-name { font-family: var(--font-heading); font-weight: 700; overflow-wrap: anywhere }
@@ -51,3 +51,15 @@ body { background: #f2e7d3; color: var(--ink) }
 
 .nursery { outline: none }
 .nursery [role="tabpanel"] { margin: 0; padding: 0 }
+
+main { display: grid; grid-template-columns: minmax(0, 1fr); gap: 0.75rem }
+.chart { height: 26rem }
+.sidebar { display: flex; flex-direction: column; gap: 0.75rem; min-height: 0 }
+
+/* On a wide screen, the whole game fits in the window. */
+@media (min-width: 60rem) {
+  main { grid-template: minmax(0, 1fr) auto / minmax(0, 1fr) 25rem; height: max(45rem, 100dvh - 4.6rem) }
+  .chart { height: auto }
+  .sidebar { grid-area: 1 / 2 / 3 }
+  .nursery { flex: 1; position: relative; overflow-y: auto }
+}

@@ -1,3 +1,4 @@
+import ./chart/chart { Chart }
 import ./game
 import ./portrait/shapes { Shapes }
 import ./views/nursery { Nursery }
@@ -11,7 +12,8 @@ view Page() {
       <p id="season">"Season {game.house.season}"</p>
     </header>
     <main>
-      <Nursery/>
+      <Chart/>
+      <div class="sidebar"><Nursery/></div>
       <Shelf/>
     </main>
   </div>

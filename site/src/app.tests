@@ -1,5 +1,5 @@
 import test_tabs { css, open_tab }
-import ./playing { kitten_names, meet_litter, raise_one_kitten }
+import ./playing { kitten_names, let_season_pass, meet_litter, raise_one_kitten }
 
 with test_tabs
 
@@ -90,4 +90,50 @@ test "a chosen parent who's promised away drops out of the pairing" {
   expect tab.texts(css("#pair")) == ["Pair Soot and Marmalade"]
   tab.click("Find a home for Soot")
   expect tab.count(css("#pair")) == 0 and tab.has_text(css(".pairing"), "Nobody yet.")
+}
+
+test "each birth updates the odds over its mother" {
+  tab = open_tab("/")
+  expect tab.texts(css(".tag")) == ["57%", "57%", "57%", "shows"]
+
+  // Each quiet season uses up some luck, so that the litter is a different one.
+  for _ in 0..each(0..5) { let_season_pass(tab) }
+  tab.click("Father: Bramble")
+  tab.click("Pair Soot and Bramble")
+
+  // Bramble is gray, so each kitten that isn't halves Soot's odds, which start at 4 to 3.
+  for percent in [40, 25, 14, 8, 4] {
+    if tab.count(css("#meet")) == 0 { break }
+    tab.click(css("#meet"))
+    are_gray = tab.texts(css(".kitten .coat"))
+      .reversed()
+      .map(coat => coat.contains("gray") or coat.contains("lilac"))
+    (soot, ring) = if are_gray.has(true) { ("certain", 100) } else { ("{percent}%", percent) }
+    tags = tab.texts(css(".tag"))
+    expect tags[..4] == ["57% › {soot}", "57%", "57%", "shows"]
+    for at, is_gray in are_gray {
+      expect tags[4 + at] == if is_gray { "shows" } else { "certain" }
+    }
+
+    expect tab.attribute(css("#medallion-0 .ring"), "stroke-dasharray") == "{ring} 100"
+    expect tab.texts(css("#resident-0 dd"))[0] == soot
+  }
+}
+
+test "the chart follows the chosen gene" {
+  tab = open_tab("/")
+  tab.click("Long hair")
+  expect tab.is_visible("Who carries long hair?")
+  expect tab.texts(css(".tag")) == ["52%", "52%", "shows", "52%"]
+}
+
+test "a litter's threads start at its own parents" {
+  tab = open_tab("/")
+  tab.click("Mother: Juniper")
+  _ = raise_one_kitten(tab)
+  for (role, id) in [("mother", 2), ("father", 1)] {
+    place = tab.attribute(css("#medallion-{id}"), "transform") else ""
+    thread = tab.attribute(css(".threads .{role}"), "d") else "none"
+    expect thread.cut(' ').0 == place.cut(' ').0.replace("translate(", "M")
+  }
 }

@@ -4,7 +4,7 @@ import storage
 import ./evidence { Parents }
 import ./genes { Gene }
 import ./household { Household }
-import ./odds { Reading }
+import ./odds { Mark, Reading }
 
 var first_game = new_household()
 live save = storage.slot("household", @first_game)
@@ -14,7 +14,16 @@ pub live record = @house.family()
 
 live all_readings = Gene.all.map(gene => @record.readings(gene))
 
+live record_before_litter = @record.first(@house.kittens().first() else 0)
+live readings_before_litter = Gene.all.map(gene => @record_before_litter.readings(gene))
+
 pub fn reading(id: Size, gene: Gene) -> Reading { @all_readings[Int(gene)][id] }
+
+// What the chart said before this season's litter, if the litter has changed that.
+pub fn earlier_mark(id: Size, gene: Gene) -> Mark? {
+  earlier = (try @readings_before_litter[Int(gene)].get(id)).mark()
+  if earlier == reading(id, gene).mark() { none } else { earlier }
+}
 
 fn fresh_seed() -> Int { Random.below(1 << 52) }
 

@@ -1,5 +1,5 @@
 // Steps that the page's tests share.
-import test_tabs { BrowserTab, css }
+import test_tabs { BrowserTab, css, wait }
 
 pub fn meet_litter(tab: BrowserTab) {
   while tab.count(css("#meet")) > 0 { tab.click(css("#meet")) }
@@ -18,4 +18,9 @@ pub fn raise_one_kitten(tab: BrowserTab) -> Text {
   for name in names[1..] { tab.click("Find a home for {name}") }
   tab.click("Plan the next pairing")
   names[0]
+}
+
+pub fn let_season_pass(tab: BrowserTab) {
+  tab.click("Let a season pass without kittens")
+  wait(1s)
 }

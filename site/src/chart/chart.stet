@@ -1,0 +1,150 @@
+// The family chart, which follows one gene at a time.
+import page
+import extra/zoomable { Zoom, Zoomable }
+import ../evidence { Parents }
+import ../focus
+import ../game
+import ../genes { Gene }
+import ../portrait/portrait { Face }
+import ./layout { Layout, Place, row_height }
+
+// The chart zooms out to fit the family, but only this far, so that the names can still be read.
+const readable_scale = 0.75
+
+// A cat that has left with no kittens is still evidence, but it needs less room.
+live is_small = game.record.ids()
+  .map(id => game.house.homes[id] is :gone(_) and game.record.kittens_of(id).is_empty())
+
+live plan = Layout(game.record, @is_small)
+
+var pointed_at: Size? = none
+
+pub view Chart() {
+  var zoom = Zoom.new()
+
+  task follow_newest_cats {
+    restart on game.record.cats.size
+
+    _ = await Window.next_frame()
+    frame = page.rect("#chart-frame") else return
+    @zoom = zoom_to_newest(frame.width, frame.height)
+  }
+
+  <section class="chart panel gene-{focus.gene.name}" aria-label="Family chart">
+    <header>
+      <h2>"Who carries " <em>{focus.gene.noun}</em> "?"</h2>
+      <div class="genes" role="group" aria-label="Gene to follow">
+        for gene in Gene.all {
+          <button
+            class="plain gene-{gene.name}"
+            aria-pressed={gene == focus.gene}
+            on.click={focus.follow(gene)}
+          >
+            {gene.label}
+          </button>
+        }
+      </div>
+    </header>
+    <div id="chart-frame">
+      <Zoomable label="The family" zoom={edit @zoom} most={4.0 + @plan.height / 150.0} fills={true}>
+        <Drawing/>
+      </Zoomable>
+    </div>
+  </section>
+}
+
+// Puts the latest litter at the bottom of a frame of this size, so that its parents show above it.
+fn zoom_to_newest(width: F64, height: F64) -> Zoom {
+  newest = @plan.groups.last_where(group => group.parents is not none) else return Zoom.new()
+  fitted = min(width / @plan.width, height / @plan.height)
+  scale = max(fitted, readable_scale)
+  litter = middle_of(newest.cats)
+  x = offset_within(litter.x, width / scale, @plan.width)
+  y = offset_within(litter.y + (row_height - height / scale) / 2.0, height / scale, @plan.height)
+  Zoom.new(scale: scale / fitted, x: 0.5 + x * fitted / width, y: 0.5 + y * fitted / height)
+}
+
+// How far from the chart's middle to center a view, without looking past the chart's edge.
+fn offset_within(wanted: F64, visible: F64, whole: F64) -> F64 {
+  margin = min(visible, whole) / 2.0
+  wanted.clamp(margin, whole - margin) - whole / 2.0
+}
+
+fn middle_of(cats: [Size]) -> Place {
+  (first, last) = (@plan.places[cats[0]], @plan.places[cats[cats.size - 1]])
+  Place { x: (first.x + last.x) / 2.0, y: first.y }
+}
+
+view Drawing() {
+  <svg viewBox="0 0 {@plan.width} {@plan.height}" class="family">
+    for group in @plan.groups key group.cats[0] {
+      if group.parents is some(parents) { <Threads parents={parents} kittens={group.cats}/> }
+    }
+    for id, place in @plan.places key id { <Medallion id={id} place={place}/> }
+  </svg>
+}
+
+// A thread from each parent meets at a knot, and the litter hangs from that.
+view Threads(parents: Parents, kittens: List<Size>) {
+  middle = middle_of(kittens)
+  knot = Place { ..middle, y: middle.y - 80.0 }
+  is_lit = match @pointed_at {
+    some(id) => parents.has(id) or kittens.has(id)
+    none => game.record.cats[kittens[0]].season == game.house.season
+  }
+
+  <g class="threads" class.lit={is_lit}>
+    <path class="mother" d={thread(@plan.places[parents.mother], knot)}/>
+    <path class="father" d={thread(@plan.places[parents.father], knot)}/>
+    <path
+      class="brood"
+      d={kittens.map(id => "M{knot.x} {knot.y} H{@plan.places[id].x} v36").join(" ")}
+    />
+    <circle cx={knot.x} cy={knot.y} r="4"/>
+  </g>
+}
+
+fn thread(parent: Place, knot: Place) -> Text {
+  top = parent.y + 60.0
+  "M{parent.x} {top} C{parent.x} {top + 42.0} {knot.x} {knot.y - 52.0} {knot.x} {knot.y}"
+}
+
+view Medallion(id: Size, place: Place) {
+  live cat = game.record.cats[id]
+  live reading = game.reading(id, focus.gene)
+
+  <g
+    id="medallion-{id}"
+    class="medallion"
+    class.away={game.house.homes[id] != :here}
+    class.shows={@reading.mark() == :shows}
+    class.certain={@reading.mark() == :certain}
+    transform="translate({place.x} {place.y}) scale({if @is_small[id] { 0.76 } else { 1.0 }})"
+    on.pointerenter={@pointed_at = id}
+    on.pointerleave={@pointed_at = none}
+  >
+    <circle class="disc" r="38"/>
+    <circle
+      class="ring"
+      r="38"
+      pathLength="100"
+      transform="rotate(-90)"
+      stroke-dasharray="{(@reading.chance() * 100.0).round()} 100"
+    />
+    <g transform="translate(0 5) scale(0.52)"><Face coat={@cat.coat} seed={@cat.markings}/></g>
+    <text class="name" class.long={@cat.name.char_count() > 9} y="56">{@cat.name}</text>
+    <Tag now={@reading.mark().label()} before={game.earlier_mark(id, focus.gene)?.label()}/>
+  </g>
+}
+
+view Tag(now: Str, before: Text?) {
+  width = if before is none { 60 } else { 92 }
+
+  <g class="tag" class.changed={before is not none} key={now}>
+    <rect x={-width / 2} y="-62" width={width} height="22" rx="11"/>
+    <text y="-46">
+      if before is some(label) { <tspan class="before">"{label} › "</tspan> }
+      <tspan class="now">{now}</tspan>
+    </text>
+  </g>
+}
