@@ -44,6 +44,10 @@ h2 { margin: 0; font-family: var(--font-heading); font-size: 1.2rem }
 .cat-name.male svg { color: var(--father) }
 
 .home-buttons { display: flex; flex-wrap: wrap; align-items: center; gap: 0.25rem 0.4rem; outline: none }
+.home-buttons small { font-size: 0.72rem; line-height: 1.1 }
+.home-buttons .grant { height: auto; flex-wrap: wrap; gap: 0 0.3rem; background: #fbdfe0; white-space: normal }
+
+.hearts { color: #c9405b }
 
 .face-icon { flex: none; width: var(--face-size); height: var(--face-size) }
 

@@ -1,5 +1,6 @@
 import test_tabs { css, open_tab }
-import ./playing { kitten_names, let_season_pass, meet_litter, raise_one_kitten }
+import ./playing { kitten_names, let_season_pass, meet_litter, open_game, raise_one_kitten }
+import ./sample_games { game_with_wish_to_grant }
 
 with test_tabs
 
@@ -136,4 +137,33 @@ test "a litter's threads start at its own parents" {
     thread = tab.attribute(css(".threads .{role}"), "d") else "none"
     expect thread.cut(' ').0 == place.cut(' ').0.replace("translate(", "M")
   }
+}
+
+test "a stray can be taken in only when there's a cushion for it" {
+  tab = open_tab("/")
+  for _ in 0..2 {
+    let_season_pass(tab)
+    tab.click(css("#door button"))
+    expect tab.is_visible("A stray will come by next season.")
+  }
+
+  let_season_pass(tab)
+  name = tab.texts(css("#door .cat-name"))[0]
+  expect tab.is_disabled("Take in {name}")
+  tab.click("Find a home for Bramble")
+  tab.click("Take in {name}")
+  expect tab.texts(css(".medallion .name"))[6..] == [name]
+}
+
+test "granting a wish earns its hearts, and keeping the kitten gives them back" {
+  (household, wish, id) = game_with_wish_to_grant()
+  name = household.family().cats[id].name
+  tab = open_game(household)
+  expect tab.texts(css(".wish b")) == household.wishes.map(it => "{it.look.label}")
+  expect tab.is_visible("{wish.person}, until season 6")
+  tab.click("Give {name} to {wish.person}")
+  expect tab.texts(css("#hearts")) == ["♥ 2 hearts"]
+    and tab.is_visible("{wish.person} gets {name}!")
+  tab.click("Keep {name}")
+  expect tab.texts(css("#hearts")) == ["♥ 0 hearts"]
 }

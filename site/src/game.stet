@@ -5,6 +5,7 @@ import ./evidence { Parents }
 import ./genes { Gene }
 import ./household { Household }
 import ./odds { Mark, Reading }
+import ./wishes { Wish }
 
 var first_game = new_household()
 live save = storage.slot("household", @first_game)
@@ -49,3 +50,7 @@ pub fn meet_kitten() { play((it, luck) => it.meet_kitten(edit luck)) }
 pub fn find_home(id: Size) { play((it, luck) => it.find_home(id, edit luck)) }
 
 pub fn keep(id: Size) { @save.change(it => it.keep(id)) }
+
+pub fn grant(wish: Wish, id: Size) { @save.change(it => it.grant(wish, id)) }
+
+pub fn take_in_visitor() { @save.change(it => it.take_in_visitor()) }

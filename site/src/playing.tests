@@ -1,5 +1,14 @@
 // Steps that the page's tests share.
-import test_tabs { BrowserTab, css, wait }
+import json
+import test_tabs { BrowserTab, css, open_tab, wait }
+import ./household { Household }
+
+pub fn open_game(household: Household) -> BrowserTab {
+  tab = open_tab("/")
+  tab.store(:local, "household", json.encode(household))
+  tab.reload()
+  tab
+}
 
 pub fn meet_litter(tab: BrowserTab) {
   while tab.count(css("#meet")) > 0 { tab.click(css("#meet")) }

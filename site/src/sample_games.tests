@@ -2,6 +2,7 @@
 import random { Rng }
 import ./evidence { Parents }
 import ./household { Household, cushions }
+import ./wishes { Wish }
 
 // It ends with the last litter just met.
 pub fn played_for(seasons: Int, seed: Int) -> Household {
@@ -18,6 +19,18 @@ pub fn played_for(seasons: Int, seed: Int) -> Household {
   }
 
   household
+}
+
+// A first litter, a wish for two hearts, and the kitten that can grant it.
+pub fn game_with_wish_to_grant() -> (Household, Wish, Size) {
+  for seed in 0..100 {
+    household = played_for(2, seed)
+    wish = household.wishes[1]
+    id = household.kittens().first_where(kitten => household.can_grant(wish, kitten)) else continue
+    return (household, wish, id)
+  }
+
+  panic("none of these litters grants a wish")
 }
 
 fn make_room(edit household: Household, edit luck: Rng) {

@@ -13,7 +13,7 @@ h3 { margin: 0; font-size: 1rem }
 
 .kitten {
   display: grid;
-  grid-template-columns: 5.6rem 1fr;
+  grid-template-columns: 5.2rem 1fr 6.6rem;
   align-items: center;
   gap: 0.4rem;
   margin: 0;

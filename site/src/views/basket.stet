@@ -4,6 +4,7 @@ import ../looks
 import ../portrait/portrait { Portrait }
 import ../words
 import ./cat_parts { CatName, HomeButtons }
+import ./gene_bars { GeneBars }
 
 pub view Basket(on.done) {
   litter = game.house.litter else return
@@ -54,5 +55,6 @@ view Kitten(id: Size) {
       <p class="coat">{looks.describe(cat.coat)}</p>
       <HomeButtons id={id}/>
     </div>
+    <GeneBars id={id}/>
   </li>
 }

@@ -25,6 +25,15 @@ pub view HomeButtons(id: Size) {
   <div class="home-buttons" tabindex="-1">
     match game.house.homes[id] {
       :here => {
+        for wish in game.house.wishes if game.house.can_grant(wish, id) {
+          <button
+            class="small grant"
+            aria-label="Give {name} to {wish.person}"
+            on.click={game.grant(wish, id)}
+          >
+            "To {wish.person} " <Hearts count={wish.look.hearts}/>
+          </button>
+        }
         <button class="small" aria-label="Find a home for {name}" on.click={game.find_home(id)}>
           "Find a home"
         </button>
@@ -36,4 +45,10 @@ pub view HomeButtons(id: Size) {
       :gone(adopter) => <small>"Lives with {adopter.person}"</small>
     }
   </div>
+}
+
+pub view Hearts(count: Int) {
+  <span class="hearts" role="img" aria-label={count.with_noun("heart", "hearts")}>
+    {"♥".repeat(count)}
+  </span>
 }

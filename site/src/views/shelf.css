@@ -13,7 +13,7 @@ ul {
 li { display: flex; flex-direction: column; gap: 0.25rem; text-align: center }
 li :global(.home-buttons) { margin-top: auto; flex-direction: column; align-items: stretch }
 h3 { margin: 0; font-size: 0.95rem }
-dl { display: grid; gap: 2px; margin: 0 }
+li p { margin: 0; color: var(--muted-foreground); font-size: 0.76rem; line-height: 1.25 }
 
 .cushion { position: relative; isolation: isolate; width: 5.6rem; height: 6rem; margin-inline: auto }
 .cushion::before {
@@ -29,22 +29,18 @@ dl { display: grid; gap: 2px; margin: 0 }
 li:nth-child(3n + 2) { --cushion: #8fb9ad }
 li:nth-child(3n) { --cushion: #e5c373 }
 
-.leaving .cushion, .leaving dl { opacity: 0.45 }
-.spare { color: var(--muted-foreground); font-size: 0.8rem }
+.leaving .cushion, .leaving :global(dl) { opacity: 0.45 }
 .spare .cushion { opacity: 0.5 }
 
-.gene-bar {
-  display: flex;
-  justify-content: space-between;
-  padding: 0 0.3rem;
-  border-radius: 4px;
-  background: linear-gradient(color-mix(in srgb, var(--gene) 26%, white) 0 0) no-repeat var(--wash);
-  font-size: 0.7rem;
-  line-height: 1.05rem;
-  white-space: nowrap;
-  transition: background-size 0.7s;
+.retired { position: absolute; padding: 0 0.3rem; border-radius: 4px; background: var(--wash); font-size: 0.68rem; rotate: -8deg }
+
+.doorway {
+  width: 5.8rem;
+  height: 6rem;
+  margin-inline: auto;
+  padding-top: 0.5rem;
+  border: 4px solid #b88c5c;
+  border-bottom: none;
+  border-radius: 3rem 3rem 0 0;
+  background: linear-gradient(#d3e8ef 72%, #bfd6a4 0);
 }
-.gene-bar dt, .gene-bar dd { margin: 0; color: inherit; font: inherit }
-.gene-bar dd { font-weight: 700 }
-.gene-bar.certain { background: var(--gene); color: white }
-.gene-bar.shows { background: none; box-shadow: inset 0 0 0 1px var(--gene); color: var(--gene) }

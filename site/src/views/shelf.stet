@@ -1,14 +1,16 @@
 // The grown cats of the house, side by side, each with all of its odds.
 import ../game
-import ../genes { Gene }
 import ../household { cushions }
+import ../looks
 import ../portrait/portrait { Portrait }
 import ./cat_parts { CatName, HomeButtons }
+import ./gene_bars { GeneBars }
 
 pub view Shelf() {
   live residents = game.record.ids()
     .filter(id => game.house.homes[id] is not :gone(_) and game.house.stage(id) != :kitten)
   live staying = game.house.staying()
+  live kept_kittens = game.house.kittens().count(id => game.house.homes[id] == :here)
 
   <section class="shelf panel" aria-label="At home">
     <header>
@@ -19,9 +21,19 @@ pub view Shelf() {
     </header>
     <ul>
       for id in @residents { <Resident id={id}/> }
-      for place in max(@staying, @residents.size)..cushions key place {
-        <li class="spare"><div class="cushion"></div>"A free cushion"</li>
+      for place in @residents.size..cushions key place {
+        <li class="spare">
+          <div class="cushion"></div>
+          <p>
+            if place < @residents.size + @kept_kittens {
+              "Saved for a kitten"
+            } else {
+              "A free cushion"
+            }
+          </p>
+        </li>
       }
+      <Door/>
     </ul>
   </section>
 }
@@ -31,24 +43,37 @@ view Resident(id: Size) {
 
   <li id="resident-{id}" class="resident" class.leaving={game.house.homes[id] != :here}>
     <div class="cushion"><Portrait coat={cat.coat} seed={cat.markings}/></div>
+    if game.house.stage(id) == :retired { <small class="retired">"retired"</small> }
     <h3><CatName cat={cat}/></h3>
-    <dl>
-      for gene in Gene.all { <GeneBar id={id} gene={gene}/> }
-    </dl>
+    <GeneBars id={id}/>
     <HomeButtons id={id}/>
   </li>
 }
 
-view GeneBar(id: Size, gene: Gene) {
-  reading = game.reading(id, gene)
-
-  <div
-    class="gene-bar gene-{gene.name}"
-    class.shows={reading.mark() == :shows}
-    class.certain={reading.mark() == :certain}
-    style.background-size="{reading.chance() * 100.0}% 100%"
-  >
-    <dt>{gene.label}</dt>
-    <dd>{reading.mark().label()}</dd>
-  </div>
+view Door() {
+  <li id="door">
+    if game.house.visitor is some(stray) {
+      <div class="doorway"><Portrait coat={stray.cat.coat} seed={stray.cat.markings}/></div>
+      <h3><CatName cat={stray.cat}/></h3>
+      <p>"A stray at the door: {looks.describe(stray.cat.coat)}."</p>
+      <div class="home-buttons">
+        if game.house.unmet() > 0 {
+          <small>"Meet the litter first"</small>
+        } else if not game.house.has_room() {
+          <small>"Needs a cushion"</small>
+        }
+        <button
+          class="small"
+          aria-label="Take in {stray.cat.name}"
+          disabled={not game.house.has_room()}
+          on.click={game.take_in_visitor()}
+        >
+          "Take in"
+        </button>
+      </div>
+    } else {
+      <div class="doorway"></div>
+      <p>"A stray will come by next season."</p>
+    }
+  </li>
 }

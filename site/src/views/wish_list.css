@@ -1,0 +1,17 @@
+ul { display: grid; grid-template-columns: repeat(3, 1fr); gap: 0.5rem; margin: 0.4rem 0 0; padding: 0; list-style: none }
+
+.wish {
+  margin: 0;
+  padding: 0.3rem 0.45rem 0.4rem;
+  border-radius: 3px;
+  background: #fdf2d2;
+  box-shadow: 0 1px 3px #3a2b2733;
+  font-size: 0.76rem;
+  line-height: 1.2;
+  rotate: -1deg;
+  --face-size: 2.3rem;
+}
+.wish:nth-child(2) { rotate: 1.2deg }
+.wish.granted { background: #fbdfe0 }
+.wish div { display: flex; align-items: center; justify-content: space-between }
+small { display: block; font-size: 0.7rem }

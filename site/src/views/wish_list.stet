@@ -1,0 +1,31 @@
+// The neighbors who are waiting for a kitten.
+import ../game
+import ../wishes { Wish }
+import ./cat_parts { FaceIcon, Hearts }
+
+pub view WishList() {
+  <section class="panel" aria-label="Wishes">
+    <h2>"Neighbors are hoping for…"</h2>
+    <ul>
+      for wish in game.house.wishes { <Note wish={wish}/> }
+    </ul>
+  </section>
+}
+
+view Note(wish: Wish) {
+  promised = game.house.promised_for(wish)
+
+  <li class="wish" class.granted={promised is not none}>
+    <div>
+      <FaceIcon coat={wish.look.example()} seed={Int(wish.look)}/>
+      <Hearts count={wish.look.hearts}/>
+    </div>
+    <b>{wish.look.label}</b>
+    <small>
+      match promised {
+        some(id) => "{wish.person} gets {game.record.cats[id].name}!"
+        none => "{wish.person}, until season {wish.last_season}"
+      }
+    </small>
+  </li>
+}
