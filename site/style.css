@@ -49,9 +49,14 @@ h2 { margin: 0; font-family: var(--font-heading); font-size: 1.2rem }
 
 .hearts { color: #c9405b }
 
+.portrait-button { display: block; width: 100%; padding: 0; background: none; cursor: pointer }
 .face-icon { flex: none; width: var(--face-size); height: var(--face-size) }
 
 .notice { display: flex; align-items: center; margin: 0; padding: 0.4rem 0.7rem; border-radius: var(--radius); background: #fdeec4; font-size: 0.8rem }
+
+dialog { max-width: calc(100vw - 1.5rem); background: var(--paper) }
+.dialog-top { display: flex; align-items: center; justify-content: space-between; gap: 1rem }
+.dialog-top h2 { font-size: 1.6rem }
 
 .nursery { outline: none }
 .nursery [role="tabpanel"] { margin: 0; padding: 0 }

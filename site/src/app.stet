@@ -1,7 +1,9 @@
 import ./chart/chart { Chart }
+import ./focus
 import ./game
 import ./portrait/shapes { Shapes }
 import ./views/nursery { Nursery }
+import ./views/profile { Profile }
 import ./views/shelf { Shelf }
 import ./views/wish_list { WishList }
 
@@ -21,5 +23,6 @@ view Page() {
       <div class="sidebar"><Nursery/><WishList/></div>
       <Shelf/>
     </main>
+    if focus.profile is some(id) { <Profile id={id} key={id}/> }
   </div>
 }

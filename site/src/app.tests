@@ -1,6 +1,6 @@
 import test_tabs { css, open_tab }
 import ./playing { kitten_names, let_season_pass, meet_litter, open_game, raise_one_kitten }
-import ./sample_games { game_with_wish_to_grant }
+import ./sample_games { first_litter_where }
 
 with test_tabs
 
@@ -156,8 +156,8 @@ test "a stray can be taken in only when there's a cushion for it" {
 }
 
 test "granting a wish earns its hearts, and keeping the kitten gives them back" {
-  (household, wish, id) = game_with_wish_to_grant()
-  name = household.family().cats[id].name
+  household = first_litter_where(it => it.can_grant(it.wishes[1], 4))
+  (wish, name) = (household.wishes[1], household.family().cats[4].name)
   tab = open_game(household)
   expect tab.texts(css(".wish b")) == household.wishes.map(it => "{it.look.label}")
   expect tab.is_visible("{wish.person}, until season 6")
@@ -166,4 +166,51 @@ test "granting a wish earns its hearts, and keeping the kitten gives them back" 
     and tab.is_visible("{wish.person} gets {name}!")
   tab.click("Keep {name}")
   expect tab.texts(css("#hearts")) == ["♥ 0 hearts"]
+}
+
+test "a cat's profile gives the reason for each of its marks" {
+  tab = open_tab("/")
+  tab.click("Mother: Juniper")
+  name = raise_one_kitten(tab)
+  tab.click(css("#medallion-4"))
+  expect tab.texts(css("dialog .cat-name")) == [name]
+  expect tab.has_text(css("#story"), "Born to Juniper and Marmalade in season 2.")
+  expect tab.texts(css("dialog dt"))[1] == "Long hair certain"
+  expect tab.texts(css("dialog dd"))[1]
+    .ends_with("mother Juniper has two copies, and had to pass one on.")
+  tab.press("escape")
+  tab.press_in(css("#medallion-1"), "enter")
+  expect tab.texts(css("#story"))
+    == ["Came as a stray in season 1. Has had 1 of at most 4 litters."]
+  expect tab.texts(css("dialog dd"))[2].contains("Orange fur would hide even two copies.")
+}
+
+test "a cat can be renamed, but not to nothing, and a draft doesn't follow to the next cat" {
+  tab = open_tab("/")
+  tab.click("About Soot")
+  tab.type("Name", "  ")
+  expect tab.is_disabled("Rename")
+  tab.click("Close")
+  tab.click("About Bramble")
+  expect tab.value("Name") == "Bramble"
+  tab.type("Name", " Éclair ")
+  tab.click("Rename")
+  tab.click("Close")
+  expect tab.texts(css(".medallion .name")) == ["Soot", "Marmalade", "Juniper", "Éclair"]
+}
+
+test "the first gray kitten of two parents who aren't gray gives them both away" {
+  household = first_litter_where(
+    it => it.litter?.parents.father == 1
+      and it.litter?.parents.mother == 0
+      and it.family().cats[4].coat.is_gray
+  )
+  tab = open_game(household)
+  tab.click("Points")
+  expect tab.texts(css(".revelation.gene-gray b")) == ["So Soot and Marmalade must carry gray!"]
+  tab.click(css(".revelation.gene-gray"))
+  expect tab.texts(css(".tag"))[..2] == ["57% › certain", "57% › certain"]
+  tab.click("About Soot")
+  expect tab.texts(css("dialog dd"))[0]
+    .starts_with("Her kitten {household.family().cats[4].name} shows it")
 }

@@ -2,6 +2,7 @@
 import random { Rng }
 import storage
 import ./evidence { Parents }
+import ./family { Name }
 import ./genes { Gene }
 import ./household { Household }
 import ./odds { Mark, Reading }
@@ -24,6 +25,11 @@ pub fn reading(id: Size, gene: Gene) -> Reading { @all_readings[Int(gene)][id] }
 pub fn earlier_mark(id: Size, gene: Gene) -> Mark? {
   earlier = (try @readings_before_litter[Int(gene)].get(id)).mark()
   if earlier == reading(id, gene).mark() { none } else { earlier }
+}
+
+// The parents who weren't known to carry a gene until this kitten showed it.
+pub fn given_away_by(kitten: Size, gene: Gene) -> List<Size> {
+  @record.parents_of(kitten).filter(parent => reading(parent, gene).finding == :from_kitten(kitten))
 }
 
 fn fresh_seed() -> Int { Random.below(1 << 52) }
@@ -54,3 +60,5 @@ pub fn keep(id: Size) { @save.change(it => it.keep(id)) }
 pub fn grant(wish: Wish, id: Size) { @save.change(it => it.grant(wish, id)) }
 
 pub fn take_in_visitor() { @save.change(it => it.take_in_visitor()) }
+
+pub fn rename(id: Size, name: Name) { @save.change(it => it.rename(id, name)) }

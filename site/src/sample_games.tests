@@ -2,7 +2,6 @@
 import random { Rng }
 import ./evidence { Parents }
 import ./household { Household, cushions }
-import ./wishes { Wish }
 
 // It ends with the last litter just met.
 pub fn played_for(seasons: Int, seed: Int) -> Household {
@@ -21,16 +20,13 @@ pub fn played_for(seasons: Int, seed: Int) -> Household {
   household
 }
 
-// A first litter, a wish for two hearts, and the kitten that can grant it.
-pub fn game_with_wish_to_grant() -> (Household, Wish, Size) {
-  for seed in 0..100 {
+pub fn first_litter_where(is_wanted: fn(Household) -> Bool) -> Household {
+  for seed in 0..1000 {
     household = played_for(2, seed)
-    wish = household.wishes[1]
-    id = household.kittens().first_where(kitten => household.can_grant(wish, kitten)) else continue
-    return (household, wish, id)
+    if is_wanted(household) { return household }
   }
 
-  panic("none of these litters grants a wish")
+  panic("no such litter was born")
 }
 
 fn make_room(edit household: Household, edit luck: Rng) {

@@ -1,7 +1,9 @@
 // The sentences that explain the game to its player.
+import ./certainty { Finding }
 import ./evidence { Parents }
 import ./family { Family }
-import ./household { Obstacle, cushions }
+import ./genes { Gene }
+import ./household { Obstacle, cushions, most_litters }
 
 pub fn couple(family: Family, parents: Parents) -> Text {
   "{family.cats[parents.mother].name} and {family.cats[parents.father].name}"
@@ -14,4 +16,57 @@ pub fn obstacle(reason: Obstacle, staying: Int) -> Text {
     :unavailable => "Only grown cats who are staying can be paired."
     :close_kin => "These two are close kin. Choose another mate, or take in a stray."
   }
+}
+
+pub fn story(family: Family, id: Size) -> Text {
+  cat = family.cats[id]
+  origin = match cat.parents {
+    some(parents) => "Born to {couple(family, parents)}"
+    none => "Came as a stray"
+  }
+
+  litters = family.litter_count(id)
+  career = if litters >= most_litters {
+    "Retired after {litters} litters"
+  } else {
+    "Has had {litters} of at most {most_litters} litters"
+  }
+
+  "{origin} in season {cat.season}. {career}."
+}
+
+// Why a cat has the mark that it does.
+pub fn reason(family: Family, id: Size, gene: Gene, finding: Finding) -> Text {
+  their = if family.cats[id].coat.sex == :female { "Her" } else { "His" }
+  match finding {
+    :shown => "It takes two copies to show, so every kitten will get one."
+    :from_both_parents =>
+      "{their} parents both have two copies, so there are two under that orange fur."
+    :from_parent(parent) => {
+      role = if family.cats[parent].coat.sex == :female { "mother" } else { "father" }
+      "{their} {role} {family.cats[parent].name} has two copies, and had to pass one on."
+    }
+    :from_kitten(kitten) =>
+      "{their} kitten {family.cats[kitten].name} shows it, which takes a copy from each parent."
+    :open => doubts(family, id, gene, their)
+  }
+}
+
+fn doubts(family: Family, id: Size, gene: Gene, their: Str) -> Text {
+  cat = family.cats[id]
+  var text = match cat.parents {
+    some(parents) => "{their} odds start from those of {couple(family, parents)}."
+    none => "{their} odds start from how common it is in strays."
+  }
+
+  if cat.coat.sign(gene) == :masked { text.add(" Orange fur would hide even two copies.") }
+
+  without = family.kittens_of(id).count(kitten => family.cats[kitten].coat.sign(gene) == :not_shown)
+  if without > 0 {
+    text.add(
+      " {without.with_noun("kitten doesn’t", "kittens don’t")} show it, but that can’t rule it out."
+    )
+  }
+
+  text
 }

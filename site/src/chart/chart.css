@@ -24,6 +24,7 @@ h2 em { color: var(--gene) }
 .father { stroke: var(--father) }
 .brood { stroke: #8d7660 }
 
+.medallion { cursor: pointer }
 .disc { fill: #fdeec4; stroke: #e9dfcc; stroke-width: 5 }
 .away .disc { fill: var(--paper) }
 .ring { fill: none; stroke: var(--gene); stroke-width: 5; transition: stroke-dasharray 0.7s }

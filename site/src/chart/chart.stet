@@ -120,6 +120,12 @@ view Medallion(id: Size, place: Place) {
     class.shows={@reading.mark() == :shows}
     class.certain={@reading.mark() == :certain}
     transform="translate({place.x} {place.y}) scale({if @is_small[id] { 0.76 } else { 1.0 }})"
+    role="button"
+    tabindex="0"
+    aria-label="{@cat.name}, {focus.gene.noun}: {@reading.mark().label()}"
+    on.click={focus.open_profile(id)}
+    on.keydown.enter.prevent={focus.open_profile(id)}
+    on.keydown.space.prevent={focus.open_profile(id)}
     on.pointerenter={@pointed_at = id}
     on.pointerleave={@pointed_at = none}
   >

@@ -23,6 +23,21 @@ h3 { margin: 0; font-size: 1rem }
 .picture { margin: -1.1rem -0.4rem 0; animation: arrive 0.5s ease-out }
 .leaving .picture { opacity: 0.45 }
 
+.revelation {
+  grid-column: 1 / -1;
+  display: flex;
+  align-items: center;
+  justify-content: space-between;
+  gap: 0.5rem;
+  padding: 0.25rem 0.6rem;
+  border-radius: 8px;
+  background: color-mix(in srgb, var(--gene) 13%, white);
+  color: var(--gene);
+  font-size: 0.76rem;
+  animation: arrive 0.5s ease-out;
+}
+.revelation span { flex: none; font-size: 0.7rem; text-decoration: underline }
+
 /* A tortoiseshell's patches spread over her as she arrives. */
 .picture :global(.patches) { animation: spread 1.6s ease-out }
 

@@ -1,14 +1,27 @@
 // The small pieces that show up wherever a cat does.
 import icons { Icon }
 import ../family { Cat }
+import ../focus
 import ../game
 import ../genes { Coat }
-import ../portrait/portrait { Face }
+import ../portrait/portrait { Face, Portrait }
 
 pub view FaceIcon(coat: Coat, seed: Int) {
   <svg class="face-icon" viewBox="-66 -68 132 120" aria-hidden="true">
     <Face coat={coat} seed={seed}/>
   </svg>
+}
+
+pub view PortraitButton(id: Size) {
+  cat = game.record.cats[id]
+
+  <button
+    class="plain portrait-button"
+    aria-label="About {cat.name}"
+    on.click={focus.open_profile(id)}
+  >
+    <Portrait coat={cat.coat} seed={cat.markings} is_kitten={game.house.stage(id) == :kitten}/>
+  </button>
 }
 
 pub view CatName(cat: Cat) {

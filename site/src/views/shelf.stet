@@ -3,7 +3,7 @@ import ../game
 import ../household { cushions }
 import ../looks
 import ../portrait/portrait { Portrait }
-import ./cat_parts { CatName, HomeButtons }
+import ./cat_parts { CatName, HomeButtons, PortraitButton }
 import ./gene_bars { GeneBars }
 
 pub view Shelf() {
@@ -42,7 +42,7 @@ view Resident(id: Size) {
   cat = game.record.cats[id]
 
   <li id="resident-{id}" class="resident" class.leaving={game.house.homes[id] != :here}>
-    <div class="cushion"><Portrait coat={cat.coat} seed={cat.markings}/></div>
+    <div class="cushion"><PortraitButton id={id}/></div>
     if game.house.stage(id) == :retired { <small class="retired">"retired"</small> }
     <h3><CatName cat={cat}/></h3>
     <GeneBars id={id}/>

@@ -1,0 +1,58 @@
+// One cat's large portrait, with the reason for each of its odds.
+import widgets/dialog
+import ../family { Name, longest_name }
+import ../focus
+import ../game
+import ../genes { Gene }
+import ../looks
+import ../portrait/portrait { Portrait }
+import ../words
+import ./cat_parts { CatName, HomeButtons }
+
+pub view Profile(id: Size) {
+  // Another tab may have started a new game, in which there's no such cat.
+  cat = game.record.cats.get(id) else return
+
+  <dialog.Dialog class="profile" aria-label="About {cat.name}" on.close={focus.close_profile()}>
+    <header class="dialog-top">
+      <h2><CatName cat={cat}/></h2>
+      <button class="small" on.click={focus.close_profile()}>"Close"</button>
+    </header>
+    <div class="halves">
+      <div class="stack">
+        <div class="frame">
+          <Portrait
+            coat={cat.coat}
+            seed={cat.markings}
+            is_kitten={game.house.stage(id) == :kitten}
+          />
+        </div>
+        <p><b>{looks.describe(cat.coat)}</b></p>
+        <p id="story">{words.story(game.record, id)}</p>
+        <Renaming id={id} name={cat.name}/>
+      </div>
+      <div class="stack">
+        <dl>
+          for gene in Gene.all {
+            reading = game.reading(id, gene)
+            <div class="gene-{gene.name}">
+              <dt>"{gene.label} " <b>{reading.mark().label()}</b></dt>
+              <dd>{words.reason(game.record, id, gene, reading.finding)}</dd>
+            </div>
+          }
+        </dl>
+        <HomeButtons id={id}/>
+      </div>
+    </div>
+  </dialog.Dialog>
+}
+
+view Renaming(id: Size, name: Text) {
+  var draft: Text = name
+  live new_name = Name.of(@draft.trim())
+
+  <form on.submit={game.rename(id, @new_name else return)}>
+    <input aria-label="Name" maxlength={longest_name} value={edit @draft}/>
+    <button disabled={@new_name is none or @draft.trim() == name}>"Rename"</button>
+  </form>
+}
