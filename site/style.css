@@ -25,6 +25,14 @@ body, .page { background: #f2e7d3; color: var(--ink) }
 
 .masthead { display: flex; flex-wrap: wrap; align-items: center; gap: 0.3rem 1rem; padding: 0.6rem 0 }
 .masthead h1 { margin: 0; font-size: 1.7rem; font-style: italic }
+.masthead p { margin: 0; font-weight: 600 }
+.masthead nav { display: flex; flex-wrap: wrap; gap: 0.3rem; margin-left: auto }
+
+button:not(.plain, .primary, .ghost, .danger, .grant, [role="tab"]) {
+  background: var(--paper);
+  box-shadow: inset 0 0 0 1px #d3c0a0;
+  &:hover:enabled { background: #fdeec4 }
+}
 
 .panel {
   min-width: 0;

@@ -1,7 +1,7 @@
 import ./chart/chart { Chart }
 import ./focus
-import ./game
 import ./portrait/shapes { Shapes }
+import ./views/masthead { Masthead }
 import ./views/nursery { Nursery }
 import ./views/profile { Profile }
 import ./views/shelf { Shelf }
@@ -10,14 +10,7 @@ import ./views/wish_list { WishList }
 view Page() {
   <div class="page light">
     <Shapes/>
-    <header class="masthead">
-      <h1>"What the Cat Carries"</h1>
-      <p id="season">"Season {game.house.season}"</p>
-      <p id="hearts">
-        <span class="hearts" aria-hidden="true">"♥ "</span>
-        {game.house.hearts().with_noun("heart", "hearts")}
-      </p>
-    </header>
+    <Masthead/>
     <main>
       <Chart/>
       <div class="sidebar"><Nursery/><WishList/></div>

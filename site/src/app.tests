@@ -32,7 +32,7 @@ test "the forecast follows the chosen pair" {
   expect tab.texts(css("#gene-forecast dd")) == ["8%", "7%", "7%", "4%", "60%"]
 
   // Half are daughters, half of those have white, and 96% of those have no points.
-  expect tab.texts(css("#look-forecast li")).has("calico 24%")
+  expect tab.texts(css("#look-forecast li")).has("calico 24% ★")
 
   tab.click("Mother: Juniper")
   tab.click("Father: Bramble")
@@ -213,4 +213,25 @@ test "the first gray kitten of two parents who aren't gray gives them both away"
   tab.click("About Soot")
   expect tab.texts(css("dialog dd"))[0]
     .starts_with("Her kitten {household.family().cats[4].name} shows it")
+}
+
+test "the album counts the first kitten with each look, and no strays" {
+  tab = open_tab("/")
+  tab.click("Album: 0 of 18")
+  expect tab.count(css(".found")) == 0
+  tab.close()
+
+  household = first_litter_where(
+    it => it.family().cats[4..].all(
+      cat => cat.coat.base == :tortoiseshell
+        and cat.coat.white > 0
+        and not (cat.coat.is_gray or cat.coat.is_long or cat.coat.is_pointed)
+    )
+  )
+  calicos = open_game(household)
+  expect calicos.count(css(".new-look")) == 1
+  calicos.click("Album: 1 of 18")
+  expect calicos.texts(css(".found b")) == ["calico"]
+  expect calicos.texts(css(".found small")) == ["{household.family().cats[4].name}, season 2"]
+  expect calicos.has_text(css("#album-progress"), "You have 17 to go.")
 }

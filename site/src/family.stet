@@ -2,6 +2,7 @@
 import json { Json }
 import ./evidence { Clue, Evidence, Parents, come_before }
 import ./genes { Coat, Gene }
+import ./looks { Look }
 import ./odds { Reading }
 
 pub const longest_name = 12
@@ -57,6 +58,17 @@ pub fn Family.kittens_of(self, id: Size) -> List<Size> {
 
 pub fn Family.born_in(self, season: Int) -> List<Size> {
   @ids().filter(id => @cats[id].parents is not none and @cats[id].season == season)
+}
+
+// The first kitten that was born with each look.
+pub fn Family.album(self) -> Map<Look, Size> {
+  var album = Map<Look, Size>()
+  for look in Look.all {
+    album[look] =
+      @cats.find_where(cat => cat.parents is not none and look.matches(cat.coat)) else continue
+  }
+
+  album
 }
 
 // There's at most one litter in a season.

@@ -13,6 +13,7 @@ live save = storage.slot("household", @first_game)
 
 pub live house = @save.value
 pub live record = @house.family()
+pub live album = @record.album()
 
 live all_readings = Gene.all.map(gene => @record.readings(gene))
 

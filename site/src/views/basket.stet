@@ -63,7 +63,11 @@ view Kitten(id: Size) {
   <li class="kitten" class.leaving={game.house.homes[id] != :here}>
     <div class="picture"><PortraitButton id={id}/></div>
     <div>
-      <h3><CatName cat={cat}/></h3>
+      <h3>
+        <CatName cat={cat}/> if game.album.values().has(id) {
+          <small class="new-look">"★ new look"</small>
+        }
+      </h3>
       <p class="coat">{looks.describe(cat.coat)}</p>
       <HomeButtons id={id}/>
     </div>

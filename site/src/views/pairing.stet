@@ -105,7 +105,10 @@ view Prospects(parents: Parents) {
   live likely = @coats.possible_looks()
 
   <div class="prospects">
-    <h3>"The odds for each kitten"</h3>
+    <h3>
+      "The odds for each kitten"
+      <small><span class="star">"★"</span>" not in your album yet"</small>
+    </h3>
     <p id="orange-rule">
       "Sons will be "
       <b>{bases(@coats, :male)}</b>
@@ -126,6 +129,7 @@ view Prospects(parents: Parents) {
           <FaceIcon coat={look.example()} seed={Int(look)}/>
           "{look.label} "
           <b>{@coats.label(coat => look.matches(coat))}</b>
+          if not game.album.has(look) { <span class="star">"★"</span> }
         </li>
       }
     </ul>

@@ -7,17 +7,14 @@ import ../genes { Gene }
 import ../looks
 import ../portrait/portrait { Portrait }
 import ../words
-import ./cat_parts { CatName, HomeButtons }
+import ./cat_parts { CatName, DialogTop, HomeButtons }
 
 pub view Profile(id: Size) {
   // Another tab may have started a new game, in which there's no such cat.
   cat = game.record.cats.get(id) else return
 
   <dialog.Dialog class="profile" aria-label="About {cat.name}" on.close={focus.close_profile()}>
-    <header class="dialog-top">
-      <h2><CatName cat={cat}/></h2>
-      <button class="small" on.click={focus.close_profile()}>"Close"</button>
-    </header>
+    <DialogTop on.close={focus.close_profile()}><CatName cat={cat}/></DialogTop>
     <div class="halves">
       <div class="stack">
         <div class="frame">
