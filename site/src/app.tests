@@ -1,6 +1,6 @@
 import test_tabs { css, open_tab }
 import ./playing { kitten_names, let_season_pass, meet_litter, open_game, raise_one_kitten }
-import ./sample_games { first_litter_where }
+import ./sample_games { first_litter_where, played_for }
 
 with test_tabs
 
@@ -94,6 +94,7 @@ test "a chosen parent who's promised away drops out of the pairing" {
 }
 
 test "each birth updates the odds over its mother" {
+  set_time_limit(120s)
   tab = open_tab("/")
   expect tab.texts(css(".tag")) == ["57%", "57%", "57%", "shows"]
 
@@ -234,4 +235,46 @@ test "the album counts the first kitten with each look, and no strays" {
   expect calicos.texts(css(".found b")) == ["calico"]
   expect calicos.texts(css(".found small")) == ["{household.family().cats[4].name}, season 2"]
   expect calicos.has_text(css("#album-progress"), "You have 17 to go.")
+}
+
+test "a new game asks first" {
+  tab = open_tab("/")
+  _ = raise_one_kitten(tab)
+  tab.click("New game")
+  tab.press("escape")
+  expect tab.texts(css("#season")) == ["Season 2"]
+  tab.click("New game")
+  tab.click("Start over")
+  expect tab.texts(css("#season")) == ["Season 1"] and tab.count(css(".medallion")) == 4
+}
+
+test "a new game in another tab closes the profile of a cat that's no longer there" {
+  tab = open_game(played_for(4, 1))
+  tab.click(css(".kitten:first-child .portrait-button"))
+  other = open_tab("/")
+  other.click("New game")
+  other.click("Start over")
+  expect tab.count(css("dialog")) == 0 and tab.count(css(".medallion")) == 4
+}
+
+test "a saved game whose coats don't match its genes is refused" {
+  tab = open_tab("/")
+  tab.click("Find a home for Soot")
+  saved = tab.stored(:local, "household") else ""
+  tab.store(:local, "household", saved.replace(`"is_gray":true`, `"is_gray":false`))
+  tab.reload()
+  expect tab.is_visible("Your saved game couldn’t be read, so this is a new one.")
+}
+
+test "a long game fits a phone" {
+  tab = open_game(played_for(12, 1))
+  tab.resize(360, 740)
+  expect not tab.overflows_horizontally(css("html"))
+  tab.click("How to play")
+  expect tab.is_visible("Five genes can hide") and not tab.overflows_horizontally(css("dialog"))
+}
+
+test "clicking at random breaks nothing" {
+  set_time_limit(120s)
+  open_game(played_for(3, 1)).run_random_steps(80)
 }

@@ -3,14 +3,16 @@ import random { Rng }
 import storage
 import ./evidence { Parents }
 import ./family { Name }
+import ./focus
 import ./genes { Gene }
 import ./household { Household }
 import ./odds { Mark, Reading }
 import ./wishes { Wish }
 
 var first_game = new_household()
-live save = storage.slot("household", @first_game)
+live save = storage.slot("household", @first_game, on.outside_change: focus.close_profile())
 
+pub live is_save_unreadable = @save.is_unreadable
 pub live house = @save.value
 pub live record = @house.family()
 pub live album = @record.album()
@@ -47,6 +49,8 @@ fn play(move: pure fn(edit Household, edit Rng)) {
     move(edit it, edit luck)
   })
 }
+
+pub fn start_over() { @save.set(new_household()) }
 
 pub fn pair(parents: Parents) { play((it, luck) => it.pair(parents, edit luck)) }
 

@@ -14,6 +14,7 @@ h2 em { color: var(--gene) }
 
 #chart-frame { container-type: size }
 #chart-frame :global(.zoomable-frame) { background: radial-gradient(var(--edge) 1px, transparent 1.2px) 0 0 / 18px 18px }
+.welcome { max-width: 36rem; margin: 0 auto 0.3rem; font: italic 1.05rem / 1.35 var(--font-heading); text-align: center }
 .family { width: 100cqw; height: 100cqh; text-anchor: middle }
 
 .threads { opacity: 0.35; transition: opacity 0.2s }

@@ -50,6 +50,12 @@ pub view Chart() {
         <Drawing/>
       </Zoomable>
     </div>
+    if game.house.season == 1 {
+      <p class="welcome">
+        "Any cat may be hiding a coat that only its kittens will show. Each number is the chance of "
+        "that. Choose a pairing, and watch the odds move with every birth."
+      </p>
+    }
   </section>
 }
 
