@@ -13,7 +13,7 @@
   --father: #3a8796;
 }
 
-body, .page { background: #f2e7d3; color: var(--ink) }
+html, .page { background: #f2e7d3; color: var(--ink) }
 
 .gene-gray { --gene: #526a8c }
 .gene-long { --gene: #44794f }
@@ -21,7 +21,7 @@ body, .page { background: #f2e7d3; color: var(--ink) }
 .gene-points { --gene: #85509c }
 .gene-plain { --gene: #574d52 }
 
-.page { max-width: 110rem; margin-inline: auto; padding: 0 1rem 1rem }
+.page { max-width: 110rem; margin-inline: auto; padding: 0 min(1rem, 2vw) 1rem }
 
 .masthead { display: flex; flex-wrap: wrap; align-items: center; gap: 0.3rem 1rem; padding: 0.6rem 0 }
 .masthead h1 { margin: 0; font-size: 1.7rem; font-style: italic }
@@ -73,10 +73,17 @@ main { display: grid; grid-template-columns: minmax(0, 1fr); gap: 0.75rem }
 .chart { height: 26rem }
 .sidebar { display: flex; flex-direction: column; gap: 0.75rem; min-height: 0 }
 
+@media (max-width: 40rem) {
+  .masthead, .masthead nav { justify-content: center }
+  .masthead h1, .masthead nav { width: 100%; text-align: center }
+}
+
 /* On a wide screen, the whole game fits in the window. */
 @media (min-width: 60rem) {
   main { grid-template: minmax(0, 1fr) auto / minmax(0, 1fr) 25rem; height: max(45rem, 100dvh - 4.6rem) }
   .chart { height: auto }
+  .chart.tall { grid-row: 1 / 3 }
+  .chart.tall ~ .shelf { display: none }
   .sidebar { grid-area: 1 / 2 / 3 }
   .nursery { flex: 1; position: relative; overflow-y: auto }
 }

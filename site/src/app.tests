@@ -1,4 +1,4 @@
-import test_tabs { css, open_tab }
+import test_tabs { css, open_tab, wait }
 import ./playing { kitten_names, let_season_pass, meet_litter, open_game, raise_one_kitten }
 import ./sample_games { first_litter_where, played_for }
 
@@ -277,4 +277,22 @@ test "a long game fits a phone" {
 test "clicking at random breaks nothing" {
   set_time_limit(120s)
   open_game(played_for(3, 1)).run_random_steps(80)
+}
+
+test "the chart keeps the newest kittens in view, at either size" {
+  household = played_for(15, each(1, 2))
+  tab = open_game(household)
+  for next_size in ["Larger chart", "Smaller chart"] {
+    wait(1s)
+    frame = tab.bounding_box(css("#chart-frame"))
+    expect household.kittens().size >= 3
+    for id in household.kittens() {
+      disc = tab.bounding_box(css("#medallion-{id} .disc"))
+      expect frame.x < disc.x and disc.x + disc.width < frame.x + frame.width
+      expect frame.y < disc.y and disc.y + disc.height < frame.y + frame.height
+      expect disc.width > 40.0
+    }
+
+    tab.click(next_size)
+  }
 }

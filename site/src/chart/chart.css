@@ -1,8 +1,11 @@
 .chart { display: grid; grid-template: auto minmax(0, 1fr) / minmax(0, 1fr); gap: 0.4rem }
 h2 em { color: var(--gene) }
 
+header h2 { margin-right: auto }
+
 .genes { display: flex; flex-wrap: wrap; gap: 0.25rem }
 .genes button {
+  align-items: center;
   padding: 0.25rem 0.55rem;
   border: 1.5px solid var(--gene);
   border-radius: 1rem;
@@ -41,6 +44,11 @@ h2 em { color: var(--gene) }
 .shows .tag text { font-weight: 400; font-style: italic }
 .certain .tag rect { fill: var(--gene) }
 .certain .tag text { fill: white }
+
+@media (width < 60rem) {
+  .resize { display: none }
+  .genes button { padding-inline: 0.45rem; font-size: 0.74rem }
+}
 
 @keyframes notice { 40% { scale: 1.25 } }
 

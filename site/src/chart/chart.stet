@@ -6,10 +6,11 @@ import ../focus
 import ../game
 import ../genes { Gene }
 import ../portrait/portrait { Face }
-import ./layout { Layout, Place, row_height }
+import ./layout { Layout, Place }
 
-// The chart zooms out to fit the family, but only this far, so that the names can still be read.
-const readable_scale = 0.75
+// The chart zooms out this far to fit the whole family, and further to fit a litter's parents.
+const readable_scale = 0.85
+const smallest_scale = 0.55
 
 // A cat that has left with no kittens is still evidence, but it needs less room.
 live is_small = game.record.ids()
@@ -21,16 +22,21 @@ var pointed_at: Size? = none
 
 pub view Chart() {
   var zoom = Zoom.new()
+  var is_tall = false
 
   task follow_newest_cats {
-    restart on game.record.cats.size
+    restart on game.record.cats.size, @is_tall
 
     _ = await Window.next_frame()
     frame = page.rect("#chart-frame") else return
     @zoom = zoom_to_newest(frame.width, frame.height)
   }
 
-  <section class="chart panel gene-{focus.gene.name}" aria-label="Family chart">
+  <section
+    class="chart panel gene-{focus.gene.name}"
+    class.tall={@is_tall}
+    aria-label="Family chart"
+  >
     <header>
       <h2>"Who carries " <em>{focus.gene.noun}</em> "?"</h2>
       <div class="genes" role="group" aria-label="Gene to follow">
@@ -44,6 +50,9 @@ pub view Chart() {
           </button>
         }
       </div>
+      <button class="ghost small resize" on.click={@is_tall = not @is_tall}>
+        if @is_tall { "Smaller chart" } else { "Larger chart" }
+      </button>
     </header>
     <div id="chart-frame">
       <Zoomable label="The family" zoom={edit @zoom} most={4.0 + @plan.height / 150.0} fills={true}>
@@ -59,14 +68,19 @@ pub view Chart() {
   </section>
 }
 
-// Puts the latest litter at the bottom of a frame of this size, so that its parents show above it.
+// Fits the latest litter and its parents in a frame of this size.
 fn zoom_to_newest(width: F64, height: F64) -> Zoom {
-  newest = @plan.groups.last_where(group => group.parents is not none) else return Zoom.new()
+  litter = @plan.groups.last_where(group => group.parents is not none) else return Zoom.new()
+  area = @plan.area_round(litter.cats + game.record.parents_of(litter.cats[0]))
   fitted = min(width / @plan.width, height / @plan.height)
-  scale = max(fitted, readable_scale)
-  litter = middle_of(newest.cats)
-  x = offset_within(litter.x, width / scale, @plan.width)
-  y = offset_within(litter.y + (row_height - height / scale) / 2.0, height / scale, @plan.height)
+  wanted = min(width / area.width, height / area.height).clamp(smallest_scale, readable_scale)
+  scale = max(fitted, wanted)
+
+  // Where the parents are too far away to fit, it's the kittens that stay in view.
+  kittens = @plan.area_round(litter.cats)
+  (across, down) = (width / scale, height / scale)
+  x = offset_within(if area.width > across + 1.0 { kittens.x } else { area.x }, across, @plan.width)
+  y = offset_within(kittens.y + (kittens.height - down) / 2.0, down, @plan.height)
   Zoom.new(scale: scale / fitted, x: 0.5 + x * fitted / width, y: 0.5 + y * fitted / height)
 }
 
@@ -74,11 +88,6 @@ fn zoom_to_newest(width: F64, height: F64) -> Zoom {
 fn offset_within(wanted: F64, visible: F64, whole: F64) -> F64 {
   margin = min(visible, whole) / 2.0
   wanted.clamp(margin, whole - margin) - whole / 2.0
-}
-
-fn middle_of(cats: [Size]) -> Place {
-  (first, last) = (@plan.places[cats[0]], @plan.places[cats[cats.size - 1]])
-  Place { x: (first.x + last.x) / 2.0, y: first.y }
 }
 
 view Drawing() {
@@ -92,8 +101,8 @@ view Drawing() {
 
 // A thread from each parent meets at a knot, and the litter hangs from that.
 view Threads(parents: Parents, kittens: List<Size>) {
-  middle = middle_of(kittens)
-  knot = Place { ..middle, y: middle.y - 80.0 }
+  middle = @plan.area_round(kittens)
+  knot = Place { x: middle.x, y: middle.y - 80.0 }
   is_lit = match @pointed_at {
     some(id) => parents.has(id) or kittens.has(id)
     none => game.record.cats[kittens[0]].season == game.house.season
@@ -127,7 +136,7 @@ view Medallion(id: Size, place: Place) {
     class.certain={@reading.mark() == :certain}
     transform="translate({place.x} {place.y}) scale({if @is_small[id] { 0.76 } else { 1.0 }})"
     role="button"
-    tabindex="0"
+    tabindex={if game.house.homes[id] is :gone(_) { -1 } else { 0 }}
     aria-label="{@cat.name}, {focus.gene.noun}: {@reading.mark().label()}"
     on.click={focus.open_profile(id)}
     on.keydown.enter.prevent={focus.open_profile(id)}

@@ -3,12 +3,16 @@
 import ../evidence { Parents }
 import ../family { Family }
 
-pub const row_height = 190.0
+const row_height = 190.0
+const medallion_height = 150.0
 const large_width = 96.0
-const small_width = 70.0
+const small_width = 72.0
 const gap_between_groups = 22.0
 
 pub data Place { x: F64, y: F64 }
+
+// x and y are its middle.
+pub data Area { x: F64, y: F64, width: F64, height: F64 }
 
 // A litter, or a stray by itself.
 pub data Group { cats: List<Size>, parents: Parents? }
@@ -35,6 +39,18 @@ pub fn Layout.new(family: Family, is_small: [Bool]) -> Layout {
     groups,
     width: (xs.max() else 0.0) + large_width - left,
     height: F64(row_count) * row_height,
+  }
+}
+
+pub fn Layout.area_round(self, cats: [Size]) -> Area {
+  xs = cats.map(id => @places[id].x).sorted()
+  ys = cats.map(id => @places[id].y).sorted()
+  last = cats.size - 1
+  Area {
+    x: (xs[0] + xs[last]) / 2.0,
+    y: (ys[0] + ys[last]) / 2.0,
+    width: xs[last] - xs[0] + large_width,
+    height: ys[last] - ys[0] + medallion_height,
   }
 }
 

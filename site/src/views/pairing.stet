@@ -91,13 +91,13 @@ view Picker(role: Str, ids: List<Size>, chosen: Size?, mate: Size?, on.pick: Siz
 view Plan(parents: Parents) {
   obstacle = game.house.obstacle_to(parents)
 
-  <Prospects parents={parents}/>
   if obstacle is some(reason) {
     <p class="notice">{words.obstacle(reason, game.house.staying())}</p>
   }
   <button id="pair" class="primary" disabled={obstacle is not none} on.click={game.pair(parents)}>
     "Pair {words.couple(game.record, parents)}"
   </button>
+  <Prospects parents={parents}/>
 }
 
 view Prospects(parents: Parents) {

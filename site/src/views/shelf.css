@@ -44,3 +44,7 @@ li:nth-child(3n) { --cushion: #e5c373 }
   border-radius: 3rem 3rem 0 0;
   background: linear-gradient(#d3e8ef 72%, #bfd6a4 0);
 }
+
+@media (width < 60rem) {
+  ul { grid-auto-flow: row; grid-template-columns: repeat(auto-fill, minmax(6.7rem, 1fr)); row-gap: 1rem }
+}
