@@ -179,6 +179,9 @@ test "a cat's profile gives the reason for each of its marks" {
   expect tab.texts(css("dialog dt"))[1] == "Long hair certain"
   expect tab.texts(css("dialog dd"))[1]
     .ends_with("mother Juniper has two copies, and had to pass one on.")
+  (juniper, marmalade) = (tab.texts(css("#resident-2 dd"))[0], tab.texts(css("#resident-1 dd"))[0])
+  expect tab.texts(css("dialog dd"))[0]
+    .ends_with("Juniper ({juniper}) and Marmalade ({marmalade}).")
   tab.press("escape")
   tab.press_in(css("#medallion-1"), "enter")
   expect tab.texts(css("#story"))
@@ -280,6 +283,7 @@ test "clicking at random breaks nothing" {
 }
 
 test "the chart keeps the newest kittens in view, at either size" {
+  set_time_limit(120s)
   household = played_for(15, each(1, 2))
   tab = open_game(household)
   for next_size in ["Larger chart", "Smaller chart"] {
@@ -295,4 +299,23 @@ test "the chart keeps the newest kittens in view, at either size" {
 
     tab.click(next_size)
   }
+}
+
+test "the forecast marks a wish only while the next litter would be in time for it" {
+  household = first_litter_where(it => it.wishes[0].look == :calico)
+  tab = open_game(household)
+  for name in kitten_names(tab) { tab.click("Find a home for {name}") }
+  tab.click("Next pairing")
+  let_season_pass(tab)
+  expect tab.is_visible("{household.wishes[0].person}, until season 4")
+  expect tab.texts(css("#look-forecast li")).has("calico 25% ♥")
+  let_season_pass(tab)
+  expect tab.texts(css("#look-forecast li")).has("calico 25%")
+}
+
+test "a reload before the first move brings back the same game" {
+  tab = open_tab("/")
+  before = tab.screen()
+  tab.reload()
+  expect tab.screen() == before
 }

@@ -22,6 +22,8 @@ live all_readings = Gene.all.map(gene => @record.readings(gene))
 live record_before_litter = @record.first(@house.kittens().first() else 0)
 live readings_before_litter = Gene.all.map(gene => @record_before_litter.readings(gene))
 
+pub fn readings(gene: Gene) -> List<Reading> { @all_readings[Int(gene)] }
+
 pub fn reading(id: Size, gene: Gene) -> Reading { @all_readings[Int(gene)][id] }
 
 // What the chart said before this season's litter, if the litter has changed that.
@@ -48,6 +50,11 @@ fn play(move: pure fn(edit Household, edit Rng)) {
     var luck = random.new(seed)
     move(edit it, edit luck)
   })
+}
+
+// Without this, a reload before the first move would bring different cats and wishes.
+task save_first_game {
+  if @save.found is none and not @save.is_unreadable { @save.set(@first_game) }
 }
 
 pub fn start_over() { @save.set(new_household()) }

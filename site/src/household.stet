@@ -115,8 +115,8 @@ pub fn Household.rest(edit self, edit luck: Rng) {
 }
 
 fn Household.turn_season(edit self, edit luck: Rng) {
+  waiting = @lasting_wishes()
   @season += 1
-  waiting = @wishes.filter(wish => wish.last_season >= @season and @promised_for(wish) is none)
   @wishes = topped_up(waiting, @season, edit luck)
   @homes = @homes.map(home => if home is :promised(adopter) { Home.gone(adopter) } else { home })
   @litter = none
@@ -150,6 +150,15 @@ fn adopter_for(wish: Wish) -> Adopter { Adopter { person: wish.person, wished_fo
 
 pub fn Household.promised_for(self, wish: Wish) -> Size? {
   @homes.find(Home.promised(adopter_for(wish)))
+}
+
+// Whether a neighbor will still be waiting when the next litter is born.
+pub fn Household.is_wanted_next_season(self, look: Look) -> Bool {
+  @lasting_wishes().any(wish => wish.look == look)
+}
+
+fn Household.lasting_wishes(self) -> List<Wish> {
+  @wishes.filter(wish => wish.last_season > @season and @promised_for(wish) is none)
 }
 
 // Only a cat that was born here can grant a wish.

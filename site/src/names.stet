@@ -6,7 +6,7 @@ const cat_names = """
   Acorn Almond Apricot Aster Bagel Basil Bean Beetle Biscuit Bobbin Bonbon Briar Brioche Button
   Caper Cashew Chai Chestnut Chive Cinder Clove Clover Cobweb Comet Cricket Crouton Crumb Crumpet
   Damson Dill Doodle Dumpling Echo Ember Fable Fennel Fern Fig Finch Flint Fudge Gnocchi Hazel
-  Heron Hobnob Inkwell Iris Ivy Jam Jasper Kipper Kiwi Lark Lentil Lichen Linnet Loaf Lupin Mabel
+  Heron Hobnob Inkwell Iris Ivy Jam Jasper Kipper Kiwi Lark Lentil Lichen Linnet Loaf Lupin Lotus
   Mallow Mango Maple Marble Medlar Minnow Miso Mitten Mochi Moss Moth Muffin Nettle Nimbus Noodle
   Nori Nutmeg Oats Olive Opal Orzo Otter Parsnip Peach Pebble Pepper Pesto Pickle Pip Plum Poppy
   Pretzel Puddle Quill Quince Radish Raisin Rhubarb Rook Rye Saffron Sage Scone Sesame Sorrel

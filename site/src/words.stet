@@ -1,9 +1,9 @@
 // The sentences that explain the game to its player.
-import ./certainty { Finding }
 import ./evidence { Parents }
 import ./family { Family }
 import ./genes { Gene }
 import ./household { Obstacle, cushions, most_litters }
+import ./odds { Reading }
 
 pub fn couple(family: Family, parents: Parents) -> Text {
   "{family.cats[parents.mother].name} and {family.cats[parents.father].name}"
@@ -28,6 +28,8 @@ pub fn story(family: Family, id: Size) -> Text {
   litters = family.litter_count(id)
   career = if litters >= most_litters {
     "Retired after {litters} litters"
+  } else if litters == 0 {
+    "No litters"
   } else {
     "Has had {litters} of at most {most_litters} litters"
   }
@@ -36,9 +38,9 @@ pub fn story(family: Family, id: Size) -> Text {
 }
 
 // Why a cat has the mark that it does.
-pub fn reason(family: Family, id: Size, gene: Gene, finding: Finding) -> Text {
+pub fn reason(family: Family, id: Size, gene: Gene, readings: [Reading]) -> Text {
   their = if family.cats[id].coat.sex == :female { "Her" } else { "His" }
-  match finding {
+  match readings[id].finding {
     :shown => "It takes two copies to show, so every kitten will get one."
     :from_both_parents =>
       "{their} parents both have two copies, so there are two under that orange fur."
@@ -48,18 +50,24 @@ pub fn reason(family: Family, id: Size, gene: Gene, finding: Finding) -> Text {
     }
     :from_kitten(kitten) =>
       "{their} kitten {family.cats[kitten].name} shows it, which takes a copy from each parent."
-    :open => doubts(family, id, gene, their)
+    :open =>
+      "{their} odds start from {source_of_odds(family, id, readings)}.{doubts(family, id, gene)}"
   }
 }
 
-fn doubts(family: Family, id: Size, gene: Gene, their: Str) -> Text {
-  cat = family.cats[id]
-  var text = match cat.parents {
-    some(parents) => "{their} odds start from those of {couple(family, parents)}."
-    none => "{their} odds start from how common it is in strays."
-  }
+fn source_of_odds(family: Family, id: Size, readings: [Reading]) -> Text {
+  parents = family.parents_of(id)
+  if parents.is_empty() { return "how common it is in strays" }
+  parents
+    .map(parent => "{family.cats[parent].name} ({readings[parent].mark().label()})")
+    .join(" and ")
+}
 
-  if cat.coat.sign(gene) == :masked { text.add(" Orange fur would hide even two copies.") }
+fn doubts(family: Family, id: Size, gene: Gene) -> Text {
+  var text = ""
+  if family.cats[id].coat.sign(gene) == :masked {
+    text.add(" Orange fur would hide even two copies.")
+  }
 
   without = family.kittens_of(id).count(kitten => family.cats[kitten].coat.sign(gene) == :not_shown)
   if without > 0 {

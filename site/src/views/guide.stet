@@ -20,7 +20,8 @@ pub view Guide(on.close) {
       "Each season, choose a pair and meet their kittens. You have {cushions} cushions, so keep the "
       "most promising cats and find homes for the rest. Grant the neighbors’ wishes with cats that "
       "were born here to earn hearts, and try to fill the album. Close kin can’t be paired, and a "
-      "cat retires after {most_litters} litters, so take in a stray now and then."
+      "cat retires after {most_litters} litters, so take in a stray now and then. A cat "
+      "that you’ve promised away leaves when the season ends, so until then you can still keep it."
     </p>
     <h3>"Five genes can hide"</h3>
     <p>

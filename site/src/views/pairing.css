@@ -37,6 +37,6 @@ li {
   --face-size: 1.4rem;
 }
 
-.prospects h3 { display: flex; align-items: baseline; justify-content: space-between }
+.prospects h3 { display: flex; flex-wrap: wrap; align-items: baseline; justify-content: space-between }
 h3 small { font-size: 0.7rem; font-weight: 400 }
 .star { color: #c08a12 }

@@ -107,14 +107,17 @@ view Prospects(parents: Parents) {
   <div class="prospects">
     <h3>
       "The odds for each kitten"
-      <small><span class="star">"★"</span>" not in your album yet"</small>
+      <small>
+        <span class="hearts">"♥"</span>
+        " wished for, "
+        <span class="star">"★"</span>
+        " new to the album"
+      </small>
     </h3>
     <p id="orange-rule">
-      "Sons will be "
-      <b>{bases(@coats, :male)}</b>
-      ", from their mother. Daughters will be "
-      <b>{bases(@coats, :female)}</b>
-      ", from both parents."
+      "Sons get " <b>{bases(@coats, :male)}</b> " from their mother. "
+      "Daughters get a color from each parent, which makes " <b>{bases(@coats, :female)}</b> ". "
+      "Then these may show on top:"
     </p>
     <dl id="gene-forecast">
       for gene in Gene.all {
@@ -129,6 +132,7 @@ view Prospects(parents: Parents) {
           <FaceIcon coat={look.example()} seed={Int(look)}/>
           "{look.label} "
           <b>{@coats.label(coat => look.matches(coat))}</b>
+          if game.house.is_wanted_next_season(look) { <span class="hearts">"♥"</span> }
           if not game.album.has(look) { <span class="star">"★"</span> }
         </li>
       }

@@ -34,7 +34,7 @@ pub view Profile(id: Size) {
             reading = game.reading(id, gene)
             <div class="gene-{gene.name}">
               <dt>"{gene.label} " <b>{reading.mark().label()}</b></dt>
-              <dd>{words.reason(game.record, id, gene, reading.finding)}</dd>
+              <dd>{words.reason(game.record, id, gene, game.readings(gene))}</dd>
             </div>
           }
         </dl>

@@ -14,4 +14,4 @@ ul { display: grid; grid-template-columns: repeat(3, 1fr); gap: 0.5rem; margin: 
 .wish:nth-child(2) { rotate: 1.2deg }
 .wish.granted { background: #fbdfe0 }
 .wish div { display: flex; align-items: center; justify-content: space-between }
-small { display: block; font-size: 0.7rem }
+small { display: block; font-size: 0.7rem; text-wrap: balance }
