@@ -97,3 +97,14 @@ pub proof fn certain_marks_are_true(bloodline: Bloodline, gene: Gene, id: Size) 
     bloodline.genomes[id].copies(gene) >= 1
   }
 }
+
+// Two families that look alike give the odds the same evidence, whatever their cats really carry.
+pub proof fn evidence_is_only_what_was_seen(one: Bloodline, other: Bloodline, gene: Gene) {
+  require one.family.cats.size == other.family.cats.size
+  require every id in 0..one.family.cats.size {
+    one.family.cats[id].coat == other.family.cats[id].coat
+      and one.family.cats[id].parents == other.family.cats[id].parents
+  }
+
+  claim one.family.evidence(gene).clues == other.family.evidence(gene).clues
+}
