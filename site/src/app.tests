@@ -1,4 +1,5 @@
 import test_tabs { css, open_tab, wait }
+import ./looks { Look }
 import ./playing { kitten_names, let_season_pass, meet_litter, open_game, raise_one_kitten }
 import ./sample_games { first_litter_where, played_for }
 
@@ -318,4 +319,50 @@ test "a reload before the first move brings back the same game" {
   before = tab.screen()
   tab.reload()
   expect tab.screen() == before
+}
+
+test "each tortoiseshell is drawn with her own patches, on the chart and in her portrait" {
+  household =
+    first_litter_where(it => it.family().cats[4..6].all(cat => cat.coat.base == :tortoiseshell))
+  tab = open_game(household)
+  patches = [4, 5].map(id => tab.attribute(css("#medallion-{id} .patches"), "d"))
+  expect patches[0] != patches[1] and tab.count(css("#medallion-0 .patches")) == 0
+  tab.click("About {household.family().cats[5].name}")
+  expect tab.attribute(css("dialog .portrait > g:last-child .patches"), "d") == patches[1]
+}
+
+test "a portrait has stripes, white and long hair only where the coat does" {
+  tab = open_tab("/")
+  first_cats = [0, 1, 2, 3]
+  expect first_cats.filter(id => tab.count(css("#resident-{id} .stripes")) > 0) == [1, 3]
+  expect first_cats.filter(id => tab.count(css("#resident-{id} .white")) > 0) == [1, 2]
+  expect first_cats.map(id => tab.count(css("#resident-{id} .fur[href*=long]"))) == [0, 0, 3, 0]
+}
+
+test "a bar's length counts two hidden copies as well as one" {
+  style = open_tab("/").attribute(css("#resident-1 .gene-plain"), "style") else ""
+  expect style.contains(" 84% ")
+}
+
+test "only a kitten that's staying has a cushion saved for it" {
+  tab = open_tab("/")
+  _ = raise_one_kitten(tab)
+  expect tab.texts(css(".spare")) == ["Saved for a kitten", "A free cushion"]
+}
+
+test "a full album says how long it took" {
+  set_time_limit(120s)
+  household = played_for(45, 1)
+  kittens = household.family().cats.filter(cat => cat.parents is not none)
+  var seasons = 1
+  while not Look.all.all(
+    look => kittens.any(cat => cat.season <= seasons and look.matches(cat.coat))
+  ) {
+    seasons += 1
+    expect seasons < household.season
+  }
+
+  tab = open_game(household)
+  tab.click("Album: 18 of 18")
+  expect tab.texts(css("#album-progress")) == ["You filled the album in {seasons} seasons!"]
 }

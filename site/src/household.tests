@@ -1,4 +1,5 @@
 import random
+import ./sample_games { first_litter_where }
 
 const soot_and_marmalade = Parents { mother: 0, father: 1 }
 
@@ -88,6 +89,15 @@ test "a neighbor stops waiting after their last season, and another takes their 
 
   expect not household.wishes.has(wish)
   expect household.wishes.map(it => it.look.hearts) == [1, 2, 3]
+}
+
+test "a neighbor who got their kitten stops waiting, and the hearts are kept" {
+  var luck = random.new(1), household = first_litter_where(it => it.can_grant(it.wishes[1], 4))
+  wish = copy household.wishes[1]
+  household.grant(wish, 4)
+  for id in household.kittens() { household.find_home(id, edit luck) }
+  household.rest(edit luck)
+  expect household.season == 3 and not household.wishes.has(wish) and household.hearts() == 2
 }
 
 test "names don't run out" {

@@ -15,7 +15,7 @@ view GeneBar(id: Size, gene: Gene) {
     class="gene-bar gene-{gene.name}"
     class.shows={reading.mark() == :shows}
     class.certain={reading.mark() == :certain}
-    style.background-size="{reading.chance() * 100.0}% 100%"
+    style.background-size="{(reading.chance() * 100.0).round()}% 100%"
   >
     <dt>{gene.label}</dt>
     <dd>{reading.mark().label()}</dd>
