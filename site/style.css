@@ -55,6 +55,9 @@ h2 { margin: 0; font-family: var(--font-heading); font-size: 1.2rem }
 .home-buttons small { font-size: 0.72rem; line-height: 1.1 }
 .home-buttons .grant { height: auto; flex-wrap: wrap; gap: 0 0.3rem; background: #fbdfe0; white-space: normal }
 
+/* A cat that's leaving isn't faded, since that would make a black coat look gray. */
+.leaving { border-radius: var(--radius); background: repeating-linear-gradient(135deg, #efe2c8 0 6px, transparent 0 12px) }
+
 .hearts { color: #c9405b }
 
 .portrait-button { display: block; width: 100%; padding: 0; background: none; cursor: pointer }
@@ -85,5 +88,15 @@ main { display: grid; grid-template-columns: minmax(0, 1fr); gap: 0.75rem }
   .chart.tall { grid-row: 1 / 3 }
   .chart.tall ~ .shelf { display: none }
   .sidebar { grid-area: 1 / 2 / 3 }
-  .nursery { flex: 1; position: relative; overflow-y: auto }
+
+  /* A shadow shows along the bottom for as long as there's more to scroll to. */
+  .nursery {
+    flex: 1;
+    position: relative;
+    overflow-y: auto;
+    background:
+      linear-gradient(transparent, var(--paper) 30%) bottom / 100% 4rem no-repeat local,
+      linear-gradient(transparent, #d3c0a0) bottom / 100% 2.5rem no-repeat,
+      var(--paper);
+  }
 }

@@ -22,7 +22,6 @@ h3 { margin: 0; font-size: 1rem }
   border-top: 1px solid var(--wash);
 }
 .picture { margin: -1.1rem -0.4rem 0; animation: arrive 0.5s ease-out }
-.leaving .picture { opacity: 0.45 }
 
 .revelation {
   grid-column: 1 / -1;

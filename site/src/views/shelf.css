@@ -29,7 +29,6 @@ li p { margin: 0; color: var(--muted-foreground); font-size: 0.76rem; line-heigh
 li:nth-child(3n + 2) { --cushion: #8fb9ad }
 li:nth-child(3n) { --cushion: #e5c373 }
 
-.leaving .cushion, .leaving :global(dl) { opacity: 0.45 }
 .spare .cushion { opacity: 0.5 }
 
 .retired { position: absolute; padding: 0 0.3rem; border-radius: 4px; background: var(--wash); font-size: 0.68rem; rotate: -8deg }
