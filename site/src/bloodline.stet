@@ -98,6 +98,41 @@ pub proof fn certain_marks_are_true(bloodline: Bloodline, gene: Gene, id: Size) 
   }
 }
 
+// A mark reads "shows" exactly when the coat shows the gene.
+pub proof fn shows_marks_match_the_coats(bloodline: Bloodline, gene: Gene, id: Size) {
+  require id < bloodline.family.cats.size
+  claim if bloodline.family.readings(gene) returns readings {
+    (readings[id].mark() == :shows) == bloodline.family.cats[id].coat.shows(gene)
+  }
+}
+
+// What a cat's profile gives as the reason for its mark is true of the real cats.
+pub proof fn reasons_are_true(bloodline: Bloodline, gene: Gene, id: Size) {
+  require id < bloodline.family.cats.size
+
+  spec cats = bloodline.family.cats
+  spec genomes = bloodline.genomes
+  claim if bloodline.family.readings(gene) returns readings {
+    match readings[id].finding {
+      :open => not cats[id].coat.shows(gene)
+      :shown => genomes[id].copies(gene) == 2
+      :from_both_parents => cats[id].coat.base == :orange
+        and genomes[id].copies(gene) == 2
+        and cats[id].parents is some(pair)
+        and genomes[pair.mother].copies(gene) == 2
+        and genomes[pair.father].copies(gene) == 2
+      :from_parent(parent) =>
+        cats[id].parents is some(pair) and pair.has(parent) and genomes[parent].copies(gene) == 2
+      :from_kitten(kitten) => kitten < cats.size
+        and cats[kitten].coat.shows(gene)
+        and cats[kitten].parents is some(pair)
+        and pair.has(id)
+    }
+  }
+
+  certain_marks_are_true(bloodline, gene, id)
+}
+
 // Two families that look alike give the odds the same evidence, whatever their cats really carry.
 pub proof fn evidence_is_only_what_was_seen(one: Bloodline, other: Bloodline, gene: Gene) {
   require one.family.cats.size == other.family.cats.size

@@ -32,8 +32,27 @@ pub fn findings(evidence: Evidence) -> List<Finding> {
     }
   }
 
+  claim every cat in 0..result.size { is_grounded(evidence, result, cat) }
+
   has_two = must_have_two(evidence)
   List.filled_by(has_two.size, cat => finding(evidence, has_two, cat))
+}
+
+// Whether a cat's finding names the right relatives, since its profile gives them as the reason.
+pub spec fn is_grounded(evidence: Evidence, found: [Finding], cat: Size) -> Bool {
+  clues = evidence.clues
+  (found[cat] == :shown) == (clues[cat].sign == :shown) and match found[cat] {
+    :open | :shown => true
+    :from_both_parents => clues[cat].parents is some(pair)
+      and found[pair.mother].least_copies() == 2
+      and found[pair.father].least_copies() == 2
+    :from_parent(parent) =>
+      clues[cat].parents is some(pair) and pair.has(parent) and found[parent].least_copies() == 2
+    :from_kitten(kitten) => kitten < clues.size
+      and clues[kitten].sign == :shown
+      and clues[kitten].parents is some(pair)
+      and pair.has(cat)
+  }
 }
 
 fn must_have_two(evidence: Evidence) -> List<Bool> {

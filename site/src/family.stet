@@ -42,6 +42,11 @@ pub fn Family.evidence(self, gene: Gene) -> Evidence {
 }
 
 pub fn Family.readings(self, gene: Gene) -> List<Reading> {
+  claim result.size == @cats.size
+  claim every id in 0..@cats.size {
+    (result[id].mark() == :shows) == (@cats[id].coat.sign(gene) == :shown)
+  }
+
   odds.readings(@evidence(gene), gene.frequency)
 }
 

@@ -105,6 +105,12 @@ pub fn Genome.coat(self) -> Coat {
 
   claim if result.base == :tortoiseshell { result.sex == :female }
 
+  // It takes two copies to show, and orange fur masks just chocolate and plain.
+  claim every gene: Gene {
+    result.shows(gene)
+      == (@copies(gene) == 2 and not (result.base == :orange and gene is :chocolate | :plain))
+  }
+
   base = @base()
   Coat {
     sex: @sex(),

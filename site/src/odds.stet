@@ -33,6 +33,9 @@ pub fn Chance.label(self) -> Text {
 }
 
 pub fn Mark.label(self) -> Text {
+  claim (result == "shows") == (self == :shows)
+  claim (result == "certain") == (self == :certain)
+
   match self {
     :shows => "shows"
     :certain => "certain"
@@ -55,6 +58,11 @@ pub fn Reading.mark(self) -> Mark {
 pub fn readings(evidence: Evidence, frequency: F64) -> List<Reading> {
   claim result.size == evidence.clues.size
   claim every cat in 0..result.size { result[cat].finding == findings(evidence)[cat] }
+
+  // Only a cat that the deduction leaves open is given odds.
+  claim every cat in 0..result.size {
+    (result[cat].mark() is :maybe(_)) == (result[cat].finding == :open)
+  }
 
   // A gene is marked certain only if the cat has it in every explanation of the evidence.
   claim every copies: List<Copies> {
