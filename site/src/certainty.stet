@@ -55,7 +55,7 @@ pub spec fn is_grounded(evidence: Evidence, found: [Finding], cat: Size) -> Bool
   }
 }
 
-fn must_have_two(evidence: Evidence) -> List<Bool> {
+pub fn must_have_two(evidence: Evidence) -> List<Bool> {
   claim result.size == evidence.clues.size
   claim every cat in 0..result.size {
     result[cat]

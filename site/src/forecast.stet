@@ -1,36 +1,119 @@
 // The chance of each coat in a pair's next kitten, from the family's record alone.
+import ./certainty
 import ./evidence { Clue, Evidence, Parents }
 import ./family { Family }
-import ./genes { Base, Coat, Copies, Gene, Genome, Pigment }
+import ./genes { Base, Coat, Copies, Gene, Genome, Pigment, can_inherit }
 import ./inference { Spread }
 import ./looks { Look }
 import ./odds { Chance }
 
+// It lists just the coats that could be born. That's settled by deduction, so a coat stays listed
+// even if its chance rounds to zero.
 pub data Forecast { chances: Map<Coat, F64> }
 
 data Outcome { genome: Genome, chance: F64 }
 
+// What the family's record says about one gene in the next kitten.
+data Prospect { spread: Spread, must_have_two: Bool }
+
 pub fn Forecast.new(family: Family, parents: Parents) -> Forecast {
-  var outcomes =
-    visible_outcomes(family.cats[parents.mother].coat, family.cats[parents.father].coat)
+  require parents.mother < family.cats.size and parents.father < family.cats.size
+
+  prospects = Gene.all.map(gene => Prospect(family.evidence(gene), parents, gene.frequency))
+  combine(family.cats[parents.mother].coat, family.cats[parents.father].coat, prospects)
+}
+
+fn combine(mother: Coat, father: Coat, prospects: [Prospect]) -> Forecast {
+  require prospects.size == Gene.all.size
+  claim every genome: Genome {
+    if is_outcome(genome, mother, father, prospects, prospects.size) {
+      result.chances.has(genome.coat())
+    }
+  }
+
+  claim every coat, _ in result.chances {
+    any genome: Genome {
+      is_outcome(genome, mother, father, prospects, prospects.size) and genome.coat() == coat
+    }
+  }
+
+  var outcomes = visible_outcomes(mother, father)
 
   // The genes are inherited independently, so their chances multiply.
-  for gene in Gene.all {
-    spread = kitten_spread(family, parents, gene)
-    outcomes = outcomes.flat_map(outcome => [
-      outcome.having(gene, 0, spread[0] + spread[1]),
-      outcome.having(gene, 2, spread[2]),
-    ])
+  for done, gene in Gene.all {
+    invariant every genome: Genome {
+      lists(outcomes, genome) == is_outcome(genome, mother, father, prospects, done)
+    }
+
+    outcomes = branch(outcomes, gene, prospects[done])
+  }
+
+  by_coat(outcomes)
+}
+
+spec fn lists(outcomes: [Outcome], genome: Genome) -> Bool {
+  any outcome in outcomes { outcome.genome == genome }
+}
+
+// The genomes that stand for the possible coats, once the first `done` genes have been allowed for.
+spec fn is_outcome(
+  genome: Genome,
+  mother: Coat,
+  father: Coat,
+  prospects: [Prospect],
+  done: Int,
+) -> Bool {
+  has_visible_genes_of(genome, mother, father) and every gene: Gene {
+    if Int(gene) >= done {
+      genome.copies(gene) == 0
+    } else {
+      genome.copies(gene) == 2
+        or (genome.copies(gene) == 0 and not prospects[Int(gene)].must_have_two)
+    }
+  }
+}
+
+spec fn has_visible_genes_of(genome: Genome, mother: Coat, father: Coat) -> Bool {
+  (mother.base == :tortoiseshell or (genome.mothers_x == :orange) == (mother.base == :orange))
+    and (if genome.fathers_x is some(x) { (x == :orange) == (father.base == :orange) })
+    and can_inherit(genome.white, mother.white, father.white)
+}
+
+// One copy looks the same as none, so none stands for both.
+fn branch(outcomes: [Outcome], gene: Gene, prospect: Prospect) -> List<Outcome> {
+  proved require every outcome in outcomes { outcome.genome.copies(gene) == 0 }
+  claim every genome: Genome {
+    lists(result, genome)
+      == (lists(outcomes, with_copies(genome, gene, 0))
+        and (genome.copies(gene) == 2 or (genome.copies(gene) == 0 and not prospect.must_have_two)))
+  }
+
+  spread = prospect.spread
+  if prospect.must_have_two {
+    return outcomes.map(outcome => outcome.having(gene, 2, spread[2]))
+  }
+
+  outcomes.flat_map(outcome => [
+    outcome.having(gene, 0, spread[0] + spread[1]),
+    outcome.having(gene, 2, spread[2]),
+  ])
+}
+
+fn by_coat(outcomes: [Outcome]) -> Forecast {
+  claim every coat: Coat {
+    result.chances.has(coat) == any outcome in outcomes { outcome.genome.coat() == coat }
   }
 
   var chances = Map<Coat, F64>()
   for outcome in outcomes {
-    if outcome.chance > 0.0 {
-      chances.get_or_insert(outcome.genome.coat(), 0.0) += outcome.chance
-    }
+    chances.get_or_insert(outcome.genome.coat(), 0.0) += outcome.chance
   }
 
   Forecast { chances }
+}
+
+pub fn Forecast.allows(self, is_wanted: fn(Coat) -> Bool) -> Bool {
+  @chances.any((coat, _) => is_wanted(coat))
 }
 
 pub fn Forecast.chance(self, is_wanted: fn(Coat) -> Bool) -> F64 {
@@ -43,34 +126,53 @@ pub fn Forecast.chance(self, is_wanted: fn(Coat) -> Bool) -> F64 {
 }
 
 pub fn Forecast.label(self, is_wanted: fn(Coat) -> Bool) -> Text {
-  wanted = @chances.count((coat, _) => is_wanted(coat))
-  if wanted == 0 { return "none" }
-  if wanted == @chances.size { "all" } else { Chance(@chance(is_wanted)).label() }
+  claim (result == "none") == every coat, _ in @chances { not is_wanted(coat) }
+  claim if @chances.size > 0 {
+    (result == "all") == every coat, _ in @chances { is_wanted(coat) }
+  }
+
+  if not @allows(is_wanted) { return "none" }
+  if @allows(coat => not is_wanted(coat)) { Chance(@chance(is_wanted)).label() } else { "all" }
 }
 
 // The likeliest comes first.
 pub fn Forecast.possible_looks(self) -> List<Look> {
+  claim every look: Look {
+    result.has(look) == any coat, _ in @chances { look.matches(coat) }
+  }
+
   chances = Look.all.map(look => @chance(coat => look.matches(coat)))
-  Look.all.filter(look => chances[Int(look)] > 0.0).sorted_by(look => -chances[Int(look)])
+  Look.all
+    .filter(look => @allows(coat => look.matches(coat)))
+    .sorted_by(look => -chances[Int(look)])
 }
 
 // An unborn kitten is one more cat in the family, whose coat says nothing yet. Working it out this
 // way allows for parents whose odds depend on each other, as they do after a litter together.
-fn kitten_spread(family: Family, parents: Parents, gene: Gene) -> Spread {
-  require parents.mother < family.cats.size and parents.father < family.cats.size
+fn Prospect.new(evidence: Evidence, parents: Parents, frequency: F64) -> Prospect {
+  require parents.mother < evidence.clues.size and parents.father < evidence.clues.size
 
-  clues = family.evidence(gene).clues + [Clue { sign: :masked, parents }]
-  inference.spreads(Evidence(clues), gene.frequency)[family.cats.size]
+  with_kitten = Evidence(evidence.clues + [Clue { sign: :masked, parents }])
+  has_two = certainty.must_have_two(evidence)
+  Prospect {
+    spread: inference.spreads(with_kitten, frequency)[evidence.clues.size],
+    must_have_two: has_two[parents.mother] and has_two[parents.father],
+  }
 }
 
 // Orange and white never hide, so the parents' coats say just what they have to pass on.
 fn visible_outcomes(mother: Coat, father: Coat) -> List<Outcome> {
+  claim every genome: Genome {
+    lists(result, genome) == is_outcome(genome, mother, father, [], 0)
+  }
+
   from_father: [Pigment?; 2] = [pigments(father.base)[0], none]
   whites = inference.from_parents(mother.white, father.white)
   var outcomes = List<Outcome>()
   for mothers_x in pigments(mother.base) {
     for fathers_x in from_father {
       for white in 0..=2 {
+        if not can_inherit(white, mother.white, father.white) { continue }
         genome = Genome { mothers_x, fathers_x, white }
         outcomes.push(Outcome { genome, chance: whites[white] / 4.0 })
       }
@@ -87,7 +189,10 @@ table pigments(base: Base) -> [Pigment; 2] {
 }
 
 fn Outcome.having(self, gene: Gene, copies: Copies, chance: F64) -> Outcome {
-  var genome = @genome
+  Outcome { genome: with_copies(@genome, gene, copies), chance: @chance * chance }
+}
+
+fn with_copies(take genome: Genome, gene: Gene, copies: Copies) -> Genome {
   match gene {
     :gray => genome.gray = copies
     :long => genome.long = copies
@@ -96,5 +201,5 @@ fn Outcome.having(self, gene: Gene, copies: Copies, chance: F64) -> Outcome {
     :plain => genome.plain = copies
   }
 
-  Outcome { genome, chance: @chance * chance }
+  genome
 }

@@ -47,6 +47,15 @@ test "an orange mother's sons are all orange, and two copies of white reach ever
   expect forecast.label(coat => coat.white == 1) == "all"
 }
 
+test "odds that are too long for a float still aren't called none or all" {
+  // Each black kitten halves the odds that their mother carries gray, until they round to zero.
+  gray_father = Coat { ..black_father, is_gray: true }
+  forecast = forecast_after(black_mother, gray_father, List.filled(1100, black_father))
+  expect forecast.label(coat => coat.is_gray and coat.is_pointed) == "<1%"
+  expect forecast.label(coat => not (coat.is_gray and coat.is_pointed)) == ">99%"
+  expect forecast.possible_looks().has(:lilac)
+}
+
 // Cats 0 to 3 are strays, 4 and 5 are littermates, 6 and 7 are cousins, and 8 is their kitten.
 const pedigree: List<(Sex, Parents?)> = [
   (:female, none),
@@ -69,7 +78,8 @@ test "cousins' kittens get two copies as often as Wright's formula says" {
     family.add(Cat { name: "Cat", coat: Coat { sex, base: :orange }, parents })
   }
 
-  expect (kitten_spread(family, cousins, :chocolate)[2] - (0.09 + 0.21 / 16.0)).abs() < 0.000000001
+  spread = Prospect(family.evidence(:chocolate), cousins, 0.3).spread
+  expect (spread[2] - (0.09 + 0.21 / 16.0)).abs() < 0.000000001
 }
 
 // That pedigree, with coats that real genes gave it.

@@ -25,6 +25,8 @@ pub fn Chance.new(probability: F64) -> Chance {
 const rounding_slack = 0.000000001
 
 pub fn Chance.label(self) -> Text {
+  claim result.ends_with("%")
+
   match self {
     :under_one => "<1%"
     :about(percent) => "{percent}%"

@@ -141,7 +141,6 @@ view Prospects(parents: Parents) {
 }
 
 fn bases(coats: Forecast, sex: Sex) -> Text {
-  possible =
-    Base.all.filter(base => coats.chance(coat => coat.sex == sex and coat.base == base) > 0.0)
+  possible = Base.all.filter(base => coats.allows(coat => coat.sex == sex and coat.base == base))
   possible.map(base => base.name).join(" or ")
 }
