@@ -3,6 +3,7 @@ import json { Json }
 import random { Rng }
 import ./evidence { Parents, allows }
 import ./family { Cat, Family, Name }
+import ./forecast { Forecast, lists_every_kitten }
 import ./genes { Coat, Gene, Genome, Sex, follows_orange_rule }
 
 // A cat with no known parents, who hasn't joined the family yet.
@@ -131,6 +132,27 @@ pub proof fn reasons_are_true(bloodline: Bloodline, gene: Gene, id: Size) {
   }
 
   certain_marks_are_true(bloodline, gene, id)
+}
+
+// Every kitten that a pair can really have is in their forecast, so "none" and "all" never lie.
+pub proof fn kittens_are_always_forecast(bloodline: Bloodline, pair: Parents, kitten: Genome) {
+  require pair.mother < bloodline.family.cats.size and pair.father < bloodline.family.cats.size
+  require is_kitten_of(kitten, bloodline.genomes[pair.mother], bloodline.genomes[pair.father])
+  claim if Forecast(bloodline.family, pair) returns forecast { forecast.chances.has(kitten.coat()) }
+
+  prove every gene: Gene {
+    allows(bloodline.family.evidence(gene), bloodline.genomes.map(genome => genome.copies(gene)))
+  } by {
+    certain_marks_are_true(bloodline, gene, pair.mother)
+  }
+
+  lists_every_kitten(
+    bloodline.family,
+    pair,
+    bloodline.genomes[pair.mother],
+    bloodline.genomes[pair.father],
+    kitten,
+  )
 }
 
 // Two families that look alike give the odds the same evidence, whatever their cats really carry.

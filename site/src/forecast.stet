@@ -1,8 +1,8 @@
 // The chance of each coat in a pair's next kitten, from the family's record alone.
 import ./certainty
-import ./evidence { Clue, Evidence, Parents }
+import ./evidence { Clue, Evidence, Parents, allows }
 import ./family { Family }
-import ./genes { Base, Coat, Copies, Gene, Genome, Pigment, can_inherit }
+import ./genes { Base, Coat, Copies, Gene, Genome, Pigment, can_inherit, follows_orange_rule }
 import ./inference { Spread }
 import ./looks { Look }
 import ./odds { Chance }
@@ -18,6 +18,16 @@ data Prospect { spread: Spread, must_have_two: Bool }
 
 pub fn Forecast.new(family: Family, parents: Parents) -> Forecast {
   require parents.mother < family.cats.size and parents.father < family.cats.size
+
+  // It never promises a coat that breaks the rule for orange, or for white.
+  spec mother = family.cats[parents.mother].coat
+  spec father = family.cats[parents.father].coat
+  claim every coat, _ in result.chances { can_inherit(coat.white, mother.white, father.white) }
+  claim if father.base != :tortoiseshell {
+    every coat, _ in result.chances {
+      follows_orange_rule(coat.sex, mother.base, father.base, coat.base)
+    }
+  }
 
   prospects = Gene.all.map(gene => Prospect(family.evidence(gene), parents, gene.frequency))
   combine(family.cats[parents.mother].coat, family.cats[parents.father].coat, prospects)
@@ -153,11 +163,15 @@ fn Prospect.new(evidence: Evidence, parents: Parents, frequency: F64) -> Prospec
   require parents.mother < evidence.clues.size and parents.father < evidence.clues.size
 
   with_kitten = Evidence(evidence.clues + [Clue { sign: :masked, parents }])
-  has_two = certainty.must_have_two(evidence)
   Prospect {
     spread: inference.spreads(with_kitten, frequency)[evidence.clues.size],
-    must_have_two: has_two[parents.mother] and has_two[parents.father],
+    must_have_two: both_have_two(evidence, parents),
   }
+}
+
+fn both_have_two(evidence: Evidence, parents: Parents) -> Bool {
+  has_two = certainty.must_have_two(evidence)
+  has_two[parents.mother] and has_two[parents.father]
 }
 
 // Orange and white never hide, so the parents' coats say just what they have to pass on.
@@ -202,4 +216,65 @@ fn with_copies(take genome: Genome, gene: Gene, copies: Copies) -> Genome {
   }
 
   genome
+}
+
+// No kitten is left out, whatever its parents carry within what the record says of them.
+pub proof fn lists_every_kitten(
+  family: Family,
+  parents: Parents,
+  mother: Genome,
+  father: Genome,
+  kitten: Genome,
+) {
+  require parents.mother < family.cats.size and parents.father < family.cats.size
+  require mother.coat() == family.cats[parents.mother].coat
+  require father.coat() == family.cats[parents.father].coat and father.sex() == :male
+  require kitten.could_be_born_to(mother, father)
+  require every gene: Gene {
+    if both_have_two(family.evidence(gene), parents) { kitten.copies(gene) == 2 }
+  }
+
+  claim if Forecast(family, parents) returns forecast { forecast.chances.has(kitten.coat()) }
+
+  prove stand_in(kitten).coat() == kitten.coat()
+}
+
+// The same kitten without its single copies.
+spec fn stand_in(kitten: Genome) -> Genome {
+  Genome {
+    ..kitten,
+    gray: kitten.gray / 2 * 2,
+    long: kitten.long / 2 * 2,
+    chocolate: kitten.chocolate / 2 * 2,
+    points: kitten.points / 2 * 2,
+    plain: kitten.plain / 2 * 2,
+  }
+}
+
+// Nor is a coat listed that the record rules out. For each gene, there's an explanation of the
+// evidence in which these parents could have such a kitten.
+pub proof fn lists_only_possible_coats(
+  family: Family,
+  parents: Parents,
+  gene: Gene,
+  truth: [Copies],
+  coat: Coat,
+) {
+  require parents.mother < family.cats.size and parents.father < family.cats.size
+  require allows(family.evidence(gene), truth)
+
+  spec copies = all_carriers(certainty.must_have_two(family.evidence(gene)))
+  claim allows(family.evidence(gene), copies)
+  claim if Forecast(family, parents) returns forecast {
+    if forecast.chances.has(coat) {
+      any own in 1..=2 {
+        coat.sign(gene).allows(own)
+          and can_inherit(own, copies[parents.mother], copies[parents.father])
+      }
+    }
+  }
+}
+
+spec fn all_carriers(has_two: [Bool]) -> [Copies] {
+  has_two.map(two => if two { 2 } else { 1 })
 }
