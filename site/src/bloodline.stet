@@ -157,11 +157,32 @@ pub proof fn kittens_are_always_forecast(bloodline: Bloodline, pair: Parents, ki
 
 // Two families that look alike give the odds the same evidence, whatever their cats really carry.
 pub proof fn evidence_is_only_what_was_seen(one: Bloodline, other: Bloodline, gene: Gene) {
-  require one.family.cats.size == other.family.cats.size
-  require every id in 0..one.family.cats.size {
-    one.family.cats[id].coat == other.family.cats[id].coat
-      and one.family.cats[id].parents == other.family.cats[id].parents
+  require look_alike(one.family, other.family)
+  claim one.family.evidence(gene).clues == other.family.evidence(gene).clues
+}
+
+// So they get the very same marks and odds.
+pub proof fn readings_are_only_what_was_seen(one: Bloodline, other: Bloodline, gene: Gene) {
+  require look_alike(one.family, other.family)
+  claim identical(one.family.readings(gene), other.family.readings(gene))
+}
+
+// And the very same forecast for any pair.
+pub proof fn forecasts_are_only_what_was_seen(one: Bloodline, other: Bloodline, pair: Parents) {
+  require look_alike(one.family, other.family)
+  require pair.mother < one.family.cats.size and pair.father < one.family.cats.size
+  claim if Forecast(one.family, pair) returns first {
+    if Forecast(other.family, pair) returns second { identical(first, second) }
   }
 
-  claim one.family.evidence(gene).clues == other.family.evidence(gene).clues
+  prove every gene: Gene {
+    identical(one.family.evidence(gene), other.family.evidence(gene))
+  }
+}
+
+// Their cats may differ in all else: genes, names, seasons and the seeds of their markings.
+pub spec fn look_alike(one: Family, other: Family) -> Bool {
+  one.cats.size == other.cats.size and every id in 0..one.cats.size {
+    one.cats[id].coat == other.cats[id].coat and one.cats[id].parents == other.cats[id].parents
+  }
 }

@@ -1,4 +1,7 @@
 import random
+import test_tabs { css }
+import ./certainty
+import ./playing { open_saved }
 import ./sample_games { played_for }
 
 test "cats that look alike get the same odds, whatever they really carry" {
@@ -31,4 +34,58 @@ test "over many games, cats really carry a gene as often as their odds say" {
   }
 
   for band, count in counts { expect (surprises[band] / count).abs() < 0.02 }
+}
+
+// The same family, in which each cat has one copy of every gene unless it must have two.
+fn with_all_carriers(bloodline: Bloodline) -> Bloodline {
+  copies = Gene.all.map(
+    gene => certainty.must_have_two(bloodline.family.evidence(gene))
+      .map(has_two => if has_two { 2 } else { 1 })
+  )
+  genomes = bloodline.family.ids().map(id => Genome {
+    ..bloodline.genomes[id],
+    gray: copies[Int(Gene.gray)][id],
+    long: copies[Int(Gene.long)][id],
+    chocolate: copies[Int(Gene.chocolate)][id],
+    points: copies[Int(Gene.points)][id],
+    plain: copies[Int(Gene.plain)][id],
+  })
+
+  Bloodline { family: bloodline.family, genomes }
+}
+
+// The litter, the forecast, the chart for each gene and each cat's profile.
+fn all_that_shows(saved: Str, cats: [Size]) -> List<Text> {
+  tab = open_saved(saved)
+  var shown: List<Text> = [tab.screen()]
+  tab.click("Next pairing")
+  expect tab.count(css("#gene-forecast")) == 1
+  for gene in Gene.all {
+    tab.click(gene.label)
+    shown.push(tab.screen())
+    for id in cats {
+      shown.push(
+        tab.attribute(css("#medallion-{id} .ring"), "stroke-dasharray") else panic("no ring")
+      )
+    }
+  }
+
+  for id in cats {
+    tab.press_in(css("#medallion-{id}"), "enter")
+    shown.push(tab.texts(css("dialog"))[0])
+    tab.press("escape")
+  }
+
+  tab.close()
+  shown
+}
+
+test "the page shows the same, whatever the cats really carry" with test_tabs {
+  set_time_limit(120s)
+  household = played_for(3, 1)
+  (real, other) = (household.bloodline, with_all_carriers(household.bloodline))
+  saved = json.encode(household)
+  changed = saved.replace(json.encode(real), json.encode(other))
+  expect changed != saved
+  expect all_that_shows(changed, real.family.ids()) == all_that_shows(saved, real.family.ids())
 }

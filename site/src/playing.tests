@@ -3,10 +3,13 @@ import json
 import test_tabs { BrowserTab, css, open_tab, wait }
 import ./household { Household }
 
-pub fn open_game(household: Household) -> BrowserTab {
+pub fn open_game(household: Household) -> BrowserTab { open_saved(json.encode(household)) }
+
+pub fn open_saved(saved: Str) -> BrowserTab {
   tab = open_tab("/")
-  tab.store(:local, "household", json.encode(household))
+  tab.store(:local, "household", saved)
   tab.reload()
+  expect not tab.is_visible("Your saved game couldn’t be read, so this is a new one.")
   tab
 }
 
