@@ -58,6 +58,8 @@ pub fn Family.parents_of(self, id: Size) -> List<Size> {
 }
 
 pub fn Family.kittens_of(self, id: Size) -> List<Size> {
+  claim every kitten: Size { result.has(kitten) == is_parent(self, id, kitten) }
+
   @ids().filter(kitten => @cats[kitten].parents is some(pair) and pair.has(id))
 }
 
@@ -77,12 +79,23 @@ pub fn Family.album(self) -> Map<Look, Size> {
 }
 
 // There's at most one litter in a season.
-pub fn Family.litter_count(self, id: Size) -> Int {
-  Set.of(@kittens_of(id).map(kitten => @cats[kitten].season)).size
+pub fn Family.litter_count(self, id: Size) -> Int { @litter_seasons(id).size }
+
+pub fn Family.litter_seasons(self, id: Size) -> Set<Int> {
+  claim every season: Int {
+    result.has(season) == any kitten in 0..@cats.size {
+      is_parent(self, id, kitten) and @cats[kitten].season == season
+    }
+  }
+
+  Set.of(@kittens_of(id).map(kitten => @cats[kitten].season))
 }
 
 // Cousins aren't close kin, but anyone nearer is, and so is every direct ancestor.
 pub fn Family.are_close_kin(self, a: Size, b: Size) -> Bool {
+  require a < @cats.size and b < @cats.size
+  claim result == are_too_close(self, a, b)
+
   @is_elder_kin(a, b) or @is_elder_kin(b, a)
 }
 
@@ -97,11 +110,53 @@ fn Family.share_a_parent(self, a: Size, b: Size) -> Bool {
 }
 
 fn Family.is_ancestor(self, elder: Size, id: Size) -> Bool {
+  require id < @cats.size
+  claim result == descends_from(self, id, elder)
+
   var line = Set.of(@parents_of(id))
   for between in reverse elder..id {
+    invariant descends_from(self, id, elder)
+      == (line.has(elder)
+        or any cat in elder..between { line.has(cat) and descends_from(self, cat, elder) })
+
     if not line.has(between) { continue }
     for parent in @parents_of(between) { _ = line.add(parent) }
   }
 
   line.has(elder)
+}
+
+// What follows says who is related to whom, for the claims. It shares no code with the above.
+
+pub spec fn is_parent(family: Family, parent: Int, id: Int) -> Bool {
+  family.cats.get(id)?.parents is some(pair) and (pair.mother == parent or pair.father == parent)
+}
+
+pub spec fn descends_from(family: Family, id: Int, elder: Int) -> Bool {
+  claim if result { elder < id }
+  decreases max(id, 0)
+
+  pair = family.cats.get(id)?.parents else return false
+  is_parent(family, elder, id)
+    or descends_from(family, pair.mother, elder)
+    or descends_from(family, pair.father, elder)
+}
+
+// Half siblings count.
+pub spec fn are_siblings(family: Family, a: Int, b: Int) -> Bool {
+  family.cats.get(a)?.parents is some(pair)
+    and (is_parent(family, pair.mother, b) or is_parent(family, pair.father, b))
+}
+
+pub spec fn is_aunt_or_uncle(family: Family, elder: Int, id: Int) -> Bool {
+  family.cats.get(id)?.parents is some(pair)
+    and (are_siblings(family, elder, pair.mother) or are_siblings(family, elder, pair.father))
+}
+
+pub spec fn are_too_close(family: Family, a: Int, b: Int) -> Bool {
+  descends_from(family, a, b)
+    or descends_from(family, b, a)
+    or are_siblings(family, a, b)
+    or is_aunt_or_uncle(family, a, b)
+    or is_aunt_or_uncle(family, b, a)
 }

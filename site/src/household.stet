@@ -3,7 +3,7 @@ import json { Json }
 import random { Rng }
 import ./bloodline { Bloodline, Stray }
 import ./evidence { Parents }
-import ./family { Family, Name }
+import ./family { Family, Name, are_too_close }
 import ./genes { Coat, Sex }
 import ./looks { Look }
 import ./names
@@ -82,10 +82,38 @@ pub fn Household.unfinished(self) -> Obstacle? {
 }
 
 pub fn Household.obstacle_to(self, parents: Parents) -> Obstacle? {
+  claim (result is none) == may_pair(self, parents)
+
   if @unfinished() is some(obstacle) { return obstacle }
   are_ready = @can_be_parent(parents.mother) and @can_be_parent(parents.father)
   if not are_ready or not is_couple(@family(), parents) { return :unavailable }
   if @family().are_close_kin(parents.mother, parents.father) { :close_kin } else { none }
+}
+
+// The rules for a pairing, for the claims. The numbers are written out, so that the claims check
+// the constants too.
+pub spec fn may_pair(household: Household, parents: Parents) -> Bool {
+  may_end_season(household)
+    and may_breed(household, parents.mother, :female)
+    and may_breed(household, parents.father, :male)
+    and not are_too_close(household.family(), parents.mother, parents.father)
+}
+
+pub spec fn may_end_season(household: Household) -> Bool {
+  all_are_met(household) and household.homes.count(home => home == :here) <= 6
+}
+
+pub spec fn all_are_met(household: Household) -> Bool {
+  if household.litter is some(litter) { litter.unmet == 0 }
+}
+
+// The cat is staying, wasn't born this season, and hasn't had four litters.
+pub spec fn may_breed(household: Household, id: Size, sex: Sex) -> Bool {
+  cat = household.family().cats.get(id) else return false
+  cat.coat.sex == sex
+    and household.homes[id] == :here
+    and (cat.parents is none or cat.season != household.season)
+    and household.family().litter_seasons(id).size < 4
 }
 
 // Starts the next season with a litter from this pair. Like each move below, it does nothing if the
@@ -104,6 +132,9 @@ pub fn Household.pair(edit self, parents: Parents, edit luck: Rng) {
       and (old @homes)[parents.mother] == :here
       and (old @homes)[parents.father] == :here
   }
+
+  // Nor is one ever born to close kin, a kitten or a retired cat, and no other pair is refused.
+  claim (@season != old @season) == may_pair(old self, parents)
 
   if @obstacle_to(parents) is not none { return }
   @turn_season(edit luck)
