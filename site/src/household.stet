@@ -1,7 +1,7 @@
 // The rules of the game: who may pair, how a litter arrives, and who goes where.
 import json { Json }
 import random { Rng }
-import ./bloodline { Bloodline, Stray }
+import ./bloodline { Bloodline, Stray, look_alike }
 import ./evidence { Parents }
 import ./family { Family, Name, are_too_close }
 import ./genes { Coat, Sex }
@@ -135,6 +135,7 @@ pub fn Household.pair(edit self, parents: Parents, edit luck: Rng) {
 
   // Nor is one ever born to close kin, a kitten or a retired cat, and no other pair is refused.
   claim (@season != old @season) == may_pair(old self, parents)
+  claim if @season != old @season { is_next_season(old self, self) }
 
   if @obstacle_to(parents) is not none { return }
   @turn_season(edit luck)
@@ -142,7 +143,23 @@ pub fn Household.pair(edit self, parents: Parents, edit luck: Rng) {
 }
 
 pub fn Household.rest(edit self, edit luck: Rng) {
+  claim if may_end_season(old self) {
+    is_next_season(old self, self) and @litter is none
+  } else {
+    identical(self, old self)
+  }
+
   if @unfinished() is none { @turn_season(edit luck) }
+}
+
+// Just the promised cats have left, all are still on the chart, and there's a stray at the door.
+pub spec fn is_next_season(before: Household, after: Household) -> Bool {
+  after.season == before.season + 1
+    and identical(after.bloodline, before.bloodline)
+    and after.visitor is not none
+    and every id, home in before.homes {
+      after.homes[id] == if home is :promised(adopter) { Home.gone(adopter) } else { home }
+    }
 }
 
 fn Household.turn_season(edit self, edit luck: Rng) {
@@ -156,6 +173,16 @@ fn Household.turn_season(edit self, edit luck: Rng) {
 }
 
 pub fn Household.meet_kitten(edit self, edit luck: Rng) {
+  claim if all_are_met(old self) {
+    identical(self, old self)
+  } else {
+    @homes == old @homes + [Home.here]
+      and @family().cats[..old @homes.size] == (old @bloodline).family.cats
+      and @family().cats[old @homes.size].parents == (old @litter)?.parents
+      and @family().cats[old @homes.size].season == @season
+      and @unmet() == old @unmet() - 1
+  }
+
   litter = @litter else return
   if litter.unmet == 0 { return }
   name = @unused_name(edit luck)
@@ -167,6 +194,16 @@ pub fn Household.meet_kitten(edit self, edit luck: Rng) {
 pub fn Household.has_room(self) -> Bool { @unmet() == 0 and @staying() < cushions }
 
 pub fn Household.take_in_visitor(edit self) {
+  // A stray comes in just when the kittens have all been met and a cushion is free.
+  spec is_welcome = all_are_met(old self) and (old @homes).count(home => home == :here) < 6
+  claim if is_welcome and (old @visitor) is some(stray) {
+    @family().cats == (old @bloodline).family.cats + [stray.cat]
+      and @homes == old @homes + [Home.here]
+      and @visitor is none
+  } else {
+    identical(self, old self)
+  }
+
   if not @has_room() { return }
   stray = @visitor.take() else return
   @welcome(stray)
@@ -203,21 +240,60 @@ pub fn Household.can_grant(self, wish: Wish, id: Size) -> Bool {
 }
 
 pub fn Household.grant(edit self, wish: Wish, id: Size) {
+  spec promise = Home.promised(Adopter { person: wish.person, wished_for: wish.look })
+  spec is_open = (old @wishes).has(wish) and not (old @homes).has(promise)
+  spec suits = (old @homes).get(id) == Home.here
+    and (old @bloodline).family.cats[id].parents is not none
+    and wish.look.matches((old @bloodline).family.cats[id].coat)
+  claim if is_open and suits {
+    only_moves(old self, self, id, promise)
+  } else {
+    identical(self, old self)
+  }
+
   if @can_grant(wish, id) { @homes[id] = :promised(adopter_for(wish)) }
+}
+
+// One cat has this new home, and nothing else has changed.
+pub spec fn only_moves(before: Household, after: Household, id: Size, home: Home) -> Bool {
+  id < before.homes.size
+    and after.homes == before.homes.with_item_at(id, home)
+    and identical(after.bloodline, before.bloodline)
+    and after.season == before.season
+    and after.litter == before.litter
+    and after.visitor == before.visitor
+    and after.wishes == before.wishes
 }
 
 // There's always a kind neighbor, so no cat is ever left without a home.
 pub fn Household.find_home(edit self, id: Size, edit luck: Rng) {
+  claim if (old @homes).get(id) == Home.here {
+    @homes[id] is :promised(adopter)
+      and adopter.wished_for is none
+      and only_moves(old self, self, id, @homes[id])
+  } else {
+    identical(self, old self)
+  }
+
   if @homes.get(id) != Home.here { return }
   people = names.neighbors.filter(name => @wishes.all(wish => wish.person != name))
   @homes[id] = :promised(Adopter { person: people[luck.below(people.size)] })
 }
 
 pub fn Household.keep(edit self, id: Size) {
+  claim if (old @homes).get(id) is some(:promised(_)) {
+    only_moves(old self, self, id, :here)
+  } else {
+    identical(self, old self)
+  }
+
   if @homes.get(id) is some(:promised(_)) { @homes[id] = :here }
 }
 
 pub fn Household.rename(edit self, id: Size, name: Name) {
+  // A new name can't move the odds.
+  claim look_alike(@family(), (old @bloodline).family) and @homes == old @homes
+
   if id < @homes.size { @bloodline.rename(id, name) }
 }
 

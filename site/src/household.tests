@@ -104,3 +104,15 @@ test "names don't run out" {
   var luck = random.new(1), taken = Set<Text>()
   for _ in 0..300 { expect taken.add(names.unused_name(taken, edit luck)) }
 }
+
+test "a stray waits until the kittens are met, even if there's a cushion" {
+  var luck = random.new(1), household = Household(edit luck)
+  household.pair(soot_and_marmalade, edit luck)
+  household.take_in_visitor()
+  expect household.staying() == 4 and household.visitor is not none
+
+  while household.unmet() > 0 { household.meet_kitten(edit luck) }
+  for id in household.kittens() { household.find_home(id, edit luck) }
+  household.take_in_visitor()
+  expect household.staying() == 5 and household.visitor is none
+}
