@@ -2,7 +2,7 @@
 import json { Json }
 import ./evidence { Clue, Evidence, Parents, come_before }
 import ./genes { Coat, Gene }
-import ./looks { Look }
+import ./looks { Look, has_look }
 import ./odds { Reading }
 
 pub const longest_name = 12
@@ -69,14 +69,29 @@ pub fn Family.born_in(self, season: Int) -> List<Size> {
 
 // The first kitten that was born with each look.
 pub fn Family.album(self) -> Map<Look, Size> {
+  claim every look: Look {
+    match result.get(look) {
+      some(id) => id < @cats.size
+        and fills(@cats[id], look)
+        and every cat in @cats[..id] { not fills(cat, look) }
+      none => every cat in @cats { not fills(cat, look) }
+    }
+  }
+
   var album = Map<Look, Size>()
-  for look in Look.all {
+  for done, look in Look.all {
+    invariant every other: Look {
+      album.has(other) == (Int(other) < done and any cat in @cats { fills(cat, other) })
+    }
+
     album[look] =
       @cats.find_where(cat => cat.parents is not none and look.matches(cat.coat)) else continue
   }
 
   album
 }
+
+spec fn fills(cat: Cat, look: Look) -> Bool { cat.parents is not none and has_look(cat.coat, look) }
 
 // There's at most one litter in a season.
 pub fn Family.litter_count(self, id: Size) -> Int { @litter_seasons(id).size }

@@ -26,6 +26,8 @@ pub table Look  | label: Str           | hearts: Int | recipe: Str {
 pub Look is Json
 
 pub fn Look.matches(self, coat: Coat) -> Bool {
+  claim result == has_look(coat, self)
+
   (color, is_patched) = (shade(coat), coat.base == :tortoiseshell)
   if coat.is_pointed {
     return match self {
@@ -59,6 +61,33 @@ pub fn Look.matches(self, coat: Coat) -> Bool {
     :lion => color == :ginger and coat.is_long
     :cloud => color == :gray and coat.is_long
     else => false
+  }
+}
+
+// What each look asks for, gene by gene. It shares no code with `matches`, which it checks.
+pub spec fn has_look(coat: Coat, look: Look) -> Bool {
+  (black, orange, patched) =
+    (coat.base == :black, coat.base == :orange, coat.base == :tortoiseshell)
+  (gray, chocolate) = (coat.is_gray, coat.is_chocolate)
+  needs_points = look is :dark_point | :flame_point | :patched_point | :himalayan
+  coat.is_pointed == needs_points and match look {
+    :tabby => black and not gray and not chocolate and not coat.is_plain
+    :black => black and not gray and not chocolate and coat.is_plain and coat.white == 0
+    :tuxedo => black and not gray and not chocolate and coat.is_plain and coat.white > 0
+    :gray => black and gray and not chocolate
+    :cloud => black and gray and not chocolate and coat.is_long
+    :chocolate => black and chocolate and not gray
+    :lilac => black and chocolate and gray
+    :dark_point => black
+    :ginger | :flame_point => orange and not gray
+    :lion => orange and not gray and coat.is_long
+    :cream => orange and gray
+    :tortoiseshell => patched and coat.white == 0
+    :calico => patched and coat.white > 0
+    :long_calico => patched and coat.white > 0 and coat.is_long
+    :pastel => patched and gray
+    :patched_point => patched
+    :himalayan => coat.is_long
   }
 }
 
@@ -111,7 +140,8 @@ table dark_shade(is_gray: Bool, is_chocolate: Bool) -> Shade {
   true  | true  => :lilac
 }
 
-// Says all that a coat shows, as in "long-haired gray tabby with white socks".
+// Says what a coat shows, as in "long-haired gray tabby with white socks". Only her portrait says
+// how much white a calico has.
 pub fn describe(coat: Coat) -> Text {
   var words = List<Text>()
   if coat.is_long { words.push("long-haired") }

@@ -1,3 +1,5 @@
+import ./sample_coats { every_coat }
+
 test "each look's picture has that look, and only the others that it should" {
   for look in Look.all {
     wider: List<Look> = match look {
@@ -24,3 +26,39 @@ expect describe(Coat { ..Look.lilac.example(), is_plain: false, is_pointed: true
   == "lilac tabby point"
 
 expect describe(Coat { sex: :female, base: :tortoiseshell }) == "striped tortoiseshell"
+
+test "a long-haired cream or lilac isn't a long-haired gray" {
+  for look in [Look.cream, :lilac] {
+    coat = Coat { ..look.example(), is_long: true }
+    expect Look.all.filter(other => other.matches(coat)) == [look]
+  }
+}
+
+fn coat_described(text: Str, sex: genes.Sex) -> Coat {
+  base: genes.Base = if text.contains("tortoiseshell") or text.contains("calico") {
+    :tortoiseshell
+  } else if text.contains("ginger") or text.contains("cream") {
+    :orange
+  } else {
+    :black
+  }
+
+  has_some_white = text.contains("white socks") or text.contains("calico")
+  Coat {
+    sex,
+    base,
+    white: if text.contains("and white") { 2 } else if has_some_white { 1 } else { 0 },
+    is_gray: text.contains("gray") or text.contains("lilac") or text.contains("cream"),
+    is_long: text.contains("long-haired"),
+    is_chocolate: text.contains("chocolate") or text.contains("lilac"),
+    is_pointed: text.contains("point"),
+    is_plain: base != :orange and not text.contains("tabby") and not text.contains("striped"),
+  }
+}
+
+test "a coat can be read back from its words, apart from how much white a calico has" {
+  for coat in every_coat() {
+    white = if coat.base == :tortoiseshell { min(coat.white, 1) } else { coat.white }
+    expect coat_described(describe(coat), coat.sex) == Coat { ..coat, white }
+  }
+}
