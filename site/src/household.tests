@@ -1,5 +1,5 @@
 import random
-import ./sample_games { first_litter_where }
+import ./sample_games { first_litter_where, played_for }
 
 const soot_and_marmalade = Parents { mother: 0, father: 1 }
 
@@ -115,4 +115,70 @@ test "a stray waits until the kittens are met, even if there's a cushion" {
   for id in household.kittens() { household.find_home(id, edit luck) }
   household.take_in_visitor()
   expect household.staying() == 5 and household.visitor is none
+}
+
+test "neighbors wait three, five and seven seasons, by how rare their wish is" (seed: u8) {
+  var luck = random.new(seed)
+  expect topped_up([], 10, edit luck).map(wish => wish.last_season) == [13, 15, 17]
+}
+
+test "litters come in all three sizes" {
+  family = played_for(40, 1).family()
+  sizes = family.cats.map(cat => family.born_in(cat.season).size).filter(size => size > 0)
+  expect Set.of(sizes) == Set.of([3, 4, 5])
+}
+
+// Any move on any cat, whether or not the page would offer it.
+fn try_a_move(edit household: Household, edit luck: Rng) {
+  at_home = household.family().ids().filter(id => household.homes[id] is not :gone(_))
+  anyone = luck.below(household.homes.size + 2)
+  id = if luck.chance(0.8) { luck.choice(at_home) else anyone } else { anyone }
+  mate = luck.choice(at_home) else anyone
+  match luck.below(24) {
+    0 => household.rest(edit luck)
+    1 => household.keep(id)
+    2 => household.rename(id, "Tib")
+    3..=4 => household.take_in_visitor()
+    5..=6 => if household.staying() > 4 { household.find_home(id, edit luck) }
+    7..=10 => household.grant(copy household.wishes[luck.below(3)], id)
+    11..=15 => household.meet_kitten(edit luck)
+    else => if id != mate {
+      household.pair(Parents { mother: id, father: mate }, edit luck)
+    }
+  }
+}
+
+fn is_promised_for(home: Home, wish: Wish) -> Bool {
+  home is :promised(adopter) and adopter.person == wish.person
+}
+
+test "whatever the player tries, wishes and hearts add up, and the game can be saved" (seed: u16) {
+  set_time_limit(120s)
+
+  var luck = random.new(seed), household = Household(edit luck), banked = 0
+  for _ in 0..400 {
+    before = copy household
+    try_a_move(edit household, edit luck)
+    is_new_season = household.season != before.season
+    for wish in before.wishes {
+      was_granted = before.homes.any(home => is_promised_for(home, wish))
+      is_over = is_new_season and (was_granted or wish.last_season == before.season)
+      expect household.wishes.has(wish) == not is_over
+      if is_over and was_granted { banked += wish.look.hearts }
+    }
+
+    expect household.wishes.map(wish => wish.look.hearts) == [1, 2, 3]
+    expect Set.of(household.wishes.map(wish => wish.person)).size == 3
+    var promised = 0
+    for wish in household.wishes {
+      cats = household.homes.count(home => is_promised_for(home, wish))
+      expect cats <= 1
+      promised += cats * wish.look.hearts
+    }
+
+    expect household.hearts() == banked + promised
+  }
+
+  expect household.family().ids().all(id => household.family().litter_count(id) <= 4)
+  expect json.decode<Household>(json.encode(household)) == household
 }

@@ -1,3 +1,5 @@
+import ../sample_games { played_for }
+
 const tortoiseshell = Coat { sex: :female, base: :tortoiseshell }
 
 test "patches grow differently on every tortoiseshell" {
@@ -12,4 +14,10 @@ test "a tortoiseshell always has the same patches, and no other cat has any" (
 ) {
   expect Patches(coat, seed) == Patches(coat, seed)
   expect Patches(coat, seed).head.is_empty() == (coat.base != :tortoiseshell)
+}
+
+test "no two tortoiseshells in a long game have the same face" {
+  cats = played_for(100, 1).family().cats.filter(cat => cat.coat.base == :tortoiseshell)
+  expect cats.size > 50
+  expect Set.of(cats.map(cat => Patches(cat.coat, cat.markings).head)).size == cats.size
 }
