@@ -1,4 +1,7 @@
 import test_tabs { css, open_tab, wait }
+import ./evidence { Parents }
+import ./forecast { Forecast }
+import ./genes { Gene }
 import ./looks { Look }
 import ./playing { kitten_names, let_season_pass, meet_litter, open_game, raise_one_kitten }
 import ./sample_games { first_litter_where, played_for }
@@ -365,4 +368,88 @@ test "a full album says how long it took" {
   tab = open_game(household)
   tab.click("Album: 18 of 18")
   expect tab.texts(css("#album-progress")) == ["You filled the album in {seasons} seasons!"]
+}
+
+test "in a long game, each cat has its own mark for each gene, after the one that it replaced" {
+  set_time_limit(120s)
+  household = played_for(7, 1)
+  (family, tab) = (household.family(), open_game(household))
+  for gene in Gene.all {
+    tab.click(gene.label)
+    marks = family.readings(gene).map(reading => reading.mark().label())
+    earlier = family.first(household.kittens()[0]).readings(gene).map(it => it.mark().label())
+    expect tab.texts(css(".tag")) == family.ids().map(id => {
+      if earlier.get(id) is some(was) and was != marks[id] {
+        "{was} › {marks[id]}"
+      } else {
+        marks[id]
+      }
+    })
+
+    // The solid and the hollow styles say "certain" and "shows" too.
+    for word in ["certain", "shows"] {
+      expect tab.texts(css(".medallion.{word} .now")) == marks.filter(mark => mark == word)
+      expect tab.texts(css(".gene-bar.{word} dd")) == tab.texts(css(".gene-bar dd", text: word))
+    }
+
+    expect tab.texts(css(".kitten .gene-{gene.name} dd")).reversed() == marks[earlier.size..]
+    residents = family.ids()[..earlier.size].filter(id => household.homes[id] is not :gone(_))
+    expect tab.texts(css(".resident .gene-{gene.name} dd")) == residents.map(id => marks[id])
+  }
+}
+
+test "the forecast promises an orange mother only orange sons" {
+  household = first_litter_where(
+    it => it.visitor is some(stray)
+      and stray.cat.coat.sex == :female
+      and stray.cat.coat.base == :orange
+  )
+  tab = open_game(household)
+  name = tab.texts(css("#door .cat-name"))[0]
+  for kitten in kitten_names(tab) { tab.click("Find a home for {kitten}") }
+  tab.click("Take in {name}")
+  tab.click("Next pairing")
+  tab.click("Mother: {name}")
+  tab.click("Father: Bramble")
+  expect tab.texts(css("#orange-rule b")) == ["orange", "tortoiseshell"]
+  tab.click("Father: Marmalade")
+  expect tab.texts(css("#orange-rule b")) == ["orange", "orange"]
+  expect tab.texts(css("#gene-forecast .gene-chocolate dd")) == ["none"]
+}
+
+test "the forecast allows for the newest litter, and lists the likeliest look first" {
+  household = first_litter_where(it => it.litter?.parents == Parents { mother: 2, father: 3 })
+  forecast = Forecast(household.family(), Parents { mother: 2, father: 3 })
+  tab = open_game(household)
+  tab.click("Next pairing")
+  tab.click("Mother: Juniper")
+  tab.click("Father: Bramble")
+  expect tab.texts(css("#gene-forecast dd"))
+    == Gene.all.map(gene => forecast.label(coat => coat.shows(gene)))
+
+  listed = forecast.possible_looks()
+  expect tab.texts(css("#look-forecast b"))
+    == listed.map(look => forecast.label(coat => look.matches(coat)))
+  chances = listed.map(look => forecast.chance(coat => look.matches(coat)))
+  expect chances == chances.sorted().reversed()
+}
+
+test "a stray can't be taken in while kittens are unmet" {
+  tab = open_tab("/")
+  tab.click(css("#pair"))
+  expect tab.texts(css("#cushions")) == ["4 cats staying, 6 cushions"]
+  expect tab.is_visible("Meet the litter first") and tab.is_disabled(css("#door button"))
+}
+
+test "two tabs that take turns at a litter meet each kitten once" {
+  tabs = [open_tab("/"), open_tab("/")]
+  tabs[0].click(css("#pair"))
+  size = tabs[1].count(css(".sleeper"))
+  expect size >= 3
+  for turn in 0..size { tabs[turn % 2].click(css("#meet")) }
+  for tab in tabs {
+    expect tab.count(css("#meet")) == 0 and tab.count(css(".kitten")) == size
+  }
+
+  expect tabs[0].texts(css(".medallion")) == tabs[1].texts(css(".medallion"))
 }

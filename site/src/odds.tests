@@ -98,3 +98,19 @@ test "the odds and marks agree with trying every explanation" (seed: u16) {
     expect (reading.mark() is :maybe(_)) == (totals[cat][0] > 0.0)
   }
 }
+
+test "a birth moves the odds over grandparents and an aunt, but not over a stranger" {
+  // Cats 0 and 1 are the parents of 2 and 3, cat 4 shows the gene, and 5 is no relation.
+  stray = Clue { sign: :not_shown }
+  daughter = Clue { ..stray, parents: Parents { mother: 0, father: 1 } }
+  var clues: List<Clue> = [stray, stray, daughter, daughter, Clue { sign: :shown }, stray]
+
+  // Neither, one or both of the first two carry it, as 9 to 24 to 9.
+  expect readings(Evidence(clues), 0.4).map(reading => reading.mark().label())
+    == ["50%", "50%", "43%", "43%", "shows", "57%"]
+
+  // Once a daughter is known to, that's 0 to 12 to 6.
+  clues.push(Clue { sign: :shown, parents: Parents { mother: 2, father: 4 } })
+  expect readings(Evidence(clues), 0.4).map(reading => reading.mark().label())
+    == ["67%", "67%", "certain", "56%", "shows", "57%", "shows"]
+}
