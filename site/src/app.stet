@@ -1,11 +1,16 @@
+import widgets/dialog
 import ./chart/chart { Chart }
 import ./focus
+import ./game
 import ./portrait/shapes { Shapes }
 import ./views/masthead { Masthead }
 import ./views/nursery { Nursery }
 import ./views/profile { Profile }
 import ./views/shelf { Shelf }
 import ./views/wish_list { WishList }
+
+// Starting over can't be undone.
+claim before game.start_over() { dialog.confirm returned true }
 
 view Page() {
   <div class="page light">
