@@ -126,7 +126,14 @@ pub fn Genome.coat(self) -> Coat {
 
 // Mendel's rule. A parent with two copies must pass one on, and a parent with none can't.
 pub fn can_inherit(kitten: Copies, mother: Copies, father: Copies) -> Bool {
+  // Most other claims rest on this rule, so it's checked against what each parent can give.
+  claim result == any egg in 0..=1 { can_give(mother, egg) and can_give(father, kitten - egg) }
+
   mother / 2 + father / 2 <= kitten <= min(mother, 1) + min(father, 1)
+}
+
+spec fn can_give(parent: Copies, given: Int) -> Bool {
+  (given == 0 and parent < 2) or (given == 1 and parent > 0)
 }
 
 pub fn Genome.could_be_born_to(self, mother: Genome, father: Genome) -> Bool {

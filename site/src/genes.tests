@@ -28,6 +28,14 @@ test "a quarter of two carriers' kittens show each gene, whatever else they show
   expect is_about(coats.count(coat => coat.is_gray and coat.is_long), 6.25)
 }
 
+test "white comes from both parents, and each copy shows" {
+  mother = Genome { mothers_x: :black, fathers_x: :black, white: 1 }
+  coats = kittens(mother, Genome { mothers_x: :black, white: 1 })
+  for white, percent in [25.0, 50.0, 25.0] {
+    expect is_about(coats.count(coat => coat.white == white), percent)
+  }
+}
+
 test "strays have each gene as often as the odds assume" {
   var luck = random.new(2), strays = List<Genome>()
   for _ in 0..4000 { strays.push(stray(:female, edit luck)) }
