@@ -126,10 +126,13 @@ pub fn Genome.coat(self) -> Coat {
 
 // Mendel's rule. A parent with two copies must pass one on, and a parent with none can't.
 pub fn can_inherit(kitten: Copies, mother: Copies, father: Copies) -> Bool {
-  // Most other claims rest on this rule, so it's checked against what each parent can give.
-  claim result == any egg in 0..=1 { can_give(mother, egg) and can_give(father, kitten - egg) }
-
   mother / 2 + father / 2 <= kitten <= min(mother, 1) + min(father, 1)
+}
+
+// Most other claims rest on that rule, so it's checked against what each parent can give.
+pub proof fn one_copy_comes_from_each_parent(kitten: Copies, mother: Copies, father: Copies) {
+  claim can_inherit(kitten, mother, father)
+    == any egg in 0..=1 { can_give(mother, egg) and can_give(father, kitten - egg) }
 }
 
 spec fn can_give(parent: Copies, given: Int) -> Bool {
