@@ -291,6 +291,8 @@ pub fn Household.keep(edit self, id: Size) {
 }
 
 pub fn Household.rename(edit self, id: Size, name: Name) {
+  claim if id < @homes.size { @family().cats[id].name == name }
+
   // A new name can't move the odds.
   claim look_alike(@family(), (old @bloodline).family) and @homes == old @homes
 
