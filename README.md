@@ -19,20 +19,39 @@ The first four cats always have the same coats, but their hidden genes are drawn
 ## The rules, and how they're kept
 
 **The odds use only the coats and parentage that you've seen.** The real genes are private to `bloodline.stet`, and the odds and the forecast are worked out from a record that has no place for them.
-- Proved: two families with the same coats and parents give the odds the same evidence, whatever their cats really carry.
-- Only tested: that the percentages are right. They're compared with hand-worked cases, with trying every explanation of small inbred families, and with the real genes in a thousand games. The forecast is compared with hand-worked cases.
+- Proved: two families with the same coats and parents get the very same marks, odds and forecasts, whatever their cats really carry.
+- Only tested: that the page gives nothing else away. Two saved games that differ only in their hidden genes show the same words and numbers. The saved game itself holds the real genes, for anyone who looks in the browser's storage.
+- Only tested: that the percentages are right, on the chart and in the forecast. Both are compared with hand-worked cases, with trying every explanation of small inbred families, and with what really happens in hundreds of games.
 
 **A hidden gene is marked certain only when the evidence requires it.** Certainty comes from deduction, and never from rounding. The longest odds read "<1%" or ">99%".
 - Proved: a cat that's marked certain has the gene in every explanation of the evidence, and really does have it.
-- Proved: the deduction misses nothing. Any cat that it leaves open could have no copy.
+- Proved: the deduction misses nothing. Any cat that's given odds could have no copy.
+- Proved: a mark reads "shows" exactly when the coat shows the gene.
+- Proved: the reason for a certain mark is true, and points to the right parent or kitten. Putting it into a sentence is only tested.
+
+**The forecast's "none" and "all" are certainties too,** and also come from deduction.
+- Proved: every kitten that a pair can have is in their forecast.
+- Proved: each coat in a forecast keeps the rules for orange and white, and for each hidden gene, some explanation of the evidence allows it.
+- Proved: it says "none" just when none of its coats fits, and "all" just when they all do. It lists a look just when one of them has it.
 
 **Sons get their orange or black from their mother, and daughters get one from each parent.**
-- Proved for every kitten in every family, both in its genes and in its coat. Its other genes are proved to be ones that its parents could have passed on.
+- Proved for every kitten in every family, both in its genes and in its coat, and for every coat in a forecast. A kitten's other genes are proved to be ones that its parents could have passed on.
 - Only tested: that each possibility comes up as often as it should.
 
-**Patches grow differently on every tortoiseshell.** Each cat's grow from a random 48-bit seed. That they differ, and stay the same for each cat, is only tested.
+**Patches grow differently on every tortoiseshell.** Each cat's grow from a random 48-bit seed, so a repeat is very unlikely but not impossible. That they differ, and stay the same for each cat, is only tested.
 
-**The household's own rules.** It's proved that a pairing is refused while there are too many cats, while kittens are unmet, or if either parent has been promised away. The rules for close kin, growing up, retiring, wishes, hearts and the album are only tested. So is all that the page draws, including that each mark appears over the right cat.
+**The household's own rules.**
+- Proved: a pairing is allowed exactly when the litter has been met, at most six cats are staying, and the pair are a female and a male who are staying, weren't born this season, haven't had four litters and aren't close kin. It brings three to five kittens, and each is recorded with those parents.
+- Proved: a stray can be taken in exactly when the litter has been met and a cushion is free.
+- Proved: when a season ends, just the promised cats leave, and they stay on the chart. Until then a promise can be taken back.
+- Proved: which coats have each look, and that the album holds the first kitten born with each.
+- Proved: a wish is granted exactly when it's still open, and the cat is staying, was born here and has the look.
+- Proved, as far as Stet's experimental model of a page goes: a game is started over only after a yes.
+- Only tested: how wishes come and go, the sum of hearts, and the choice of names.
+
+**All that the page draws is only tested,** since the proofs stop at the values that it's given. So is handing it those values, and which move each button makes. The tests draw all 336 coats, and read back each portrait's colors, stripes, patches, points, white and length. They read the SVG and not its pixels, so they'd miss most mistakes in a style sheet or a shape. They also read back every mark in a long game, and the forecast.
+
+**Checked at run time:** a saved game is refused if its coats don't match its genes, or if a kitten's genes couldn't have come from its parents.
 
 The proofs say nothing about a call that panics or never ends.
 
@@ -42,6 +61,7 @@ The proofs say nothing about a call that panics or never ends.
 - Ancestors, siblings, half siblings, aunts and uncles are close kin, and can't be paired. Cousins can. A cat retires after four litters.
 - A promised cat leaves when the season ends, and until then you can keep it after all. It stays on the chart as evidence.
 - Only cats that were born in the house grant wishes or fill the album. One kitten may have several looks, so the forecast's looks needn't add up to 100%.
+- A look goes by the color that shows, so a long-haired cream or lilac isn't a long-haired gray. A cat with points has only the looks that are named for points.
 - A saved game that can't be read gives way to a new one, and the page says so.
 
 ## The code
