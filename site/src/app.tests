@@ -267,8 +267,8 @@ test "a new game in another tab closes the profile of a cat that's no longer the
 test "a saved game whose coats don't match its genes is refused" {
   tab = open_tab("/")
   tab.click("Find a home for Soot")
-  saved = tab.stored(:local, "household") else ""
-  tab.store(:local, "household", saved.replace(`"is_gray":true`, `"is_gray":false`))
+  saved = tab.stored(:unsent, "household") else ""
+  tab.store(:unsent, "household", saved.replace(`"is_gray":true`, `"is_gray":false`))
   tab.reload()
   expect tab.is_visible("Your saved game couldn’t be read, so this is a new one.")
 }

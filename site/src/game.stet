@@ -10,9 +10,17 @@ import ./odds { Mark, Reading }
 import ./wishes { Wish }
 
 var first_game = new_household()
-live save = storage.slot("household", @first_game, on.outside_change: focus.close_profile())
 
-pub live is_save_unreadable = @save.is_unreadable
+// In any other area, a browser that's killed can lose a minute of moves.
+live save =
+  storage.slot("household", @first_game, area: :unsent, on.outside_change: focus.close_profile())
+
+// Where earlier versions of the page kept the game. It's only ever read.
+live old_save = storage.slot("household", @first_game)
+
+pub live is_save_unreadable =
+  @save.is_unreadable or (@save.found is none and @old_save.is_unreadable)
+
 pub live house = @save.value
 pub live record = @house.family()
 pub live album = @record.album()
@@ -52,9 +60,10 @@ fn play(move: pure fn(edit Household, edit Rng)) {
   })
 }
 
-// Without this, a reload before the first move would bring different cats and wishes.
+// Brings over an old save, if there is one. A new game is saved at once too, or a reload before the
+// first move would bring different cats and wishes.
 task save_first_game {
-  if @save.found is none and not @save.is_unreadable { @save.set(@first_game) }
+  if @save.found is none and not @is_save_unreadable { @save.set(@old_save.value) }
 }
 
 pub fn start_over() { @save.set(new_household()) }

@@ -1,6 +1,7 @@
-import test_tabs { BrowserTab, css, open_tab }
+import json
+import test_tabs { BrowserTab, css, open_blank_tab, open_tab }
 import ./playing { kitten_names, let_season_pass, open_game, raise_one_kitten }
-import ./sample_games { first_litter_where }
+import ./sample_games { first_litter_where, played_for }
 
 with test_tabs
 
@@ -57,4 +58,41 @@ test "every kind of move outlasts a crash" {
     tab.click("New game")
     tab.click("Start over")
   })
+}
+
+fn open_old_save(saved: Str) -> BrowserTab {
+  tab = open_blank_tab()
+  tab.store(:local, "household", saved)
+  tab.visit("/")
+  tab
+}
+
+test "a game that an earlier version saved is brought over once, and left where it was" {
+  saved = json.encode(played_for(3, 1))
+  tab = open_old_save(saved)
+  expect tab.stored(:unsent, "household") == saved
+  name = kitten_names(tab)[0]
+  tab.click("Find a home for {name}")
+  tab.reload()
+  expect tab.is_visible("Keep {name}") and tab.stored(:local, "household") == saved
+}
+
+test "an earlier version's game that can't be read is reported until the first move" {
+  notice = "Your saved game couldn’t be read, so this is a new one."
+  tab = open_old_save("torn")
+  expect tab.is_visible(notice)
+  tab.click(css("#pair"))
+  expect not tab.is_visible(notice) and tab.stored(:local, "household") == "torn"
+}
+
+test "kittens that are met while storage is full are saved once there's room" {
+  tab = open_tab("/")
+  tab.click(css("#pair"))
+  tab.set_storage_full(true)
+  for _ in 0..2 { tab.click(css("#meet")) }
+  met = kitten_names(tab)
+  tab.set_storage_full(false)
+  tab.click(css("#meet"))
+  tab.reload()
+  expect kitten_names(tab)[..2] == met
 }

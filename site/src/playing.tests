@@ -7,7 +7,7 @@ pub fn open_game(household: Household) -> BrowserTab { open_saved(json.encode(ho
 
 pub fn open_saved(saved: Str) -> BrowserTab {
   tab = open_tab("/")
-  tab.store(:local, "household", saved)
+  tab.store(:unsent, "household", saved)
   tab.reload()
   expect not tab.is_visible("Your saved game couldn’t be read, so this is a new one.")
   tab
