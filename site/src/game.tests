@@ -96,3 +96,11 @@ test "kittens that are met while storage is full are saved once there's room" {
   tab.reload()
   expect kitten_names(tab)[..2] == met
 }
+
+test "a name that's being typed outlasts a move in another tab" {
+  tab = open_tab("/")
+  tab.click("About Soot")
+  tab.type("Name", "Smut")
+  open_tab("/").click("Find a home for Bramble")
+  expect tab.count(css("dialog")) == 1 and tab.value("Name") == "Smut"
+}
