@@ -104,3 +104,20 @@ test "a name that's being typed outlasts a move in another tab" {
   open_tab("/").click("Find a home for Bramble")
   expect tab.count(css("dialog")) == 1 and tab.value("Name") == "Smut"
 }
+
+test "whatever another tab saves, a profile stays open just while its cat is in the game" {
+  set_time_limit(120s)
+  (id, seed) = (each(0, 5), each(1, 2))
+  tab = open_game(played_for(2, 1))
+  tab.press_in(css("#medallion-{id}"), "enter")
+  tab.type("Name", "Smut")
+
+  // The same seed gives the same game, at another stage.
+  other = played_for(each(1, 4), seed)
+  tab.store(:unsent, "household", json.encode(other))
+  if seed == 1 and id < other.homes.size {
+    expect tab.count(css("dialog")) == 1 and tab.value("Name") == "Smut"
+  } else {
+    expect tab.count(css("dialog")) == 0
+  }
+}
