@@ -3,7 +3,6 @@ import random { Rng }
 import storage
 import ./evidence { Parents }
 import ./family { Name }
-import ./focus
 import ./genes { Gene }
 import ./household { Household }
 import ./odds { Mark, Reading }
@@ -12,8 +11,7 @@ import ./wishes { Wish }
 var first_game = new_household()
 
 // In any other area, a browser that's killed can lose a minute of moves.
-live save =
-  storage.slot("household", @first_game, area: :unsent, on.outside_change: focus.close_profile())
+live save = storage.slot("household", @first_game, area: :unsent)
 
 // Where earlier versions of the page kept the game. It's only ever read.
 live old_save = storage.slot("household", @first_game)

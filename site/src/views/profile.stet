@@ -10,8 +10,7 @@ import ../words
 import ./cat_parts { CatName, DialogTop, HomeButtons }
 
 pub view Profile(id: Size) {
-  // Another tab may have started a new game, in which there's no such cat.
-  cat = game.record.cats.get(id) else return
+  cat = game.record.cats[id]
 
   <dialog.Dialog class="profile" aria-label="About {cat.name}" on.close={focus.close_profile()}>
     <DialogTop on.close={focus.close_profile()}><CatName cat={cat}/></DialogTop>
