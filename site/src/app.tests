@@ -453,3 +453,16 @@ test "two tabs that take turns at a litter meet each kitten once" {
 
   expect tabs[0].texts(css(".medallion")) == tabs[1].texts(css(".medallion"))
 }
+
+test "a name that can't be seen is refused, and any kind of space is trimmed from one that can" {
+  tab = open_tab("/")
+  tab.click("About Soot")
+  for blank in ["\u{a0}", "\u{3000}", "\u{200b}"] {
+    tab.type("Name", blank)
+    expect tab.is_disabled("Rename")
+  }
+
+  tab.type("Name", "\u{3000}たま\u{3000}")
+  tab.click("Rename")
+  expect tab.attribute(css("dialog"), "aria-label") == "About たま"
+}
