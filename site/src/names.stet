@@ -1,5 +1,6 @@
 // Names for cats and for neighbors.
 import random { Rng }
+import unicode
 import ./family { Name }
 
 const cat_names = """
@@ -29,4 +30,15 @@ pub fn unused_name(taken: Set<Text>, edit luck: Rng) -> Name {
     if luck.choice(free) is some(name) { return name }
     round += 1
   }
+}
+
+// The name that a player means by what they've typed. Name itself asks for less, since a game
+// that's already saved has to stay readable.
+pub fn typed_name(typed: Str) -> Name? {
+  // No cat is given a name with nothing in it to see.
+  claim if result is some(name) {
+    any c in name.chars { not c.is_space() and not unicode.is_default_ignorable(c) }
+  }
+
+  Name.of(typed.trim())
 }

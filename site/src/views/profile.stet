@@ -1,10 +1,11 @@
 // One cat's large portrait, with the reason for each of its odds.
 import widgets/dialog
-import ../family { Name, longest_name }
+import ../family { longest_name }
 import ../focus
 import ../game
 import ../genes { Gene }
 import ../looks
+import ../names
 import ../portrait/portrait { Portrait }
 import ../words
 import ./cat_parts { CatName, DialogTop, HomeButtons }
@@ -45,7 +46,7 @@ pub view Profile(id: Size) {
 
 view Renaming(id: Size, name: Text) {
   var draft: Text = name
-  live new_name = Name.of(@draft.trim())
+  live new_name = names.typed_name(@draft)
 
   <form on.submit={game.rename(id, @new_name else return)}>
     <input aria-label="Name" maxlength={longest_name} value={edit @draft}/>

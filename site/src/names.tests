@@ -1,0 +1,15 @@
+test "a name in any script is kept as it's typed, without the spaces round it" {
+  name = each(
+    "X",
+    "Mr. Whiskers",
+    "Éclair",
+    "たま",
+    "مشمش",
+    "\u{2764}\u{fe0f}",
+    "\u{1f408}\u{200d}\u{2b1b}",
+  )
+  space = each("", " ", "\u{a0}", "\u{2003}", "\u{3000}")
+  expect typed_name("{space}{name}{space}") is some(kept) and kept == name
+}
+
+expect typed_name("Mrs. Whiskers") is none
