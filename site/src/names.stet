@@ -40,5 +40,7 @@ pub fn typed_name(typed: Str) -> Name? {
     any c in name.chars { not c.is_space() and not unicode.is_default_ignorable(c) }
   }
 
-  Name.of(typed.trim())
+  name = try Name.of(unicode.trim(typed))
+  can_be_seen = name.chars.any(c => not c.is_space() and not unicode.is_default_ignorable(c))
+  if can_be_seen { name } else { none }
 }

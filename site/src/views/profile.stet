@@ -1,6 +1,6 @@
 // One cat's large portrait, with the reason for each of its odds.
 import widgets/dialog
-import ../family { longest_name }
+import ../family { Name, longest_name }
 import ../focus
 import ../game
 import ../genes { Gene }
@@ -44,12 +44,12 @@ pub view Profile(id: Size) {
   </dialog.Dialog>
 }
 
-view Renaming(id: Size, name: Text) {
+view Renaming(id: Size, name: Name) {
   var draft: Text = name
   live new_name = names.typed_name(@draft)
 
   <form on.submit={game.rename(id, @new_name else return)}>
     <input aria-label="Name" maxlength={longest_name} value={edit @draft}/>
-    <button disabled={@new_name is none or @draft.trim() == name}>"Rename"</button>
+    <button disabled={@new_name is none or @new_name == name}>"Rename"</button>
   </form>
 }
