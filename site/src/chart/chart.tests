@@ -1,5 +1,7 @@
-import test_tabs { css, open_tab }
-import ../playing { let_season_pass }
+import random
+import test_tabs { BrowserTab, css, open_tab }
+import ../playing { let_season_pass, open_game }
+import ../sample_games { played_for }
 
 with test_tabs
 
@@ -10,4 +12,39 @@ test "the keyboard can open the profile of a cat that has left" {
   tab.focus("The family")
   for key in ["tab", "left", "enter"] { tab.press(key) }
   expect tab.texts(css("dialog .cat-name")) == ["Soot"]
+}
+
+fn focused(tab: BrowserTab) -> Text { tab.attribute(css(":focus"), "id") else "no cat" }
+
+// Presses the key, and says whether that moved the focus.
+fn moves(tab: BrowserTab, key: Str) -> Bool {
+  before = focused(tab)
+  tab.press(key)
+  focused(tab) != before
+}
+
+// Tabs into the chart, and goes along each of its rows by the arrows.
+fn walk_chart(tab: BrowserTab, at_each_cat: fn()) {
+  tab.press_in("The family", "tab")
+  while moves(tab, "up") {}
+  loop {
+    while moves(tab, "left") {}
+    at_each_cat()
+    while moves(tab, "right") { at_each_cat() }
+    if not moves(tab, "down") { return }
+  }
+}
+
+test "the keyboard reaches every cat on the chart, even when they've all left" {
+  set_time_limit(120s)
+  var luck = random.new(1), household = played_for(6, each(1, 2))
+  if each(false, true) {
+    for id in household.family().ids() { household.find_home(id, edit luck) }
+    household.rest(edit luck)
+  }
+
+  tab = open_game(household)
+  var reached = List<Text>()
+  walk_chart(tab, () => reached.push(focused(tab)))
+  expect reached.sorted() == household.family().ids().map(id => "medallion-{id}").sorted()
 }
