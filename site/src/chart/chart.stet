@@ -6,7 +6,7 @@ import ../focus
 import ../game
 import ../genes { Gene }
 import ../portrait/portrait { Face }
-import ./layout { Layout, Place }
+import ./layout { Direction, Layout, Place }
 
 // The chart zooms out this far to fit the whole family, and further to fit a litter's parents.
 const readable_scale = 0.85
@@ -124,9 +124,29 @@ fn thread(parent: Place, knot: Place) -> Text {
   "M{parent.x} {top} C{parent.x} {top + 42.0} {knot.x} {knot.y - 52.0} {knot.x} {knot.y}"
 }
 
+table direction_of(key: Str) -> Direction? {
+  "ArrowLeft"  => :left
+  "ArrowRight" => :right
+  "ArrowUp"    => :up
+  "ArrowDown"  => :down
+  else         => none
+}
+
+// On a cat, an arrow goes to the next cat, and doesn't pan the chart.
+fn step_from(id: Size, event: KeyEvent) {
+  if event.alt or event.ctrl or event.meta { return }
+  direction = direction_of(event.key) else return
+  event.prevent_default()
+  event.stop_propagation()
+  if @plan.next_to(id, direction) is some(next) { Window.focus("medallion-{next}") }
+}
+
 view Medallion(id: Size, place: Place) {
   live cat = game.record.cats[id]
   live reading = game.reading(id, focus.gene)
+
+  // Tab skips the many cats that have left, but always finds the newest, to take the arrows from.
+  is_tab_stop = game.house.homes[id] is not :gone(_) or id == game.record.cats.size - 1
 
   <g
     id="medallion-{id}"
@@ -136,11 +156,12 @@ view Medallion(id: Size, place: Place) {
     class.certain={@reading.mark() == :certain}
     transform="translate({place.x} {place.y}) scale({if @is_small[id] { 0.76 } else { 1.0 }})"
     role="button"
-    tabindex={if game.house.homes[id] is :gone(_) { -1 } else { 0 }}
+    tabindex={if is_tab_stop { 0 } else { -1 }}
     aria-label="{@cat.name}, {focus.gene.noun}: {@reading.mark().label()}"
     on.click={focus.open_profile(id)}
     on.keydown.enter.prevent={focus.open_profile(id)}
     on.keydown.space.prevent={focus.open_profile(id)}
+    on.keydown={step_from(id, event)}
     on.pointerenter={@pointed_at = id}
     on.pointerleave={@pointed_at = none}
   >

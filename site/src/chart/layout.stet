@@ -54,6 +54,25 @@ pub fn Layout.area_round(self, cats: [Size]) -> Area {
   }
 }
 
+pub type Direction = left | right | up | down
+
+// The next cat along a row, or the nearest one in the row above or below.
+pub fn Layout.next_to(self, id: Size, direction: Direction) -> Size? {
+  start = @places[id]
+  cats: List<Size> = List.filled_by(@places.size, cat => cat)
+  that_way = cats.filter(cat => {
+    place = @places[cat]
+    match direction {
+      :left => place.y == start.y and place.x < start.x
+      :right => place.y == start.y and place.x > start.x
+      :up => place.y < start.y
+      :down => place.y > start.y
+    }
+  })
+
+  that_way.min_by(cat => ((@places[cat].y - start.y).abs(), (@places[cat].x - start.x).abs()))
+}
+
 // A kitten is a row below its lower parent. A stray joins its first mate's row, and until it has a
 // mate it waits beside the newest parents.
 fn generations(family: Family) -> List<Int> {

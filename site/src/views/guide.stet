@@ -49,5 +49,9 @@ pub view Guide(on.close) {
       "in strays. It says “certain” only when there’s no other explanation. It never says 0%, "
       "since a carrier might always have kept its secret by luck."
     </p>
+    <p>
+      "Click a cat on the chart for the reasons behind its odds. With a keyboard, Tab to a cat, go to "
+      "any other with the arrow keys, and press Enter."
+    </p>
   </dialog.Dialog>
 }
