@@ -1,5 +1,5 @@
 import random
-import test_tabs { BrowserTab, css, open_tab }
+import test_tabs { BrowserTab, css, open_tab, wait }
 import ../playing { let_season_pass, open_game }
 import ../sample_games { played_for }
 
@@ -47,4 +47,20 @@ test "the keyboard reaches every cat on the chart, even when they've all left" {
   var reached = List<Text>()
   walk_chart(tab, () => reached.push(focused(tab)))
   expect reached.sorted() == household.family().ids().map(id => "medallion-{id}").sorted()
+}
+
+test "Tab doesn't go to a cat that's out of sight" {
+  tab = open_game(played_for(9, 1))
+  wait(1s)
+  tab.press_in("The family", "tab")
+  wait(1s)
+  expect tab.bounding_box(css(":focus")).overlaps(tab.bounding_box(css("#chart-frame")))
+}
+
+test "the keyboard lights a cat's threads, as the pointer does" {
+  tab = open_game(played_for(9, 1))
+  newest_only = tab.count(css(".threads.lit"))
+  tab.press_in("The family", "tab")
+  while moves(tab, "up") {}
+  expect newest_only == 1 and tab.count(css(".threads.lit")) > 1
 }
