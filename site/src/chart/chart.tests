@@ -64,3 +64,23 @@ test "the keyboard lights a cat's threads, as the pointer does" {
   while moves(tab, "up") {}
   expect newest_only == 1 and tab.count(css(".threads.lit")) > 1
 }
+
+test "whichever cat the keyboard is on is in full view, with its own threads lit" {
+  set_time_limit(180s)
+  household = played_for(7, 1)
+  (family, tab) = (household.family(), open_game(household))
+  tab.resize(each(360, 1280), 800)
+  tab.reload()
+  wait(1s)
+  walk_chart(tab, () => {
+    wait(300ms)
+    (cat, frame) = (tab.bounding_box(css(":focus")), tab.bounding_box(css("#chart-frame")))
+    expect frame.x <= cat.x and cat.x + cat.width <= frame.x + frame.width
+    expect frame.y <= cat.y and cat.y + cat.height <= frame.y + frame.height
+
+    medallion = focused(tab)
+    id = family.ids().first_where(it => medallion == "medallion-{it}") else panic("not on a cat")
+    born_here = if family.cats[id].parents is none { 0 } else { 1 }
+    expect tab.count(css(".threads.lit")) == family.litter_count(id) + born_here
+  })
+}
