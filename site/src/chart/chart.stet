@@ -18,10 +18,15 @@ live is_small = game.record.ids()
 
 live plan = Layout(game.record, @is_small)
 
+var zoom = Zoom.new()
 var pointed_at: Size? = none
 
+// The keyboard's cat comes first until the pointer moves, since cats slide under one that's
+// resting.
+var keyboard_at: Size? = none
+live traced = @keyboard_at else @pointed_at
+
 pub view Chart() {
-  var zoom = Zoom.new()
   var is_tall = false
 
   task follow_newest_cats {
@@ -72,15 +77,23 @@ pub view Chart() {
 fn zoom_to_newest(width: F64, height: F64) -> Zoom {
   litter = @plan.groups.last_where(group => group.parents is not none) else return Zoom.new()
   area = @plan.area_round(litter.cats + game.record.parents_of(litter.cats[0]))
-  fitted = min(width / @plan.width, height / @plan.height)
   wanted = min(width / area.width, height / area.height).clamp(smallest_scale, readable_scale)
-  scale = max(fitted, wanted)
+  scale = max(fitted_scale(width, height), wanted)
 
   // Where the parents are too far away to fit, it's the kittens that stay in view.
   kittens = @plan.area_round(litter.cats)
-  (across, down) = (width / scale, height / scale)
-  x = offset_within(if area.width > across + 1.0 { kittens.x } else { area.x }, across, @plan.width)
-  y = offset_within(kittens.y + (kittens.height - down) / 2.0, down, @plan.height)
+  x = if area.width > width / scale + 1.0 { kittens.x } else { area.x }
+  y = kittens.y + (kittens.height - height / scale) / 2.0
+  zoom_to(Place { x, y }, scale, width, height)
+}
+
+// The scale at which the whole chart just fits a frame of this size.
+fn fitted_scale(width: F64, height: F64) -> F64 { min(width / @plan.width, height / @plan.height) }
+
+fn zoom_to(middle: Place, scale: F64, width: F64, height: F64) -> Zoom {
+  fitted = fitted_scale(width, height)
+  x = offset_within(middle.x, width / scale, @plan.width)
+  y = offset_within(middle.y, height / scale, @plan.height)
   Zoom.new(scale: scale / fitted, x: 0.5 + x * fitted / width, y: 0.5 + y * fitted / height)
 }
 
@@ -103,7 +116,7 @@ view Drawing() {
 view Threads(parents: Parents, kittens: List<Size>) {
   middle = @plan.area_round(kittens)
   knot = Place { x: middle.x, y: middle.y - 80.0 }
-  is_lit = match @pointed_at {
+  is_lit = match @traced {
     some(id) => parents.has(id) or kittens.has(id)
     none => game.record.cats[kittens[0]].season == game.house.season
   }
@@ -141,6 +154,15 @@ fn step_from(id: Size, event: KeyEvent) {
   if @plan.next_to(id, direction) is some(next) { Window.focus("medallion-{next}") }
 }
 
+fn follow_keyboard_to(id: Size) {
+  // A press of the pointer gives the focus too, and the cat mustn't slide out from under it.
+  if page.rect("#medallion-{id}:focus-visible") is none { return }
+  @keyboard_at = id
+  frame = page.rect("#chart-frame") else return
+  scale = @zoom.scale * fitted_scale(frame.width, frame.height)
+  @zoom = zoom_to(@plan.places[id], scale, frame.width, frame.height)
+}
+
 view Medallion(id: Size, place: Place) {
   live cat = game.record.cats[id]
   live reading = game.reading(id, focus.gene)
@@ -162,7 +184,10 @@ view Medallion(id: Size, place: Place) {
     on.keydown.enter.prevent={focus.open_profile(id)}
     on.keydown.space.prevent={focus.open_profile(id)}
     on.keydown={step_from(id, event)}
+    on.focus={follow_keyboard_to(id)}
+    on.blur={@keyboard_at = none}
     on.pointerenter={@pointed_at = id}
+    on.pointermove={@keyboard_at = none}
     on.pointerleave={@pointed_at = none}
   >
     <circle class="disc" r="38"/>

@@ -59,10 +59,18 @@ test "Tab doesn't go to a cat that's out of sight" {
 
 test "the keyboard lights a cat's threads, as the pointer does" {
   tab = open_game(played_for(9, 1))
-  newest_only = tab.count(css(".threads.lit"))
+  wait(1s)
+  expect tab.count(css(".threads.lit")) == 1
+
+  // Bagel was born here, and has had one litter.
   tab.press_in("The family", "tab")
-  while moves(tab, "up") {}
-  expect newest_only == 1 and tab.count(css(".threads.lit")) > 1
+  tab.press("tab")
+  expect tab.is_focused("Bagel, gray: shows") and tab.count(css(".threads.lit")) == 2
+  tab.focus("Zoom in")
+  expect tab.count(css(".threads.lit")) == 1
+  wait(1s)
+  tab.hover("Bagel, gray: shows")
+  expect tab.count(css(".threads.lit")) == 2
 }
 
 test "whichever cat the keyboard is on is in full view, with its own threads lit" {
@@ -72,6 +80,9 @@ test "whichever cat the keyboard is on is in full view, with its own threads lit
   tab.resize(each(360, 1280), 800)
   tab.reload()
   wait(1s)
+
+  // Other cats will pass under this pointer as the chart moves.
+  tab.hover(css("#chart-frame"))
   walk_chart(tab, () => {
     wait(300ms)
     (cat, frame) = (tab.bounding_box(css(":focus")), tab.bounding_box(css("#chart-frame")))
@@ -83,4 +94,17 @@ test "whichever cat the keyboard is on is in full view, with its own threads lit
     born_here = if family.cats[id].parents is none { 0 } else { 1 }
     expect tab.count(css(".threads.lit")) == family.litter_count(id) + born_here
   })
+}
+
+test "a click after the keyboard opens that cat's profile, and leaves the chart where it is" {
+  household = played_for(9, 1)
+  (tab, id) = (open_game(household), household.kittens()[0])
+  wait(1s)
+  tab.press_in("Zoom in", "shift+tab")
+  wait(1s)
+  before = tab.bounding_box(css("#medallion-{id} .disc"))
+  tab.click(css("#medallion-{id}"))
+  wait(1s)
+  expect tab.texts(css("dialog .cat-name")) == [household.family().cats[id].name]
+  expect tab.bounding_box(css("#medallion-{id} .disc")) == before
 }
