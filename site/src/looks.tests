@@ -62,3 +62,7 @@ test "a coat can be read back from its words, apart from how much white a calico
     expect coat_described(describe(coat), coat.sex) == Coat { ..coat, white }
   }
 }
+
+test "the hint for a long-haired gray rules out cream and lilac" {
+  expect Look.cloud.recipe.ends_with("no orange or chocolate")
+}
