@@ -227,6 +227,7 @@ test "the album counts the first kitten with each look, and no strays" {
   tab = open_tab("/")
   tab.click("Album: 0 of 18")
   expect tab.count(css(".found")) == 0
+  expect tab.is_visible("A kitten with points counts only for the looks that ask for them.")
   tab.close()
 
   household = first_litter_where(

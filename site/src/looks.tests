@@ -66,3 +66,42 @@ test "a coat can be read back from its words, apart from how much white a calico
 test "the hint for a long-haired gray rules out cream and lilac" {
   expect Look.cloud.recipe.ends_with("no orange or chocolate")
 }
+
+// Reads a hint as a player would. The coat needs all that's named before a "no", and nothing that's
+// named after it.
+fn follows_hint(coat: Coat, hint: Str) -> Bool {
+  text = hint.lower_ascii()
+  (wanted, unwanted) = text.cut_text(" no ")
+  terms: List<(Text, Bool)> = [
+    ("black fur", coat.base == :black),
+    ("black and plain", coat.base == :black),
+    ("orange", coat.base != :black),
+    ("orange fur", coat.base == :orange),
+    ("orange on every x", coat.base == :orange),
+    ("ginger", coat.base == :orange and not coat.is_gray),
+    ("one orange x and one black", coat.base == :tortoiseshell),
+    ("tortoiseshell or calico", coat.base == :tortoiseshell),
+    ("a calico", coat.base == :tortoiseshell and coat.white > 0),
+    ("white", coat.white > 0),
+    ("gray", coat.is_gray),
+    ("long hair", coat.is_long),
+    ("chocolate", coat.is_chocolate),
+    ("plain", coat.is_plain),
+    ("stripes", not coat.is_plain),
+  ]
+
+  // The album says once, for all its hints, that points have to be asked for.
+  coat.is_pointed == wanted.contains("points") and terms.all(((term, has)) => if has {
+    not (unwanted else "").contains(term)
+  } else {
+    not wanted.contains(term)
+  })
+}
+
+test "a kitten has a look just when it's what the album's hint asks for" {
+  coats = every_coat()
+  misleading = Look.all.filter(
+    look => coats.any(coat => follows_hint(coat, look.recipe) != look.matches(coat))
+  )
+  expect misleading == []
+}
