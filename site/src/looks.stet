@@ -3,19 +3,19 @@ import json { Json }
 import ./genes { Coat }
 
 pub table Look  | label: Str           | hearts: Int | recipe: Str {
-  tabby         | "brown tabby"        | 1           | "Black fur with its stripes"
-  black         | "plain black"        | 1           | "Black and plain, with no white"
-  ginger        | "ginger"             | 1           | "Orange on every X"
+  tabby         | "brown tabby"        | 1           | "Black fur and stripes, with no gray or chocolate"
+  black         | "plain black"        | 1           | "Black and plain, with no white, gray or chocolate"
+  ginger        | "ginger"             | 1           | "Orange on every X, with no gray"
   tortoiseshell | "tortoiseshell"      | 1           | "One orange X and one black, with no white"
-  tuxedo        | "tuxedo"             | 1           | "Black and plain, with some white"
+  tuxedo        | "tuxedo"             | 1           | "Black and plain, with white but no gray or chocolate"
   calico        | "calico"             | 1           | "One orange X and one black, with some white"
-  gray          | "gray"               | 2           | "Black fur, softened by gray"
+  gray          | "gray"               | 2           | "Black fur softened by gray, with no chocolate"
   cream         | "cream"              | 2           | "Orange fur, softened by gray"
-  chocolate     | "chocolate"          | 2           | "Black fur, warmed by chocolate"
+  chocolate     | "chocolate"          | 2           | "Black fur warmed by chocolate, with no gray"
   pastel        | "pastel patchwork"   | 2           | "A tortoiseshell or calico, softened by gray"
   lion          | "long-haired ginger" | 2           | "Ginger, with long hair"
   dark_point    | "dark point"         | 2           | "Points, with no orange"
-  cloud         | "long-haired gray"   | 3           | "Gray and long hair together"
+  cloud         | "long-haired gray"   | 3           | "Gray and long hair, with no orange or chocolate"
   lilac         | "lilac"              | 3           | "Gray and chocolate together, with no orange"
   flame_point   | "flame point"        | 3           | "Points on a ginger"
   patched_point | "patchwork point"    | 3           | "Points on a tortoiseshell or calico"

@@ -15,6 +15,7 @@ pub view Album(on.close) {
         "Raise a kitten with each look. You have {Look.all.size - game.album.size} to go."
       }
     </p>
+    <p>"A kitten with points counts only for the looks that ask for them."</p>
     <ul>
       for look in Look.all { <Snapshot look={look}/> }
     </ul>
