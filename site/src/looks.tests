@@ -105,3 +105,8 @@ test "a kitten has a look just when it's what the album's hint asks for" {
   )
   expect misleading == []
 }
+
+test "calicos with different amounts of white are described differently" {
+  calico = Look.calico.example()
+  expect describe(Coat { ..calico, white: 1 }) != describe(Coat { ..calico, white: 2 })
+}
