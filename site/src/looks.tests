@@ -43,11 +43,11 @@ fn coat_described(text: Str, sex: genes.Sex) -> Coat {
     :black
   }
 
-  has_some_white = text.contains("white socks") or text.contains("calico")
+  has_much_white = text.contains("and white") or text.contains("lots of white")
   Coat {
     sex,
     base,
-    white: if text.contains("and white") { 2 } else if has_some_white { 1 } else { 0 },
+    white: if has_much_white { 2 } else if text.contains("white socks") { 1 } else { 0 },
     is_gray: text.contains("gray") or text.contains("lilac") or text.contains("cream"),
     is_long: text.contains("long-haired"),
     is_chocolate: text.contains("chocolate") or text.contains("lilac"),
@@ -56,11 +56,8 @@ fn coat_described(text: Str, sex: genes.Sex) -> Coat {
   }
 }
 
-test "a coat can be read back from its words, apart from how much white a calico has" {
-  for coat in every_coat() {
-    white = if coat.base == :tortoiseshell { min(coat.white, 1) } else { coat.white }
-    expect coat_described(describe(coat), coat.sex) == Coat { ..coat, white }
-  }
+test "a coat can be read back from its words" {
+  for coat in every_coat() { expect coat_described(describe(coat), coat.sex) == coat }
 }
 
 test "the hint for a long-haired gray rules out cream and lilac" {
