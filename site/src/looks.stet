@@ -140,15 +140,15 @@ table dark_shade(is_gray: Bool, is_chocolate: Bool) -> Shade {
   true  | true  => :lilac
 }
 
-// Says what a coat shows, as in "long-haired gray tabby with white socks". Only her portrait says
-// how much white a calico has.
+// Says what a coat shows, as in "long-haired gray tabby with white socks".
 pub fn describe(coat: Coat) -> Text {
   var words = List<Text>()
   if coat.is_long { words.push("long-haired") }
   words.push(if coat.base == :tortoiseshell { patched_words(coat) } else { unpatched_words(coat) })
   if coat.is_pointed { words.push("point") }
-  if coat.base != :tortoiseshell and coat.white > 0 {
-    words.push(if coat.white == 1 { "with white socks" } else { "and white" })
+  if coat.white == 1 { words.push("with white socks") }
+  if coat.white == 2 {
+    words.push(if coat.base == :tortoiseshell { "with lots of white" } else { "and white" })
   }
 
   words.join(" ")

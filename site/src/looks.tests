@@ -19,7 +19,8 @@ expect describe(Look.black.example()) == "plain black"
 expect describe(Look.tabby.example()) == "brown tabby"
 expect describe(Look.tuxedo.example()) == "plain black with white socks"
 expect describe(Look.pastel.example()) == "gray tortoiseshell"
-expect describe(Look.long_calico.example()) == "long-haired calico"
+expect describe(Look.long_calico.example()) == "long-haired calico with white socks"
+expect describe(Look.calico.example()) == "calico with lots of white"
 expect describe(Coat { ..Look.cream.example(), white: 2 }) == "cream and white"
 
 expect describe(Coat { ..Look.lilac.example(), is_plain: false, is_pointed: true })
