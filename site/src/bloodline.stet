@@ -74,6 +74,15 @@ pub fn Bloodline.bear_kitten(
 
 pub fn Bloodline.rename(edit self, id: Size, take name: Name) { @family.rename(id, name) }
 
+// The odds take it that a cat's genes are drawn once, and never change.
+pub spec fn keeps_genes(before: Bloodline, after: Bloodline) -> Bool {
+  every id, genome in before.genomes { after.genomes.get(id) == genome }
+}
+
+pub spec fn brings_its_genes(stray: Stray, before: Bloodline, after: Bloodline) -> Bool {
+  after.genomes == before.genomes + [stray.genome]
+}
+
 // Every kitten in every family got its orange or black the way that the brief says.
 pub proof fn kittens_follow_the_orange_rule(bloodline: Bloodline, id: Size, pair: Parents) {
   require id < bloodline.family.cats.size and bloodline.family.cats[id].parents == pair

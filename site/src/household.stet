@@ -1,9 +1,9 @@
 // The rules of the game: who may pair, how a litter arrives, and who goes where.
 import json { Json }
 import random { Rng }
-import ./bloodline { Bloodline, Stray, look_alike }
+import ./bloodline { Bloodline, Stray, brings_its_genes, keeps_genes, look_alike }
 import ./evidence { Parents }
-import ./family { Family, Name, are_too_close }
+import ./family { Cat, Family, Name, are_too_close }
 import ./genes { Coat, Sex }
 import ./looks { Look }
 import ./names
@@ -181,6 +181,11 @@ pub fn Household.meet_kitten(edit self, edit luck: Rng) {
       and @family().cats[old @homes.size].parents == (old @litter)?.parents
       and @family().cats[old @homes.size].season == @season
       and @unmet() == old @unmet() - 1
+      and @litter?.parents == (old @litter)?.parents
+      and keeps_genes(old @bloodline, @bloodline)
+      and @season == old @season
+      and @visitor == old @visitor
+      and @wishes == old @wishes
   }
 
   litter = @litter else return
@@ -200,6 +205,10 @@ pub fn Household.take_in_visitor(edit self) {
     @family().cats == (old @bloodline).family.cats + [stray.cat]
       and @homes == old @homes + [Home.here]
       and @visitor is none
+      and brings_its_genes(stray, old @bloodline, @bloodline)
+      and @season == old @season
+      and @litter == old @litter
+      and @wishes == old @wishes
   } else {
     identical(self, old self)
   }
@@ -292,6 +301,15 @@ pub fn Household.keep(edit self, id: Size) {
 
 pub fn Household.rename(edit self, id: Size, name: Name) {
   claim if id < @homes.size { @family().cats[id].name == name }
+  claim every other, cat in (old @bloodline).family.cats {
+    @family().cats[other] == if other == id { Cat { ..cat, name } } else { cat }
+  }
+
+  claim keeps_genes(old @bloodline, @bloodline)
+    and @season == old @season
+    and @litter == old @litter
+    and @visitor == old @visitor
+    and @wishes == old @wishes
 
   // A new name can't move the odds.
   claim look_alike(@family(), (old @bloodline).family) and @homes == old @homes
