@@ -2,6 +2,7 @@ import widgets/dialog
 import ./chart/chart { Chart }
 import ./focus
 import ./game
+import ./household { Household }
 import ./portrait/shapes { Shapes }
 import ./views/masthead { Masthead }
 import ./views/nursery { Nursery }
@@ -11,6 +12,10 @@ import ./views/wish_list { WishList }
 
 // Starting over can't be undone.
 claim before game.start_over() { dialog.confirm returned true }
+
+// Nothing else can replace the saved game, and no move can make a new household.
+claim never uses Storage.set except [game.play, game.save_first_game, game.start_over]
+claim never uses Household.new except [game.first_household, game.start_over]
 
 view Page() {
   <div class="page light">

@@ -8,7 +8,7 @@ import ./household { Household }
 import ./odds { Mark, Reading }
 import ./wishes { Wish }
 
-var first_game = new_household()
+var first_game = first_household()
 
 // In any other area, a browser that's killed can lose a minute of moves.
 live save = storage.slot("household", @first_game, area: :unsent)
@@ -50,6 +50,9 @@ fn new_household() -> Household {
   Household(edit luck)
 }
 
+// It has a name of its own so that the claims can let it off.
+fn first_household() -> Household { new_household() }
+
 fn play(move: pure fn(edit Household, edit Rng)) {
   seed = fresh_seed()
   @save.change(it => {
@@ -74,10 +77,10 @@ pub fn meet_kitten() { play((it, luck) => it.meet_kitten(edit luck)) }
 
 pub fn find_home(id: Size) { play((it, luck) => it.find_home(id, edit luck)) }
 
-pub fn keep(id: Size) { @save.change(it => it.keep(id)) }
+pub fn keep(id: Size) { play((it, _) => it.keep(id)) }
 
-pub fn grant(wish: Wish, id: Size) { @save.change(it => it.grant(wish, id)) }
+pub fn grant(wish: Wish, id: Size) { play((it, _) => it.grant(wish, id)) }
 
-pub fn take_in_visitor() { @save.change(it => it.take_in_visitor()) }
+pub fn take_in_visitor() { play((it, _) => it.take_in_visitor()) }
 
-pub fn rename(id: Size, name: Name) { @save.change(it => it.rename(id, name)) }
+pub fn rename(id: Size, name: Name) { play((it, _) => it.rename(id, name)) }
