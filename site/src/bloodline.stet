@@ -1,4 +1,4 @@
-// The cats' real genes. They're private to this file, which lets out nothing but their coats.
+// The cats' real genes. They're private to this file, and leave it only in the saved game.
 import json { Json }
 import random { Rng }
 import ./evidence { Parents, allows }

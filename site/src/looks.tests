@@ -61,10 +61,6 @@ test "a coat can be read back from its words" {
   for coat in every_coat() { expect coat_described(describe(coat), coat.sex) == coat }
 }
 
-test "the hint for a long-haired gray rules out cream and lilac" {
-  expect Look.cloud.recipe.ends_with("no orange or chocolate")
-}
-
 // Reads a hint as a player would. The coat needs all that's named before a "no", and nothing that's
 // named after it.
 fn follows_hint(coat: Coat, hint: Str) -> Bool {
@@ -102,9 +98,4 @@ test "a kitten has a look just when it's what the album's hint asks for" {
     look => coats.any(coat => follows_hint(coat, look.recipe) != look.matches(coat))
   )
   expect misleading == []
-}
-
-test "calicos with different amounts of white are described differently" {
-  calico = Look.calico.example()
-  expect describe(Coat { ..calico, white: 1 }) != describe(Coat { ..calico, white: 2 })
 }

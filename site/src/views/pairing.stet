@@ -18,7 +18,8 @@ pub view Pairing() {
   live mothers = candidates(:female)
   live fathers = candidates(:male)
 
-  // Until the player picks, or if their pick leaves, the first pair that suits stands in.
+  // Until the player picks, or if their pick leaves, the first mother stands in, with a father who
+  // isn't her close kin if there is one.
   live mother = @mothers.first_where(id => @picked_mother == id) else @mothers.first()
   live father = @fathers.min_by(id => (@picked_father != id, is_kin(id, @mother)))
 
