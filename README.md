@@ -2,13 +2,19 @@
 
 Raise generations of cats while a family chart works out the odds of the coats that each one might be hiding.
 
-Each season, choose a mother and a father, read the forecast, and meet their kittens one at a time. Every birth moves the odds over the parents and their relatives. Click any cat for its portrait, the reasons for its odds, and a chance to rename it. There are only six cushions, so most kittens need other homes. Match the neighbors' wishes to earn hearts, take in strays for new blood, and try to fill the album's 18 looks in as few seasons as you can. The game is saved in your browser.
+Each season, choose a mother and a father, read the forecast, and meet their kittens one at a time. Every birth moves the odds over the parents and their relatives. Click any cat in the family for its portrait, the reasons for its odds, and a chance to rename it. There are only six cushions, so most kittens need other homes. Match the neighbors' wishes to earn hearts, take in strays for new blood, and try to fill the album's 18 looks in as few seasons as you can. The game is saved in your browser.
 
     stet run --watch                  # serves the page, and prints its address
     stet prove --thorough
     stet test --thorough --scripts    # needs Node 22.15 or later, and Chromium
 
 The page is written in Stet, whose pages are experimental. It has only been tried in Chromium.
+
+## Open questions
+
+- Should two cats be allowed the same name? The game never picks one that's taken, but a player can, and "Her kitten Soot shows it" then doesn't say which.
+- Should a cream point count as a flame point? It doesn't, so a short-haired one has no look at all.
+- Should a player be able to download their game? It's only in the browser, so clearing the site's data ends it, and the page has no way to get back one that can't be read.
 
 ## The genes
 
@@ -46,10 +52,12 @@ The first four cats always have the same coats, but their hidden genes are drawn
 - Proved: when a season ends, just the promised cats leave, and they stay on the chart. Until then a promise can be taken back.
 - Proved: which coats have each look, and that the album holds the first kitten born with each.
 - Proved: a wish is granted exactly when it's still open, and the cat is staying, was born here and has the look.
-- Proved, as far as Stet's experimental model of a page goes: a game is started over only after a yes.
+- Proved: no move changes a cat's genes, coat, parents or patches.
+- Proved: a name that's typed is accepted only if it has more than spaces and invisible characters. That ordinary names are accepted is only tested.
+- Proved, as far as Stet's experimental model of a page goes: "New game" starts over only after a yes. Nothing else writes the saved game but a move and the page's first save, and no move makes a new household. That the first save leaves an existing game alone is only tested.
 - Only tested: how wishes come and go, the sum of hearts, and the choice of names.
 
-**All that the page draws is only tested,** since the proofs stop at the values that it's given. So is handing it those values, and which move each button makes. The tests draw all 336 coats, and read back each portrait's colors, stripes, patches, points, white and length. They read the SVG and not its pixels, so they'd miss most mistakes in a style sheet or a shape. They also read back every mark in a long game, and the forecast.
+**All that the page draws is only tested,** since the proofs stop at the values that it's given. So is handing it those values, and which move each button makes. The tests draw all 336 coats, and read back each portrait's colors, stripes, patches, points, white and length. They read the SVG and not its pixels, so they'd miss most mistakes in a style sheet or a shape. They also read back every mark in a long game, and the forecast. Each coat's description and each album hint are tried on all the coats.
 
 **Checked at run time:** a saved game is refused if its coats don't match its genes, or if a kitten's genes couldn't have come from its parents.
 
@@ -62,6 +70,9 @@ The proofs say nothing about a call that panics or never ends.
 - A promised cat leaves when the season ends, and until then you can keep it after all. It stays on the chart as evidence.
 - Only cats that were born in the house grant wishes or fill the album. One kitten may have several looks, so the forecast's looks needn't add up to 100%.
 - A look goes by the color that shows, so a long-haired cream or lilac isn't a long-haired gray. A cat with points has only the looks that are named for points.
+- On the chart, Tab goes to the cats that haven't left, and to the newest. From a cat, the arrow keys go to any other, and the chart follows. From its frame, they pan.
+- Each move is saved at once, where it outlasts a crash of the browser. Tabs share one game, and a profile stays open for as long as its cat is in it.
+- A game that an earlier version of the page saved is brought over once. The old copy is left as it was.
 - A saved game that can't be read gives way to a new one, and the page says so.
 
 ## The code
@@ -81,4 +92,5 @@ The page uses Stet's look, icons, dialogs, tabs and extra/zoomable. It leaves th
 - extra/tree_view, since a cat has two parents and a family isn't a tree of nested rows.
 - extra/data_table, since the cats are cards to compare at a glance, and there's no table.
 - extra/panes, since the row of cats has only one useful height, and one button gives its room to the chart.
+- widgets/list_keys, since it moves along one list, and the chart's arrows go between rows too.
 - Toasts and tooltips, since discoveries and reasons stay on the page, where they can be read on a phone too.
