@@ -52,7 +52,7 @@ The first four cats always have the same coats, but their hidden genes are drawn
 - Proved: when a season ends, just the promised cats leave, and they stay on the chart. Until then a promise can be taken back.
 - Proved: which coats have each look, and that the album holds the first kitten born with each.
 - Proved: a wish is granted exactly when it's still open, and the cat is staying, was born here and has the look.
-- Proved: no move changes a cat's genes, coat, parents or patches.
+- Proved: no move changes a cat's genes, coat or parents, or the seed of its patches.
 - Proved: a name that's typed is accepted only if it has more than spaces and invisible characters. That ordinary names are accepted is only tested.
 - Proved, as far as Stet's experimental model of a page goes: "New game" starts over only after a yes. Nothing else writes the saved game but a move and the page's first save, and no move makes a new household. That the first save leaves an existing game alone is only tested.
 - Only tested: how wishes come and go, the sum of hearts, and the choice of names.
