@@ -10,11 +10,11 @@ Each season, choose a mother and a father, read the forecast, and meet their kit
 
 The page is written in Stet, whose pages are experimental. It has only been tried in Chromium.
 
-## Open questions
+## Limits
 
-- Should two cats be allowed the same name? The game never picks one that's taken, but a player can, and "Her kitten Soot shows it" then doesn't say which.
-- Should a cream point count as a flame point? It doesn't, so a short-haired one has no look at all.
-- Should a player be able to download their game? It's only in the browser, so clearing the site's data ends it, and the page has no way to get back one that can't be read.
+- The game lives only in this browser, and ends if the site's data is cleared. It can't be downloaded, and one that can't be read can't be recovered.
+- Names that merely look alike are different. So "Soot" with a Cyrillic о, or with an invisible character in it, can stand beside the plain one.
+- Capitals follow Unicode's general rules, which don't pair the Turkish İ with i, or I with ı.
 
 ## The genes
 
@@ -70,6 +70,11 @@ The proofs say nothing about a call that panics or never ends.
 - A promised cat leaves when the season ends, and until then you can keep it after all. It stays on the chart as evidence.
 - Only cats that were born in the house grant wishes or fill the album. One kitten may have several looks, so the forecast's looks needn't add up to 100%.
 - A look goes by the color that shows, so a long-haired cream or lilac isn't a long-haired gray. A cat with points has only the looks that are named for points.
+- Any all-orange cat with points, ginger or cream, is a flame point, in saved games too. A cream point is still described as one, and isn't a cream. Every coat has at least one look.
+- No move gives a cat a name that another cat has, whether the player types it or the game picks it. That's any cat on the chart, even one that has left, and the stray at the door. A stray that's never taken in frees its name when it goes.
+- Two names are the same if they differ only in capitals, or in spaces at either end. An é is the same letter however the keyboard encodes it, and ß is the same as ss, since both are SS in capitals.
+- While a typed name is taken, "Rename" can't be used, and the profile says which cat has it. A cat may change the capitals of its own name, unless another cat has that name too.
+- A saved game that already has two cats of one name plays on, and either can be given a free name. If one is the stray at the door, it can still be taken in.
 - On the chart, Tab goes to the cats that haven't left, and to the newest. From a cat, the arrow keys go to any other, and the chart follows. From its frame, they pan.
 - Each move is saved at once, where it outlasts a crash of the browser. Tabs share one game, and a profile stays open for as long as its cat is in it.
 - A game that an earlier version of the page saved is brought over once. The old copy is left as it was.
