@@ -1,10 +1,13 @@
 import test_tabs { css, open_tab, wait }
 import ./evidence { Parents }
 import ./forecast { Forecast }
-import ./genes { Gene }
+import ./genes { Gene, Genome }
 import ./looks { Look }
-import ./playing { kitten_names, let_season_pass, meet_litter, open_game, raise_one_kitten }
-import ./sample_games { first_litter_where, played_for }
+import ./playing {
+  kitten_names, let_season_pass, meet_litter, open_game, open_saved, raise_one_kitten,
+}
+import ./sample_games { SavedCat, first_litter_where, played_for, saved_with }
+import ./wishes { Wish }
 
 with test_tabs
 
@@ -228,6 +231,7 @@ test "the album counts the first kitten with each look, and no strays" {
   tab.click("Album: 0 of 18")
   expect tab.count(css(".found")) == 0
   expect tab.is_visible("A kitten with points counts only for the looks that ask for them.")
+  expect tab.texts(css("#look-flame_point small")) == ["Points on a ginger or cream"]
   tab.close()
 
   household = first_litter_where(
@@ -466,4 +470,50 @@ test "a name that can't be seen is refused, and any kind of space is trimmed fro
   tab.type("Name", "\u{3000}たま\u{3000}")
   tab.click("Rename")
   expect tab.attribute(css("dialog"), "aria-label") == "About たま"
+}
+
+fn looks_forecast_for(mother: Genome, father: Genome) -> List<Text> {
+  strays = [SavedCat { name: "Peach", genome: mother }, SavedCat { name: "Flint", genome: father }]
+  open_saved(saved_with(strays)).texts(css("#look-forecast li"))
+}
+
+test "every kitten of a cream point and a ginger or cream point is a flame point" {
+  mother = Genome { mothers_x: :orange, fathers_x: :orange, gray: each(0, 2), points: 2 }
+  father = Genome { mothers_x: :orange, gray: 2, points: 2 }
+  expect looks_forecast_for(mother, father) == ["flame point all ★", "long-haired point 7% ★"]
+}
+
+test "a forecast counts each kind of point, though gray softens them all" {
+  mother = Genome { mothers_x: :orange, fathers_x: :black, gray: 2, points: 2, plain: 2 }
+  father = Genome { mothers_x: :black, gray: 2, points: 2 }
+  var listed = looks_forecast_for(mother, father)
+
+  // No rule says which of two equally likely looks comes first.
+  listed[1..3].sort()
+  expect listed
+    == ["dark point 50% ★", "flame point 25% ★", "patchwork point 25% ★", "long-haired point 7% ★"]
+}
+
+test "a saved cream point takes the album's flame point, and grants a wish for one" {
+  parents = Parents { mother: 0, father: 1 }
+  ginger = Genome { mothers_x: :orange, gray: 1, points: 1 }
+  cats = [
+    SavedCat { name: "Peach", genome: Genome { ..ginger, fathers_x: :orange } },
+    SavedCat { name: "Flint", genome: ginger },
+    SavedCat { name: "Mochi", genome: Genome { ..ginger, gray: 2, points: 2 }, parents, season: 2 },
+    SavedCat { name: "Ember", genome: Genome { ..ginger, points: 2 }, parents, season: 3 },
+  ]
+
+  tab = open_saved(saved_with(cats, wishes: [
+    Wish { person: "Noor", look: :cream, last_season: 6 },
+    Wish { person: "Ivo", look: :flame_point, last_season: 8 },
+  ]))
+
+  tab.click(css("#album"))
+  expect tab.texts(css(".found b")) == ["flame point"]
+  expect tab.texts(css(".found small")) == ["Mochi, season 2"]
+  tab.click("Close")
+  expect tab.texts(css("#resident-2 .grant")) == ["To Ivo ♥♥♥"]
+  tab.click("Give Mochi to Ivo")
+  expect tab.texts(css("#hearts")) == ["♥ 3 hearts"]
 }

@@ -17,7 +17,7 @@ pub table Look  | label: Str           | hearts: Int | recipe: Str {
   dark_point    | "dark point"         | 2           | "Points, with no orange"
   cloud         | "long-haired gray"   | 3           | "Gray and long hair, with no orange or chocolate"
   lilac         | "lilac"              | 3           | "Gray and chocolate together, with no orange"
-  flame_point   | "flame point"        | 3           | "Points on a ginger"
+  flame_point   | "flame point"        | 3           | "Points on a ginger or cream"
   patched_point | "patchwork point"    | 3           | "Points on a tortoiseshell or calico"
   long_calico   | "long-haired calico" | 3           | "A calico, with long hair"
   himalayan     | "long-haired point"  | 3           | "Points and long hair together"
@@ -32,7 +32,7 @@ pub fn Look.matches(self, coat: Coat) -> Bool {
   if coat.is_pointed {
     return match self {
       :dark_point => coat.base == :black
-      :flame_point => color == :ginger
+      :flame_point => coat.base == :orange
       :patched_point => is_patched
       :himalayan => coat.is_long
       else => false
@@ -79,9 +79,10 @@ pub spec fn has_look(coat: Coat, look: Look) -> Bool {
     :chocolate => black and chocolate and not gray
     :lilac => black and chocolate and gray
     :dark_point => black
-    :ginger | :flame_point => orange and not gray
+    :ginger => orange and not gray
     :lion => orange and not gray and coat.is_long
     :cream => orange and gray
+    :flame_point => orange
     :tortoiseshell => patched and coat.white == 0
     :calico => patched and coat.white > 0
     :long_calico => patched and coat.white > 0 and coat.is_long
@@ -89,6 +90,11 @@ pub spec fn has_look(coat: Coat, look: Look) -> Bool {
     :patched_point => patched
     :himalayan => coat.is_long
   }
+}
+
+// No kitten is born without a look.
+pub proof fn every_coat_has_a_look(coat: Coat) {
+  claim any look: Look { look.matches(coat) }
 }
 
 // A coat to draw where there's no such kitten yet.

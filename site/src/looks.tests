@@ -35,6 +35,12 @@ test "a long-haired cream or lilac isn't a long-haired gray" {
   }
 }
 
+test "a cream point is called one, and counts as a flame point but not as a cream" {
+  coat = Coat { ..Look.cream.example(), is_pointed: true }
+  expect describe(coat) == "cream point"
+  expect Look.all.filter(look => look.matches(coat)) == [Look.flame_point]
+}
+
 fn coat_described(text: Str, sex: genes.Sex) -> Coat {
   base: genes.Base = if text.contains("tortoiseshell") or text.contains("calico") {
     :tortoiseshell
@@ -64,7 +70,7 @@ test "a coat can be read back from its words" {
 // Reads a hint as a player would. The coat needs all that's named before a "no", and nothing that's
 // named after it.
 fn follows_hint(coat: Coat, hint: Str) -> Bool {
-  text = hint.lower_ascii()
+  text = hint.lower_ascii().replace("ginger or cream", "orange fur")
   (wanted, unwanted) = text.cut_text(" no ")
   terms: List<(Text, Bool)> = [
     ("black fur", coat.base == :black),

@@ -1,7 +1,11 @@
-// Long games for tests, played at random.
+// Games for tests, played at random or written out by hand.
+import json
 import random { Rng }
 import ./evidence { Parents }
-import ./household { Household, cushions }
+import ./family { Cat, Name }
+import ./genes { Genome }
+import ./household { Home, Household, cushions }
+import ./wishes { Wish }
 
 // It ends with the last litter just met.
 pub fn played_for(seasons: Int, seed: Int) -> Household {
@@ -45,4 +49,25 @@ fn possible_pairs(household: Household) -> List<Parents> {
     .filter(id => id != mother)
     .map(father => Parents { mother, father }))
   pairs.filter(parents => household.obstacle_to(parents) is none)
+}
+
+pub data SavedCat { name: Name, genome: Genome, parents: Parents? = none, season: Int = 1 }
+
+// The text of a saved game in which all these cats are staying, in the last one's season.
+pub fn saved_with(cats: [SavedCat], wishes: List<Wish> = []) -> Text {
+  seen = cats.map(
+    cat => Cat { name: cat.name, coat: cat.genome.coat(), parents: cat.parents, season: cat.season }
+  )
+
+  """
+    \{
+      "bloodline": \{
+        "family": \{"cats": {json.encode(seen)}},
+        "genomes": {json.encode(cats.map(cat => cat.genome))}
+      },
+      "homes": {json.encode(cats.map(_ => Home.here))},
+      "season": {cats[cats.size - 1].season},
+      "wishes": {json.encode(wishes)}
+    }
+    """
 }
