@@ -324,9 +324,13 @@ pub fn Household.hearts(self) -> Int {
   })
 }
 
+// The name of each cat on the chart, by its number, and then that of the stray at the door.
+fn Household.taken_names(self) -> List<Name> {
+  var taken: List<Name> = @family().cats.map(cat => cat.name)
+  if @visitor is some(stray) { taken.push(stray.cat.name) }
+  taken
+}
+
 fn Household.unused_name(self, edit luck: Rng) -> Name {
-  var taken = Set<Text>()
-  for cat in @family().cats { _ = taken.add(cat.name) }
-  if @visitor is some(stray) { _ = taken.add(stray.cat.name) }
-  names.unused_name(taken, edit luck)
+  names.unused_name(@taken_names(), edit luck)
 }

@@ -101,8 +101,27 @@ test "a neighbor who got their kitten stops waiting, and the hearts are kept" {
 }
 
 test "names don't run out" {
-  var luck = random.new(1), taken = Set<Text>()
-  for _ in 0..300 { expect taken.add(names.unused_name(taken, edit luck)) }
+  var luck = random.new(1), taken = List<Name>()
+  for _ in 0..300 { taken.push(names.unused_name(taken, edit luck)) }
+  expect Set.of(taken).size == 300
+}
+
+test "no kitten or stray is given a name that a cat has in other capitals" {
+  var luck = random.new(1), household = Household(edit luck), picked = Set<Text>()
+  household.rename(3, "acorn")
+  household.pair(soot_and_marmalade, edit luck)
+  while household.unmet() > 1 { household.meet_kitten(edit luck) }
+  for id in household.family().ids() { household.find_home(id, edit luck) }
+
+  // There are enough tries for every name that's free to come up.
+  for _ in 0..1000 {
+    var later = copy household
+    later.meet_kitten(edit luck)
+    later.rest(edit luck)
+    for name in later.taken_names() { _ = picked.add(name) }
+  }
+
+  expect picked.has("Almond") and not picked.has("Acorn")
 }
 
 test "a stray waits until the kittens are met, even if there's a cushion" {

@@ -20,13 +20,23 @@ pub const neighbors: List<Text> = [
   "Yuki", "Grandma Bea", "Mateo", "Sister Agnes", "Kwame", "Ms. Delacroix", "Ivo",
 ]
 
+// Capitals don't make a name different, and nor do spaces at either end.
+pub spec fn are_same(one: Str, other: Str) -> Bool {
+  unicode.name_key(one) == unicode.name_key(other)
+}
+
 // Picks a name that isn't taken. When all have been used, they come round again with a number.
-pub fn unused_name(taken: Set<Text>, edit luck: Rng) -> Name {
+pub fn unused_name(taken: [Name], edit luck: Rng) -> Name {
+  claim every name in taken { not are_same(name, result) }
+
+  keys = Set.of(taken.map(name => unicode.name_key(name)))
   var round = 1
   loop {
     suffix = if round == 1 { "" } else { " {round}" }
-    free =
-      cat_names.words().list().map(name => "{name}{suffix}").filter(name => not taken.has(name))
+    free = cat_names.words()
+      .list()
+      .map(name => "{name}{suffix}")
+      .filter(name => not keys.has(unicode.name_key(name)))
     if luck.choice(free) is some(name) { return name }
     round += 1
   }

@@ -13,3 +13,13 @@ test "a name in any script is kept as it's typed, without the spaces round it" {
 }
 
 expect typed_name("Mrs. Whiskers") is none
+
+test "a name is taken whatever its capitals or the spaces round it, and so is a numbered one" {
+  var luck = random.new(1), taken = List<Name>()
+  for name in cat_names.words() {
+    taken.push("{name.upper_ascii()}\u{a0}")
+    if name != "Fig" { taken.push("{name.lower_ascii()} 2") }
+  }
+
+  expect unused_name(taken, edit luck) == "Fig 2"
+}
