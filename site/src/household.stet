@@ -1,6 +1,7 @@
 // The rules of the game: who may pair, how a litter arrives, and who goes where.
 import json { Json }
 import random { Rng }
+import unicode
 import ./bloodline { Bloodline, Stray, brings_its_genes, keeps_genes, look_alike }
 import ./evidence { Parents }
 import ./family { Cat, Family, Name, are_too_close }
@@ -299,10 +300,39 @@ pub fn Household.keep(edit self, id: Size) {
   if @homes.get(id) is some(:promised(_)) { @homes[id] = :here }
 }
 
+// If a cat other than `id` has this name, gives it as that cat spells it.
+pub fn Household.namesake(self, id: Size, name: Name) -> Name? {
+  claim (result is none) == is_free_for(self, id, name)
+  claim if result is some(spelling) {
+    names.are_same(spelling, name)
+      and any other in 0..=@homes.size { other != id and name_of(self, other) == spelling }
+  }
+
+  (taken, key) = (@taken_names(), unicode.name_key(name))
+  for other, spelling in taken {
+    if other != id and unicode.name_key(spelling) == key { return spelling }
+  }
+
+  none
+}
+
+// The stray at the door goes by the number that it would have on the chart.
+pub spec fn name_of(household: Household, id: Int) -> Name? {
+  cats = household.family().cats
+  if id == cats.size { household.visitor?.cat.name } else { cats.get(id)?.name }
+}
+
+pub spec fn is_free_for(household: Household, id: Int, name: Name) -> Bool {
+  every other in 0..=household.homes.size {
+    if other != id and name_of(household, other) is some(taken) { not names.are_same(taken, name) }
+  }
+}
+
 pub fn Household.rename(edit self, id: Size, name: Name) {
-  claim if id < @homes.size { @family().cats[id].name == name }
+  spec is_allowed = id < old @homes.size and is_free_for(old self, id, name)
+  claim if is_allowed { @family().cats[id].name == name } else { identical(self, old self) }
   claim every other, cat in (old @bloodline).family.cats {
-    @family().cats[other] == if other == id { Cat { ..cat, name } } else { cat }
+    @family().cats[other] == if other == id and is_allowed { Cat { ..cat, name } } else { cat }
   }
 
   claim keeps_genes(old @bloodline, @bloodline)
@@ -314,7 +344,7 @@ pub fn Household.rename(edit self, id: Size, name: Name) {
   // A new name can't move the odds.
   claim look_alike(@family(), (old @bloodline).family) and @homes == old @homes
 
-  if id < @homes.size { @bloodline.rename(id, name) }
+  if id < @homes.size and @namesake(id, name) is none { @bloodline.rename(id, name) }
 }
 
 pub fn Household.hearts(self) -> Int {
