@@ -47,9 +47,23 @@ pub view Profile(id: Size) {
 view Renaming(id: Size, name: Name) {
   var draft: Text = name
   live new_name = names.typed_name(@draft)
+  live namesake = game.house.namesake(id, try @new_name)
 
   <form on.submit={game.rename(id, @new_name else return)}>
-    <input aria-label="Name" maxlength={longest_name} value={edit @draft}/>
-    <button disabled={@new_name is none or @new_name == name}>"Rename"</button>
+    <input
+      aria-label="Name"
+      aria-describedby="name-taken"
+      aria-invalid={@namesake is not none}
+      maxlength={longest_name}
+      value={edit @draft}
+    />
+    <button disabled={@new_name is none or @new_name == name or @namesake is not none}>
+      "Rename"
+    </button>
   </form>
+
+  // It's there while it's empty too, or a screen reader might not hear it change.
+  <p id="name-taken" class="danger" role="status">
+    if @namesake is some(spelling) { "There’s already a cat called {spelling}." }
+  </p>
 }

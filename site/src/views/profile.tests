@@ -1,0 +1,114 @@
+import test_tabs { BrowserTab, css, open_tab }
+import ../playing { kitten_names, let_season_pass, meet_litter, open_saved }
+
+with test_tabs
+
+fn chart_names(tab: BrowserTab) -> List<Text> { tab.texts(css(".medallion .name")) }
+
+fn stray_name(tab: BrowserTab) -> Text { tab.texts(css("#door .cat-name"))[0] }
+
+fn saved_game(tab: BrowserTab) -> Text { tab.stored(:unsent, "household") else panic("no game") }
+
+fn rename(tab: BrowserTab, cat: Str, name: Str) {
+  tab.click("About {cat}")
+  tab.type("Name", name)
+  tab.click("Rename")
+  tab.click("Close")
+}
+
+fn expect_refusal(tab: BrowserTab, typed: Str, namesake: Str) {
+  before = saved_game(tab)
+  tab.press_in("Name", "enter")
+  expect saved_game(tab) == before and tab.value("Name") == typed and tab.is_disabled("Rename")
+  expect tab.attribute("Name", "aria-invalid") == "true"
+  note = tab.attribute("Name", "aria-describedby") else panic("no description")
+  expect tab.texts(css("#{note}[role=status]")) == ["There’s already a cat called {namesake}."]
+}
+
+test "a name is refused for as long as it's another cat's, but a cat can change its capitals" {
+  tab = open_tab("/")
+  tab.click("About Juniper")
+  expect not tab.has_text(css("dialog"), "already")
+  tab.type("Name", " soot ")
+  expect_refusal(tab, " soot ", "Soot")
+  tab.type("Name", "Sooty")
+  expect not tab.has_text(css("dialog"), "already")
+    and tab.attribute("Name", "aria-invalid") == "false"
+  tab.press_in("Name", "enter")
+  tab.click("Close")
+  rename(tab, "Soot", "SOOT")
+  expect chart_names(tab) == ["SOOT", "Marmalade", "Sooty", "Bramble"]
+}
+
+test "a cat that has left keeps its name" {
+  tab = open_tab("/")
+  rename(tab, "Bramble", "Éclair")
+  tab.click("Find a home for Éclair")
+  let_season_pass(tab)
+  tab.click("About Juniper")
+  tab.type("Name", "éclair")
+  expect_refusal(tab, "éclair", "Éclair")
+  tab.type("Name", "Eclair")
+  tab.click("Rename")
+  expect chart_names(tab) == ["Soot", "Marmalade", "Eclair", "Éclair"]
+}
+
+test "a stray's name is taken until it goes from the door" {
+  tab = open_tab("/")
+  let_season_pass(tab)
+  stray = stray_name(tab)
+  tab.click("About Juniper")
+  tab.type("Name", stray)
+  expect_refusal(tab, stray, stray)
+  tab.click("Close")
+  let_season_pass(tab)
+  rename(tab, "Juniper", stray)
+  expect chart_names(tab)[2] == stray
+}
+
+test "a name that's being typed is refused once another tab gives it away" {
+  (first, second) = (open_tab("/"), open_tab("/"))
+  first.click("About Soot")
+  first.type("Name", "Pudding")
+  rename(second, "Juniper", "Pudding")
+  expect_refusal(first, "Pudding", "Pudding")
+  expect chart_names(first) == ["Soot", "Marmalade", "Pudding", "Bramble"]
+}
+
+test "a name that another tab has given away is refused, even before this tab hears of it" {
+  tab = open_tab("/")
+  tab.click("About Soot")
+  tab.type("Name", "pudding")
+  tab.store(:unsent, "household", saved_game(tab).replace("Juniper", "Pudding"), is_heard: false)
+  tab.click("Rename")
+  expect_refusal(tab, "pudding", "Pudding")
+  expect chart_names(tab) == ["Soot", "Marmalade", "Pudding", "Bramble"]
+}
+
+test "a saved game with two Soots plays on, and either can be given a free name" {
+  set_time_limit(120s)
+  tab = open_saved(saved_game(open_tab("/")).replace("Juniper", "Soot"))
+  var expected: List<Text> = ["Soot", "Marmalade", "Soot", "Bramble"]
+  expect chart_names(tab) == expected and tab.count(css(".notice")) == 0
+  tab.click(css("#pair"))
+  meet_litter(tab)
+  expect kitten_names(tab).size >= 3
+
+  id = each(0, 2)
+  tab.click(css("#resident-{id} .portrait-button"))
+  tab.type("Name", "SOOT")
+  expect_refusal(tab, "SOOT", "Soot")
+  tab.type("Name", "Juniper")
+  tab.click("Rename")
+  expected[id] = "Juniper"
+  expect chart_names(tab)[..4] == expected
+}
+
+test "a stray whose name a saved game gave to another cat can still be taken in" {
+  earlier = open_tab("/")
+  let_season_pass(earlier)
+  stray = stray_name(earlier)
+  tab = open_saved(saved_game(earlier).replace("Juniper", stray))
+  tab.click("Take in {stray}")
+  expect chart_names(tab) == ["Soot", "Marmalade", stray, "Bramble", stray]
+}
