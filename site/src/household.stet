@@ -31,6 +31,9 @@ pub type Household {
 }
   claim @homes.size == @bloodline.family.cats.size
   claim if @litter is some(litter) { is_couple(@bloodline.family, litter.parents) }
+  // A saved game may already have two cats of one name, so this is a rule about moves. `welcome` is
+  // only a part of one.
+  claim every method except [welcome] { adds_no_namesake(old self, self) }
 
 pub Adopter is Json
 pub Home is Json
@@ -326,6 +329,19 @@ pub spec fn is_free_for(household: Household, id: Int, name: Name) -> Bool {
   every other in 0..=household.homes.size {
     if other != id and name_of(household, other) is some(taken) { not names.are_same(taken, name) }
   }
+}
+
+// No name gains a cat, unless no cat had it.
+pub spec fn adds_no_namesake(before: Household, after: Household) -> Bool {
+  every name: Name {
+    cats_called(after, name) <= max(cats_called(before, name), 1)
+  }
+}
+
+pub spec fn cats_called(household: Household, name: Name) -> Int {
+  on_chart = household.family().cats.count(cat => names.are_same(cat.name, name))
+  is_at_door = household.visitor is some(stray) and names.are_same(stray.cat.name, name)
+  if is_at_door { on_chart + 1 } else { on_chart }
 }
 
 pub fn Household.rename(edit self, id: Size, name: Name) {

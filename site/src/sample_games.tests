@@ -55,9 +55,12 @@ pub data SavedCat { name: Name, genome: Genome, parents: Parents? = none, season
 
 // The text of a saved game in which all these cats are staying, in the last one's season.
 pub fn saved_with(cats: [SavedCat], wishes: List<Wish> = []) -> Text {
-  seen = cats.map(
-    cat => Cat { name: cat.name, coat: cat.genome.coat(), parents: cat.parents, season: cat.season }
-  )
+  seen = cats.map(cat => Cat {
+    name: cat.name,
+    coat: cat.genome.coat(),
+    parents: cat.parents,
+    season: cat.season,
+  })
 
   """
     \{
