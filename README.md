@@ -46,16 +46,21 @@ The first four cats always have the same coats, but their hidden genes are drawn
 
 **Patches grow differently on every tortoiseshell.** Each cat's grow from a random 48-bit seed, so a repeat is very unlikely but not impossible. That they differ, and stay the same for each cat, is only tested.
 
+**No move gives a cat a name that another cat has.**
+- Proved for every move, whether the name is typed or picked, and even in a saved game that already has two cats of one name.
+- Proved: a cat is renamed exactly when no other cat on the chart or at the door has the name. A refusal changes nothing, and the spelling given for it is that of such a cat.
+- Only tested: which names count as the same, since the claims and the code both go by Stet's `unicode.name_key`. So is that the first four cats' names differ, that a tab checks a name against what another tab has just saved, and that a saved game with two of one name opens.
+
 **The household's own rules.**
 - Proved: a pairing is allowed exactly when the litter has been met, at most six cats are staying, and the pair are a female and a male who are staying, weren't born this season, haven't had four litters and aren't close kin. It brings three to five kittens, and each is recorded with those parents.
 - Proved: a stray can be taken in exactly when the litter has been met and a cushion is free.
 - Proved: when a season ends, just the promised cats leave, and they stay on the chart. Until then a promise can be taken back.
-- Proved: which coats have each look, and that the album holds the first kitten born with each.
+- Proved: which coats have each look, that every coat has at least one, and that the album holds the first kitten born with each.
 - Proved: a wish is granted exactly when it's still open, and the cat is staying, was born here and has the look.
 - Proved: no move changes a cat's genes, coat or parents, or the seed of its patches.
 - Proved: a name that's typed is accepted only if it has more than spaces and invisible characters. That ordinary names are accepted is only tested.
 - Proved, as far as Stet's experimental model of a page goes: "New game" starts over only after a yes. Nothing else writes the saved game but a move and the page's first save, and no move makes a new household. That the first save leaves an existing game alone is only tested.
-- Only tested: how wishes come and go, the sum of hearts, and the choice of names.
+- Only tested: how wishes come and go, the sum of hearts, and which free name the game picks.
 
 **All that the page draws is only tested,** since the proofs stop at the values that it's given. So is handing it those values, and which move each button makes. The tests draw all 336 coats, and read back each portrait's colors, stripes, patches, points, white and length. They read the SVG and not its pixels, so they'd miss most mistakes in a style sheet or a shape. They also read back every mark in a long game, and the forecast. Each coat's description and each album hint are tried on all the coats.
 
@@ -74,7 +79,7 @@ The proofs say nothing about a call that panics or never ends.
 - No move gives a cat a name that another cat has, whether the player types it or the game picks it. That's any cat on the chart, even one that has left, and the stray at the door. A stray that's never taken in frees its name when it goes.
 - Two names are the same if they differ only in capitals, or in spaces at either end. An é is the same letter however the keyboard encodes it, and ß is the same as ss, since both are SS in capitals.
 - While a typed name is taken, "Rename" can't be used, and the profile says which cat has it. A cat may change the capitals of its own name, unless another cat has that name too.
-- A saved game that already has two cats of one name plays on, and either can be given a free name. If one is the stray at the door, it can still be taken in.
+- A saved game that already has two cats of one name plays on, and either can be given a free name. Until then, each one's profile says that its name is taken. If one is the stray at the door, it can still be taken in.
 - On the chart, Tab goes to the cats that haven't left, and to the newest. From a cat, the arrow keys go to any other, and the chart follows. From its frame, they pan.
 - Each move is saved at once, where it outlasts a crash of the browser. Tabs share one game, and a profile stays open for as long as its cat is in it.
 - A game that an earlier version of the page saved is brought over once. The old copy is left as it was.
