@@ -10,6 +10,18 @@ Each season, choose a mother and a father, read the forecast, and meet their kit
 
 The page is written in Stet, whose pages are experimental. It has only been tried in Chromium.
 
+## Planning for a look
+
+Click a wish or a page of the album to make its look your goal, and to see who could have it. "Plan for a look" shows that plan at any time, and there you can choose any of the 18 looks or clear the goal. The goal is saved with the game, and lasts until you change it, even once such a kitten is born. New games and older saves have none.
+
+- **The pairs** come from the stray at the door and every cat that has neither left nor retired, including promised cats and the kittens that you've met. A cat whose fourth litter is still unmet counts as retired. Each female and male get a row, unless they're close kin or can't have the look.
+- **Each kitten** is the forecast's chance, with the stray counted as if it had been taken in.
+- **The litter** is the chance of at least one such kitten in their next litter, where three, four and five kittens are equally likely. Littermates share their parents, so if their mother doesn't carry gray, none of them is gray. It reads "certain" only when every kitten must have the look, and otherwise runs from "<1%" to ">99%".
+- **The notes** say whom to take in, then whom to keep, and then who must grow up, with the mother before the father. "Too late for Noor" comes last. It means that Noor wishes for this look, has no cat promised, and stops waiting before the pair's earliest litter. That's next season, or the one after if either is a kitten. A litter in a wish's last season is in time.
+- **"Pair"** can be used exactly when the household's rules allow that pairing now. It closes the plan, and shows the new litter.
+- **The order** is by the litter's chance as it's shown, best first. In a tie, the mother who joined the family first leads, and then the father who did. The stray counts as last.
+- **The cards** of the cats at home, the new kittens and the stray each give the litter's chance and the mate from that cat's first row, as in "91% with Bramble", or else "No pair".
+
 ## Limits
 
 - The game lives only in this browser, and ends if the site's data is cleared. It can't be downloaded, and one that can't be read can't be recovered.
@@ -74,6 +86,7 @@ The proofs say nothing about a call that panics or never ends.
 - Ancestors, siblings, half siblings, aunts and uncles are close kin, and can't be paired. Cousins can. A cat retires after four litters.
 - A promised cat leaves when the season ends, and until then you can keep it after all. It stays on the chart as evidence.
 - Only cats that were born in the house grant wishes or fill the album. One kitten may have several looks, so the forecast's looks needn't add up to 100%.
+- The forecast lists the likeliest look first. Looks whose shown chances tie go in the album's order.
 - A look goes by the color that shows, so a long-haired cream or lilac isn't a long-haired gray. A cat with points has only the looks that are named for points.
 - Any all-orange cat with points, ginger or cream, is a flame point, in saved games too. A cream point is still described as one, and isn't a cream. Every coat has at least one look.
 - No move gives a cat a name that another cat has, whether the player types it or the game picks it. That's any cat on the chart, even one that has left, and the stray at the door. A stray that's never taken in frees its name when it goes.
