@@ -6,6 +6,7 @@ import ./looks { Look }
 import ./playing {
   kitten_names, let_season_pass, meet_litter, open_game, open_saved, raise_one_kitten,
 }
+import ./sample_chances { height_of }
 import ./sample_games { SavedCat, first_litter_where, played_for, saved_with }
 import ./wishes { Wish }
 
@@ -435,8 +436,8 @@ test "the forecast allows for the newest litter, and lists the likeliest look fi
   listed = forecast.possible_looks()
   expect tab.texts(css("#look-forecast b"))
     == listed.map(look => forecast.label(coat => look.matches(coat)))
-  chances = listed.map(look => forecast.chance(coat => look.matches(coat)))
-  expect chances == chances.sorted().reversed()
+  shown = tab.texts(css("#look-forecast b")).map(height_of)
+  expect shown == shown.sorted().reversed()
 }
 
 test "a stray can't be taken in while kittens are unmet" {
@@ -486,11 +487,7 @@ test "every kitten of a cream point and a ginger or cream point is a flame point
 test "a forecast counts each kind of point, though gray softens them all" {
   mother = Genome { mothers_x: :orange, fathers_x: :black, gray: 2, points: 2, plain: 2 }
   father = Genome { mothers_x: :black, gray: 2, points: 2 }
-  var listed = looks_forecast_for(mother, father)
-
-  // No rule says which of two equally likely looks comes first.
-  listed[1..3].sort()
-  expect listed
+  expect looks_forecast_for(mother, father)
     == ["dark point 50% ★", "flame point 25% ★", "patchwork point 25% ★", "long-haired point 7% ★"]
 }
 

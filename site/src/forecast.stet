@@ -5,7 +5,7 @@ import ./family { Family }
 import ./genes { Base, Coat, Copies, Gene, Genome, Pigment, can_inherit, follows_orange_rule }
 import ./inference { Spread }
 import ./looks { Look }
-import ./odds { Chance }
+import ./odds { Chance, rank_of_certainty }
 
 // It lists just the coats that could be born. That's settled by deduction, so a coat stays listed
 // even if its chance rounds to zero.
@@ -145,16 +145,19 @@ pub fn Forecast.label(self, is_wanted: fn(Coat) -> Bool) -> Text {
   if @allows(coat => not is_wanted(coat)) { Chance(@chance(is_wanted)).label() } else { "all" }
 }
 
-// The likeliest comes first.
+fn Forecast.rank(self, look: Look) -> Int {
+  if not @allows(coat => not look.matches(coat)) { return rank_of_certainty }
+  Chance(@chance(coat => look.matches(coat))).rank()
+}
+
+// The likeliest comes first, and looks whose shown chances tie stay in the album's order.
 pub fn Forecast.possible_looks(self) -> List<Look> {
   claim every look: Look {
     result.has(look) == any coat, _ in @chances { look.matches(coat) }
   }
 
-  chances = Look.all.map(look => @chance(coat => look.matches(coat)))
-  Look.all
-    .filter(look => @allows(coat => look.matches(coat)))
-    .sorted_by(look => -chances[Int(look)])
+  ranks = Look.all.map(look => @rank(look))
+  Look.all.filter(look => @allows(coat => look.matches(coat))).sorted_by(look => -ranks[Int(look)])
 }
 
 // An unborn kitten is one more cat in the family, whose coat says nothing yet. Working it out this

@@ -2,6 +2,7 @@ import random
 import ./bloodline { Bloodline, Stray }
 import ./family { Cat }
 import ./genes { Sex }
+import ./sample_chances { height_of }
 import ./sample_coats { every_coat }
 import ./sample_games { played_for }
 
@@ -54,6 +55,27 @@ test "odds that are too long for a float still aren't called none or all" {
   expect forecast.label(coat => coat.is_gray and coat.is_pointed) == "<1%"
   expect forecast.label(coat => not (coat.is_gray and coat.is_pointed)) == ">99%"
   expect forecast.possible_looks().has(:lilac)
+}
+
+test "looks go by their chances as shown, and then in the album's order" (seed: u16) {
+  family = played_for(4, seed).family()
+  for cat in family.cats {
+    forecast = Forecast(family, cat.parents else continue)
+    places = forecast.possible_looks()
+      .map(look => (-height_of(forecast.label(coat => look.matches(coat))), Int(look)))
+    expect places == places.sorted()
+  }
+}
+
+test "a look that every kitten has comes before one that nearly all have" {
+  flame = Coat { sex: :male, base: :orange, is_pointed: true }
+  long_flame = Coat { ..flame, is_long: true }
+  forecast = Forecast { chances: Map.of([(long_flame, 0.999)], it => it) }
+  expect forecast.possible_looks() == [Look.flame_point, :himalayan]
+
+  var mixed = copy forecast
+  mixed.chances[Coat { ..long_flame, base: :black }] = 0.001
+  expect mixed.possible_looks() == [Look.himalayan, :flame_point, :dark_point]
 }
 
 // Cats 0 to 3 are strays, 4 and 5 are littermates, 6 and 7 are cousins, and 8 is their kitten.

@@ -34,6 +34,15 @@ pub fn Chance.label(self) -> Text {
   }
 }
 
+// For putting chances in order as they're shown. A certainty ranks above them all.
+pub table Chance.rank(self) -> Int {
+  :under_one        => 0
+  :about(percent)   => percent
+  :over_ninety_nine => 100
+}
+
+pub const rank_of_certainty = 101
+
 pub fn Mark.label(self) -> Text {
   claim (result == "shows") == (self == :shows)
   claim (result == "certain") == (self == :certain)
