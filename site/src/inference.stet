@@ -3,6 +3,7 @@
 // This is variable elimination, which stays exact when a family has loops, as when cousins pair.
 // Going forward, each cat is summed out of the tables that mention it. Going back, what was learned
 // from the later cats is handed to the earlier ones.
+import arrays
 import ./evidence { Clue, Evidence, Parents }
 import ./factor { Factor }
 import ./genes { Copies }
@@ -12,8 +13,7 @@ pub type Spread = [F64; 3]
 
 pub fn spreads(evidence: Evidence, frequency: F64) -> List<Spread> {
   order = elimination_order(evidence)
-  var turns = List.filled(order.size, 0)
-  for turn, cat in order { turns[cat] = turn }
+  turns = turns_in(order, order.size)
 
   // Each table waits with the first of its cats to be summed out.
   var tables = List.filled(order.size, Factor.one())
@@ -37,6 +37,54 @@ pub fn spreads(evidence: Evidence, frequency: F64) -> List<Spread> {
     own = tables[cat].summed_to([cat]).weights
     [own[0], own[1], own[2]]
   })
+}
+
+// What all the evidence says about the cats at home, with every other cat summed out. It's small, so
+// it's quick to ask about one pair after another.
+pub type Summary { cats: List<Size>, factors: List<Factor>, family_size: Size }
+
+// The chance of each number of copies in a mother, and for each of those, in a father.
+pub type JointSpread = [Spread; 3]
+
+// It stays small only if `at_home` has every cat that hasn't left, even one that won't be paired.
+// Summing out the latest litter's parents would tie all of its kittens into one table.
+pub fn Summary.new(evidence: Evidence, frequency: F64, at_home: [Size]) -> Summary {
+  order = elimination_order(evidence)
+  cats = order.filter(cat => at_home.has(cat))
+  family_size = order.size
+  factors = List.filled_by(family_size, cat => likelihood(cat, evidence.clues[cat], frequency))
+  Summary { cats, factors: sum_out(factors, order, cats, family_size), family_size }
+}
+
+pub fn Summary.joint_spread(self, parents: Parents) -> JointSpread {
+  require @cats.has(parents.mother) and @cats.has(parents.father)
+
+  pair = [parents.father, parents.mother]
+  var both = Factor.one()
+  for factor in sum_out(@factors, @cats, pair, @family_size) { both = both.times(factor) }
+  weights = both.summed_to(pair).normalized().weights
+  arrays.map([0, 3, 6], at => [weights[at], weights[at + 1], weights[at + 2]])
+}
+
+// Sums out the cats in `order` that aren't `kept`, and gives the tables that are left.
+fn sum_out(factors: [Factor], order: [Size], kept: [Size], family_size: Size) -> List<Factor> {
+  others = order.filter(cat => not kept.has(cat))
+  turns = turns_in(others + kept, family_size)
+  var tables = List.filled(family_size, Factor.one())
+  for factor in factors { hand_on(factor, turns, edit tables) }
+  for cat in others {
+    rest = tables[cat].summed_to(tables[cat].cats.filter(other => other != cat))
+    hand_on(rest, turns, edit tables)
+  }
+
+  kept.map(cat => tables[cat])
+}
+
+// Each cat's place in `order`.
+fn turns_in(order: [Size], family_size: Size) -> List<Int> {
+  var turns = List.filled(family_size, 0)
+  for turn, cat in order { turns[cat] = turn }
+  turns
 }
 
 // Tables are normalized as they grow, since the chance of a long history is too small for an F64.

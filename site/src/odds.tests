@@ -99,6 +99,29 @@ test "the odds and marks agree with trying every explanation" (seed: u16) {
   }
 }
 
+test "a pair's joint odds agree with trying every explanation, whoever is at home" (seed: u16) {
+  clues = tangled_family(seed, 7)
+  var luck = random.new(seed), cats: List<Size> = [0, 1, 2, 3, 4, 5, 6]
+  luck.shuffle(edit cats)
+  parents = Parents { mother: cats[0], father: cats[1] }
+  var totals = [[0.0; 3]; 3], whole = 0.0
+  for code in 0..3.pow(clues.size) {
+    copies = List.filled_by(clues.size, cat => code / 3.pow(cat) % 3)
+    weight = weight_of(clues, copies, 0.3)
+    totals[copies[parents.mother]][copies[parents.father]] += weight
+    whole += weight
+  }
+
+  for count in 2..=7 {
+    joint = inference.Summary(Evidence(clues), 0.3, cats[..count]).joint_spread(parents)
+    for hers in 0..3 {
+      for his in 0..3 {
+        expect (joint[hers][his] - totals[hers][his] / whole).abs() < 0.000000001
+      }
+    }
+  }
+}
+
 test "a birth moves the odds over grandparents and an aunt, but not over a stranger" {
   // Cats 0 and 1 are the parents of 2 and 3, cat 4 shows the gene, and 5 is no relation.
   stray = Clue { sign: :not_shown }
