@@ -3,7 +3,7 @@ import ./certainty
 import ./evidence { Clue, Evidence, Parents, allows }
 import ./family { Family }
 import ./genes { Base, Coat, Copies, Gene, Genome, Pigment, can_inherit, follows_orange_rule }
-import ./inference { Spread }
+import ./inference { JointSpread, Spread }
 import ./looks { Look }
 import ./odds { Chance, rank_of_certainty }
 
@@ -30,6 +30,19 @@ pub fn Forecast.new(family: Family, parents: Parents) -> Forecast {
   }
 
   prospects = Gene.all.map(gene => Prospect(family.evidence(gene), parents, gene.frequency))
+  combine(family.cats[parents.mother].coat, family.cats[parents.father].coat, prospects)
+}
+
+// The same forecast, for a caller who has the parents' odds for each gene. That saves going through
+// the whole family again for every pair.
+pub fn Forecast.from_joints(family: Family, parents: Parents, joints: [JointSpread]) -> Forecast {
+  require parents.mother < family.cats.size and parents.father < family.cats.size
+
+  prospects = Gene.all.map(gene => Prospect {
+    spread: inference.kitten_spread(joints[Int(gene)]),
+    must_have_two: both_have_two(family.evidence(gene), parents),
+  })
+
   combine(family.cats[parents.mother].coat, family.cats[parents.father].coat, prospects)
 }
 
@@ -175,6 +188,17 @@ fn Prospect.new(evidence: Evidence, parents: Parents, frequency: F64) -> Prospec
 fn both_have_two(evidence: Evidence, parents: Parents) -> Bool {
   has_two = certainty.must_have_two(evidence)
   has_two[parents.mother] and has_two[parents.father]
+}
+
+// A kitten's chance of a look, for each set of the genes that it might have two copies of. A position
+// is a number in base 2, whose highest digit is the last gene.
+pub fn chances_by_genes(mother: Coat, father: Coat, look: Look) -> List<F64> {
+  var kittens: List<List<Outcome>> = [visible_outcomes(mother, father)]
+  for gene in Gene.all {
+    kittens += kittens.map(outcomes => outcomes.map(outcome => outcome.having(gene, 2, 1.0)))
+  }
+
+  kittens.map(outcomes => outcomes.filter(it => look.matches(it.genome.coat())).sum(it => it.chance))
 }
 
 // Orange and white never hide, so the parents' coats say just what they have to pass on.

@@ -6,6 +6,7 @@ import ./bloodline { Bloodline, Stray, brings_its_genes, keeps_genes, look_alike
 import ./evidence { Parents }
 import ./family { Cat, Family, Name, are_too_close }
 import ./genes { Coat, Sex }
+import ./litters { litter_sizes }
 import ./looks { Look }
 import ./names
 import ./wishes { Wish, topped_up }
@@ -143,7 +144,7 @@ pub fn Household.pair(edit self, parents: Parents, edit luck: Rng) {
 
   if @obstacle_to(parents) is not none { return }
   @turn_season(edit luck)
-  @litter = Litter { parents, unmet: 3 + luck.below(3) }
+  @litter = Litter { parents, unmet: litter_sizes[luck.below(litter_sizes.size)] }
 }
 
 pub fn Household.rest(edit self, edit luck: Rng) {

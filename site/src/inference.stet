@@ -128,6 +128,19 @@ pub fn from_parents(mother: Copies, father: Copies) -> Spread {
   from_two_draws(F64(mother) / 2.0, F64(father) / 2.0)
 }
 
+pub fn kitten_spread(joint: JointSpread) -> Spread {
+  var spread = [0.0; 3]
+  for mother in 0..=2 {
+    for father in 0..=2 {
+      for copies, chance in from_parents(mother, father) {
+        spread[copies] += joint[mother][father] * chance
+      }
+    }
+  }
+
+  spread
+}
+
 fn from_two_draws(first: F64, second: F64) -> Spread {
   [(1.0 - first) * (1.0 - second), first * (1.0 - second) + second * (1.0 - first), first * second]
 }

@@ -1,0 +1,85 @@
+// The chance that a pair's next litter has a certain look, from the family's record alone.
+import ./evidence { Parents }
+import ./family { Family }
+import ./forecast { Forecast, chances_by_genes }
+import ./genes { Gene }
+import ./inference { JointSpread, Summary }
+import ./looks { Look }
+import ./odds { Chance, rank_of_certainty }
+
+// They're equally likely.
+pub const litter_sizes: [Size; 3] = [3, 4, 5]
+
+// The chance of at least one kitten with the look.
+pub type LitterChance = certain | maybe(Chance)
+
+// `each_kitten` is in the forecast's own words.
+pub data Outlook { each_kitten: Text, litter: LitterChance }
+
+pub fn LitterChance.label(self) -> Text {
+  match self {
+    :certain => "certain"
+    :maybe(chance) => chance.label()
+  }
+}
+
+pub fn LitterChance.rank(self) -> Int {
+  match self {
+    :certain => rank_of_certainty
+    :maybe(chance) => chance.rank()
+  }
+}
+
+// Gives a summary for each gene.
+pub fn summarize(family: Family, at_home: [Size]) -> List<Summary> {
+  Gene.all.map(gene => Summary(family.evidence(gene), gene.frequency, at_home))
+}
+
+// It's none if the pair can't have the look. Both that and "certain" come from deduction.
+pub fn outlook(family: Family, summaries: [Summary], parents: Parents, look: Look) -> Outlook? {
+  require parents.mother < family.cats.size and parents.father < family.cats.size
+
+  joints = summaries.map(summary => summary.joint_spread(parents))
+  coats = Forecast.from_joints(family, parents, joints)
+  if not coats.allows(coat => look.matches(coat)) { return none }
+  litter: LitterChance = if coats.allows(coat => not look.matches(coat)) {
+    (mother, father) = (family.cats[parents.mother].coat, family.cats[parents.father].coat)
+    :maybe(Chance(at_least_one(chances_by_genes(mother, father, look), joints)))
+  } else {
+    :certain
+  }
+
+  Outlook { each_kitten: coats.label(coat => look.matches(coat)), litter }
+}
+
+// Littermates are independent only once their parents' genes are given. So this supposes each thing
+// that the parents could have of the last gene, and goes on to the genes before it.
+fn at_least_one(chances: [F64], joints: [JointSpread]) -> F64 {
+  joint = joints.last() else return among_littermates(chances[0])
+  earlier = joints[..joints.size - 1]
+  (with_fewer, with_two) = (chances[..chances.size / 2], chances[chances.size / 2..])
+
+  // This gene has no bearing on the look.
+  if with_fewer == with_two { return at_least_one(with_two, earlier) }
+
+  // A kitten gets two copies as many times in four as the product of its parents' copies.
+  var weights = [0.0; 5]
+  for mother in 0..=2 {
+    for father in 0..=2 { weights[mother * father] += joint[mother][father] }
+  }
+
+  var total = 0.0
+  for quarters, weight in weights {
+    if weight == 0.0 { continue }
+    of_two = F64(quarters) / 4.0
+    mixed =
+      List.filled_by(with_two.size, at => with_fewer[at] * (1.0 - of_two) + with_two[at] * of_two)
+    total += weight * at_least_one(mixed, earlier)
+  }
+
+  total
+}
+
+fn among_littermates(each_kitten: F64) -> F64 {
+  1.0 - litter_sizes.sum(size => (1.0 - each_kitten).pow(F64(size))) / F64(litter_sizes.size)
+}
