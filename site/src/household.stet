@@ -29,12 +29,15 @@ pub type Household {
   pub readonly litter: Litter? = none,
   pub readonly visitor: Stray? = none,
   pub readonly wishes: List<Wish> = [],
+  // The look that the player is planning for.
+  pub readonly goal: Look? = none,
 }
   claim @homes.size == @bloodline.family.cats.size
   claim if @litter is some(litter) { is_couple(@bloodline.family, litter.parents) }
   // A saved game may already have two cats of one name, so this is a rule about moves. `welcome` is
   // only a part of one.
   claim every method except [welcome] { adds_no_namesake(old self, self) }
+  claim every method except [choose_goal] { @goal == old @goal }
 
 pub Adopter is Json
 pub Home is Json
@@ -57,6 +60,8 @@ fn is_couple(family: Family, parents: Parents) -> Bool {
 }
 
 pub fn Household.new(edit luck: Rng) -> Household {
+  claim result.goal is none
+
   var household = Household { bloodline: Bloodline(), wishes: topped_up([], 1, edit luck) }
   for (name, coat) in founders { household.welcome(Stray.with_coat(name, coat, edit luck)) }
   household
@@ -362,6 +367,12 @@ pub fn Household.rename(edit self, id: Size, name: Name) {
   claim look_alike(@family(), (old @bloodline).family) and @homes == old @homes
 
   if id < @homes.size and @namesake(id, name) is none { @bloodline.rename(id, name) }
+}
+
+pub fn Household.choose_goal(edit self, goal: Look?) {
+  claim identical(self, Household { ..old self, goal })
+
+  @goal = goal
 }
 
 pub fn Household.hearts(self) -> Int {

@@ -1,5 +1,5 @@
 import random
-import ./sample_games { first_litter_where, played_for }
+import ./sample_games { SavedCat, first_litter_where, played_for, saved_with }
 
 const soot_and_marmalade = Parents { mother: 0, father: 1 }
 
@@ -98,6 +98,21 @@ test "a neighbor who got their kitten stops waiting, and the hearts are kept" {
   for id in household.kittens() { household.find_home(id, edit luck) }
   household.rest(edit luck)
   expect household.season == 3 and not household.wishes.has(wish) and household.hearts() == 2
+}
+
+test "a goal lasts until it's changed, even once such a kitten is born" {
+  var luck = random.new(1), household = first_litter_where(it => it.family().album().has(:gray))
+  expect household.goal is none
+  household.choose_goal(Look.gray)
+  for _ in 0..200 { try_a_move(edit household, edit luck) }
+  expect household.season > 2 and json.decode<Household>(json.encode(household)).goal == Look.gray
+  household.choose_goal(none)
+  expect household.goal is none
+}
+
+test "a game that was saved before there were goals has none" {
+  saved = saved_with([SavedCat { name: "Soot", genome: genes.Genome { mothers_x: :black } }])
+  expect not saved.contains("goal") and json.decode<Household>(saved).goal is none
 }
 
 test "names don't run out" {
