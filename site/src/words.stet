@@ -4,6 +4,7 @@ import ./family { Family }
 import ./genes { Gene }
 import ./household { Obstacle, cushions, most_litters }
 import ./odds { Reading }
+import ./plan { Note }
 
 pub fn couple(family: Family, parents: Parents) -> Text {
   "{family.cats[parents.mother].name} and {family.cats[parents.father].name}"
@@ -15,6 +16,15 @@ pub fn obstacle(reason: Obstacle, staying: Int) -> Text {
     :crowded => "There are only {cushions} cushions. Find a home for {(staying - cushions).with_noun("more cat", "more cats")}."
     :unavailable => "Only grown cats who are staying can be paired."
     :close_kin => "These two are close kin. Choose another mate, or take in a stray."
+  }
+}
+
+pub fn note(family: Family, what: Note) -> Text {
+  match what {
+    :take_in(id) => "Take in {family.cats[id].name} first"
+    :keep(id) => "Keep {family.cats[id].name} first"
+    :grow_up(id) => "{family.cats[id].name} must grow up first"
+    :too_late(person) => "Too late for {person}"
   }
 }
 
