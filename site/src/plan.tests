@@ -1,8 +1,11 @@
 import json
-import random
+import random { Rng }
+import ./forecast { Forecast }
 import ./genes { Genome }
+import ./sample_chances { height_of }
 import ./sample_games {
-  SavedCat, after_three_litters, before_misty, played_for, saved_with, soot_and_bramble, with_misty,
+  SavedCat, after_three_litters, before_misty, played_for, possible_pairs, saved_with,
+  soot_and_bramble, with_misty,
 }
 import ./words
 
@@ -88,4 +91,103 @@ test "a cat is out of the plan from the start of its fourth litter, but not its 
 test "a house with no tom has no rows" {
   soot = SavedCat { name: "Soot", genome: Genome { mothers_x: :black, fathers_x: :black } }
   expect lines(json.decode<Household>(saved_with([soot])), :gray).is_empty()
+}
+
+// A game that's stopped anywhere in a season: perhaps with kittens unmet, or with cats promised.
+fn mid_season(edit luck: Rng) -> Household {
+  var household = played_for(1 + luck.below(12), luck.below(1000))
+  if luck.chance(0.7) {
+    for id in household.kittens() { household.find_home(id, edit luck) }
+    for _ in 0..luck.below(3) { household.rest(edit luck) }
+    if luck.choice(possible_pairs(household)) is some(parents) {
+      household.pair(parents, edit luck)
+    }
+
+    for _ in 0..luck.below(6) { household.meet_kitten(edit luck) }
+  }
+
+  for id in household.family().ids() {
+    if luck.chance(0.2) { household.find_home(id, edit luck) }
+    if luck.chance(0.5) { household.grant(copy household.wishes[luck.below(3)], id) }
+  }
+
+  household
+}
+
+data Attempt { steps: List<Note>, litter_season: Int }
+
+// A slow model, which finds out by playing whether two cats can be paired, and what that takes.
+fn play_out(start: Household, parents: Parents, edit luck: Rng) -> Attempt? {
+  var household = copy start, steps = List<Note>()
+  while household.unmet() > 0 { household.meet_kitten(edit luck) }
+  (stray, taken_in) = (start.homes.size, household.homes.size)
+  ids = [parents.mother, parents.father].map(id => if id == stray { taken_in } else { id })
+  for id in household.family().ids() {
+    if not ids.has(id) { household.find_home(id, edit luck) }
+  }
+
+  if parents.has(stray) {
+    household.take_in_visitor()
+    steps.push(:take_in(stray))
+  }
+
+  for id in ids {
+    if household.homes[id] == :here { continue }
+    household.keep(id)
+    steps.push(:keep(id))
+  }
+
+  young = ids.filter(id => household.kittens().has(id))
+  for id in young { steps.push(:grow_up(id)) }
+  if not young.is_empty() { household.rest(edit luck) }
+  season = household.season
+  household.pair(Parents { mother: ids[0], father: ids[1] }, edit luck)
+  if household.season == season { none } else { Attempt { steps, litter_season: household.season } }
+}
+
+test "the plan has just the pairs that can really be paired and have the look" (seed: u16) {
+  set_time_limit(120s)
+  var luck = random.new(seed)
+  household = mid_season(edit luck)
+  look = if luck.chance(0.7) {
+    household.wishes[luck.below(3)].look
+  } else {
+    Look.all[luck.below(18)]
+  }
+
+  var family = copy household.family(), expected = List<(Parents, Text, List<Note>)>()
+  if household.visitor is some(stray) { family.add(stray.cat) }
+  for mother, her in family.cats {
+    for father, him in family.cats {
+      if her.coat.sex != :female or him.coat.sex != :male { continue }
+      parents = Parents { mother, father }
+      attempt = play_out(household, parents, edit luck) else continue
+      chance = Forecast(family, parents).label(coat => look.matches(coat))
+      if chance == "none" { continue }
+      var notes = copy attempt.steps
+      for wish in household.wishes {
+        is_served = household.homes.any(home => home is :promised(to) and to.person == wish.person)
+        if wish.look == look and not is_served and attempt.litter_season > wish.last_season {
+          notes.push(:too_late(wish.person))
+        }
+      }
+
+      expected.push((parents, chance, notes))
+    }
+  }
+
+  rows = Plan(household, look).rows
+  expect rows
+      .sorted_by(row => (row.parents.mother, row.parents.father))
+      .map(row => (row.parents, row.outlook.each_kitten, row.notes))
+    == expected
+
+  places = rows.map(
+    row => (-height_of(row.outlook.litter.label()), row.parents.mother, row.parents.father)
+  )
+  expect places == places.sorted()
+  for row in rows {
+    expect (row.outlook.litter.label() == "certain") == (row.outlook.each_kitten == "all")
+    expect height_of(row.outlook.litter.label()) >= height_of(row.outlook.each_kitten)
+  }
 }

@@ -43,7 +43,7 @@ fn make_room(edit household: Household, edit luck: Rng) {
   }
 }
 
-fn possible_pairs(household: Household) -> List<Parents> {
+pub fn possible_pairs(household: Household) -> List<Parents> {
   grown = household.family().ids().filter(id => household.can_be_parent(id))
   pairs = grown.flat_map(mother => grown
     .filter(id => id != mother)
