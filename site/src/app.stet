@@ -6,6 +6,7 @@ import ./household { Household }
 import ./portrait/shapes { Shapes }
 import ./views/masthead { Masthead }
 import ./views/nursery { Nursery }
+import ./views/planner { Planner }
 import ./views/profile { Profile }
 import ./views/shelf { Shelf }
 import ./views/wish_list { WishList }
@@ -14,7 +15,13 @@ import ./views/wish_list { WishList }
 claim before game.start_over() { dialog.confirm returned true }
 
 // Nothing else can replace the saved game, and no move can make a new household.
-claim never uses Storage.set except [game.play, game.save_first_game, game.start_over]
+claim never uses Storage.set except [
+  game.play,
+  game.choose_goal,
+  game.save_first_game,
+  game.start_over,
+]
+
 claim never uses Household.new except [game.first_household, game.start_over]
 
 view Page() {
@@ -27,5 +34,6 @@ view Page() {
       <Shelf/>
     </main>
     if focus.profile is some(id) { <Profile id={id} key={id}/> }
+    if focus.shows_plan { <Planner/> }
   </div>
 }

@@ -3,6 +3,7 @@ import ./game
 import ./genes { Gene }
 
 pub var gene = Gene.gray
+pub var shows_plan = false
 
 // Another tab may start a new game, so a cat is known by its markings as well as its number.
 var opened: (Size, Int)? = none
@@ -17,3 +18,7 @@ pub fn follow(chosen: Gene) { @gene = chosen }
 pub fn open_profile(id: Size) { @opened = (id, game.record.cats[id].markings) }
 
 pub fn close_profile() { @opened = none }
+
+pub fn open_plan() { @shows_plan = true }
+
+pub fn close_plan() { @shows_plan = false }

@@ -190,15 +190,17 @@ fn both_have_two(evidence: Evidence, parents: Parents) -> Bool {
   has_two[parents.mother] and has_two[parents.father]
 }
 
-// A kitten's chance of a look, for each set of the genes that it might have two copies of. A position
-// is a number in base 2, whose highest digit is the last gene.
+// A kitten's chance of a look, for each set of the genes that it might have two copies of. A
+// position is a number in base 2, whose highest digit is the last gene.
 pub fn chances_by_genes(mother: Coat, father: Coat, look: Look) -> List<F64> {
   var kittens: List<List<Outcome>> = [visible_outcomes(mother, father)]
   for gene in Gene.all {
     kittens += kittens.map(outcomes => outcomes.map(outcome => outcome.having(gene, 2, 1.0)))
   }
 
-  kittens.map(outcomes => outcomes.filter(it => look.matches(it.genome.coat())).sum(it => it.chance))
+  kittens.map(
+    outcomes => outcomes.filter(it => look.matches(it.genome.coat())).sum(it => it.chance)
+  )
 }
 
 // Orange and white never hide, so the parents' coats say just what they have to pass on.

@@ -5,7 +5,9 @@ import ./evidence { Parents }
 import ./family { Name }
 import ./genes { Gene }
 import ./household { Household }
+import ./looks { Look }
 import ./odds { Mark, Reading }
+import ./plan { Plan }
 import ./wishes { Wish }
 
 var first_game = first_household()
@@ -22,6 +24,7 @@ pub live is_save_unreadable =
 pub live house = @save.value
 pub live record = @house.family()
 pub live album = @record.album()
+pub live goal_plan: Plan? = Plan(@house, try @house.goal)
 
 live all_readings = Gene.all.map(gene => @record.readings(gene))
 
@@ -84,3 +87,10 @@ pub fn grant(wish: Wish, id: Size) { play((it, _) => it.grant(wish, id)) }
 pub fn take_in_visitor() { play((it, _) => it.take_in_visitor()) }
 
 pub fn rename(id: Size, name: Name) { play((it, _) => it.rename(id, name)) }
+
+pub fn choose_goal(goal: Look?) {
+  // Unlike `play`, it draws no luck, so it can't change a kitten or a stray to come.
+  claim never uses Random
+
+  @save.change(it => it.choose_goal(goal))
+}

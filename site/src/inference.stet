@@ -39,8 +39,8 @@ pub fn spreads(evidence: Evidence, frequency: F64) -> List<Spread> {
   })
 }
 
-// What all the evidence says about the cats at home, with every other cat summed out. It's small, so
-// it's quick to ask about one pair after another.
+// What all the evidence says about the cats at home, with every other cat summed out. It's small,
+// so it's quick to ask about one pair after another.
 pub type Summary { cats: List<Size>, factors: List<Factor>, family_size: Size }
 
 // The chance of each number of copies in a mother, and for each of those, in a father.
@@ -60,13 +60,12 @@ pub fn Summary.joint_spread(self, parents: Parents) -> JointSpread {
   require @cats.has(parents.mother) and @cats.has(parents.father)
 
   pair = [parents.father, parents.mother]
-  var both = Factor.one()
-  for factor in sum_out(@factors, @cats, pair, @family_size) { both = both.times(factor) }
-  weights = both.summed_to(pair).normalized().weights
+  left = sum_out(@factors, @cats, pair, @family_size)
+  weights = left[0].times(left[1]).summed_to(pair).normalized().weights
   arrays.map([0, 3, 6], at => [weights[at], weights[at + 1], weights[at + 2]])
 }
 
-// Sums out the cats in `order` that aren't `kept`, and gives the tables that are left.
+// Sums out the cats in `order` that aren't `kept`, and gives a table for each one that is.
 fn sum_out(factors: [Factor], order: [Size], kept: [Size], family_size: Size) -> List<Factor> {
   others = order.filter(cat => not kept.has(cat))
   turns = turns_in(others + kept, family_size)

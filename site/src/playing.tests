@@ -32,6 +32,12 @@ pub fn raise_one_kitten(tab: BrowserTab) -> Text {
   names[0]
 }
 
+// It leaves the plan open.
+pub fn plan_for(tab: BrowserTab, look: Str) {
+  tab.click("Plan for a look")
+  tab.type("Goal", look)
+}
+
 pub fn let_season_pass(tab: BrowserTab) {
   tab.click("Let a season pass without kittens")
   wait(1s)

@@ -1,6 +1,7 @@
 // The title, the score, and the way to everything that isn't part of a season.
 import icons { Icon }
 import widgets/dialog
+import ../focus
 import ../game
 import ../looks { Look }
 import ./album { Album }
@@ -31,7 +32,9 @@ pub view Masthead() {
       <span class="hearts" aria-hidden="true">"♥ "</span>
       {game.house.hearts().with_noun("heart", "hearts")}
     </p>
+    if game.house.goal is some(look) { <p id="goal">"Goal: {look.label}"</p> }
     <nav>
+      <button on.click={focus.open_plan()}><Icon name={icons.target}/>"Plan for a look"</button>
       <button
         id="album"
         class.primary={game.album.size == Look.all.size}

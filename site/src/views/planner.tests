@@ -1,0 +1,167 @@
+import json
+import test_tabs { BrowserTab, css, open_tab, wait }
+import ../genes { Genome }
+import ../looks { Look }
+import ../playing { let_season_pass, meet_litter, open_game, open_saved, plan_for }
+import ../sample_games { SavedCat, before_misty, saved_with, with_misty }
+
+with test_tabs
+
+// Each row as "mother, father, each kitten, litter", and then its notes.
+fn rows(tab: BrowserTab) -> List<Text> {
+  List.filled_by(tab.count(css(".planner .litter")), at => {
+    row = ".planner tbody tr:nth-of-type({at + 1})"
+    tab.texts(css("{row} .cat-name, {row} .each-kitten, {row} .litter, {row} .note")).join(", ")
+  })
+}
+
+fn usable_rows(tab: BrowserTab) -> List<Text> {
+  var usable = List<Text>()
+  for at, row in rows(tab) {
+    if not tab.is_disabled(css(".planner tbody tr:nth-of-type({at + 1}) button")) {
+      usable.push(row)
+    }
+  }
+
+  usable
+}
+
+test "a new game has no goal, and a row's button pairs them and shows their litter" {
+  tab = open_tab("/")
+  expect tab.count(css("#goal")) == 0
+  tab.click("Plan for a look")
+  expect tab.is_visible("Choose a look, and see which pairs could have it.")
+    and rows(tab).is_empty()
+  expect tab.texts(css("#goal-choice option"))[1..] == Look.all.map(look => "{look.label}")
+  tab.type("Goal", "gray")
+  expect usable_rows(tab) == [
+    "Soot, Bramble, 26%, 51%",
+    "Juniper, Bramble, 13%, 36%",
+    "Soot, Marmalade, 4%, 12%",
+    "Juniper, Marmalade, 2%, 7%",
+  ]
+
+  expect tab.count(css(".planner tbody .face-icon")) == 8
+  tab.click("Pair Soot and Bramble now")
+  expect tab.count(css("dialog")) == 0 and tab.texts(css("#season")) == ["Season 2"]
+  expect tab.is_visible("Soot and Bramble’s kittens") and tab.count(css(".kitten")) == 0
+  expect tab.texts(css("#goal")) == ["Goal: gray"]
+}
+
+test "no row can be paired while a kitten is unmet, or while the house is crowded" {
+  tab = open_game(before_misty())
+  plan_for(tab, "gray")
+  expect rows(tab).size == 8 and usable_rows(tab).is_empty()
+  expect rows(tab)[4] == "Juniper, Pip, 7%, 22%, Pip must grow up first, Too late for Noor"
+  expect tab.texts(css(".planner .notice")) == ["Meet the rest of this litter first."]
+
+  // Another tab meets Misty.
+  var household = with_misty()
+  household.choose_goal(Look.gray)
+  tab.store(:unsent, "household", json.encode(household))
+  expect rows(tab).size == 10 and usable_rows(tab).is_empty()
+  expect rows(tab)[0]
+    == "Misty, Ash, 93%, >99%, Take in Ash first, Misty must grow up first, Too late for Noor"
+  expect tab.texts(css(".planner .notice"))
+    == ["There are only 6 cushions. Find a home for 1 more cat."]
+}
+
+test "the plan follows another tab's moves, until its best pair can be paired" {
+  set_time_limit(120s)
+  tab = open_game(with_misty())
+  plan_for(tab, "gray")
+  other = open_tab("/")
+  other.click("Give Misty to Noor")
+  expect rows(tab)[0]
+    == "Misty, Ash, 93%, >99%, Take in Ash first, Keep Misty first, Misty must grow up first"
+  expect usable_rows(tab) == [
+    "Soot, Bramble, 48%, 91%",
+    "Juniper, Bramble, 13%, 36%",
+    "Soot, Marmalade, 7%, 22%",
+    "Juniper, Marmalade, 2%, 7%",
+  ]
+
+  for move in ["Keep Misty", "Find a home for Pip", "Find a home for Moss", "Take in Ash"] {
+    other.click(move)
+  }
+
+  other.click("Next pairing")
+  let_season_pass(other)
+  later = rows(tab)
+  expect usable_rows(tab).has("Misty, Ash, 93%, >99%, Too late for Noor")
+  expect later.all(row => row.ends_with("Too late for Noor"))
+  expect not later.any(row => row.contains("Pip") or row.contains("Moss"))
+  tab.click("Pair Misty and Ash now")
+  expect tab.is_visible("Misty and Ash’s kittens")
+}
+
+test "a look that every kitten must have is certain, and one that none can have gets its hint" {
+  ginger = Genome { mothers_x: :orange, points: 2 }
+  tab = open_saved(saved_with([
+    SavedCat { name: "Peach", genome: Genome { ..ginger, fathers_x: :orange } },
+    SavedCat { name: "Flint", genome: Genome { ..ginger, gray: 2 } },
+  ]))
+
+  plan_for(tab, "flame point")
+  expect rows(tab) == ["Peach, Flint, all, certain"]
+  tab.type("Goal", "long-haired point")
+  expect rows(tab) == ["Peach, Flint, 7%, 18%"]
+  tab.type("Goal", "cream")
+  expect rows(tab).is_empty()
+  expect tab.texts(css(".no-pair p"))
+    == ["No pair here can have this look.", "Orange fur, softened by gray"]
+}
+
+test "choosing a goal changes nothing else in the saved game, or on the chart" {
+  var household = before_misty()
+  tab = open_game(household)
+  marks = tab.texts(css(".medallion"))
+  plan_for(tab, "lilac")
+  household.choose_goal(Look.lilac)
+  expect tab.stored(:unsent, "household") == json.encode(household)
+  expect tab.texts(css(".medallion")) == marks
+  tab.click("Clear the goal")
+  expect tab.stored(:unsent, "household") == json.encode(before_misty())
+}
+
+test "the keyboard can choose a goal, clear it, and go from a row to the new litter" {
+  tab = open_tab("/")
+  tab.press_in("Plan for a look", "enter")
+  tab.press("tab")
+  expect tab.is_focused("Goal")
+  tab.type("Goal", "cream")
+  tab.press_in("Clear the goal", "enter")
+  expect tab.is_focused("Goal") and tab.count(css("#goal")) == 0
+  tab.press("escape")
+  expect tab.is_focused("Plan for a look")
+
+  tab.press("enter")
+  tab.type("Goal", "gray")
+  for stop in ["Clear the goal", css(".data-table"), "Pair Soot and Bramble now"] {
+    tab.press("tab")
+    expect tab.is_focused(stop)
+  }
+
+  tab.press("enter")
+  expect tab.is_focused(css("#meet"))
+}
+
+test "the plan fits a narrow screen, and its new litter comes into view" {
+  set_time_limit(120s)
+  var household = with_misty()
+  household.rename(2, "WWWWWWWWWWWW")
+  household.rename(3, "MMMMMMMMMMMM")
+  household.grant(copy household.wishes[0], 6)
+  tab = open_game(household)
+  width = each(320, 768, 769)
+  tab.resize(width, 500)
+  plan_for(tab, "gray")
+  expect not tab.overflows_horizontally(css("dialog"))
+    and not tab.overflows_horizontally(css("html"))
+  (frame, button) = (tab.bounding_box(css("dialog")), tab.bounding_box("Pair Misty and Ash now"))
+  expect button.x + button.width < frame.x + frame.width <= F64(width)
+  tab.click("Pair Soot and Marmalade now")
+  wait(1s)
+  meet = tab.bounding_box(css("#meet"))
+  expect 0.0 <= meet.y and meet.y + meet.height <= 500.0
+}
