@@ -1,6 +1,7 @@
 // What the player is looking at. None of it is saved.
 import ./game
 import ./genes { Gene }
+import ./looks { Look }
 
 pub var gene = Gene.gray
 pub var shows_plan = false
@@ -20,5 +21,10 @@ pub fn open_profile(id: Size) { @opened = (id, game.record.cats[id].markings) }
 pub fn close_profile() { @opened = none }
 
 pub fn open_plan() { @shows_plan = true }
+
+pub fn plan_for(look: Look) {
+  game.choose_goal(look)
+  open_plan()
+}
 
 pub fn close_plan() { @shows_plan = false }

@@ -112,6 +112,28 @@ test "a look that every kitten must have is certain, and one that none can have 
     == ["No pair here can have this look.", "Orange fur, softened by gray"]
 }
 
+test "a wish makes its look the goal, even once it's granted" {
+  var household = with_misty()
+  if each(false, true) { household.grant(copy household.wishes[0], 6) }
+  tab = open_game(household)
+  tab.press_in(css(".wish button"), "enter")
+  expect tab.texts(css("#goal")) == ["Goal: gray"] and rows(tab)[1] == "Soot, Bramble, 48%, 91%"
+  tab.press("escape")
+  expect tab.is_focused(css(".wish button"))
+}
+
+test "a page of the album makes its look the goal, whether it's filled or not" {
+  tab = open_game(with_misty())
+  for (page, look) in [("#look-cream:not(.found)", "cream"), ("#look-gray.found", "gray")] {
+    tab.press_in(css("#album"), "enter")
+    tab.press_in(css("{page} button"), "enter")
+    expect tab.texts(css("dialog h2")) == ["Plan for a look"]
+    expect tab.texts(css("#goal")) == ["Goal: {look}"] and tab.value("Goal") == look
+    tab.press("escape")
+    expect tab.is_focused(css("#album"))
+  }
+}
+
 test "choosing a goal changes nothing else in the saved game, or on the chart" {
   var household = before_misty()
   tab = open_game(household)

@@ -2,7 +2,6 @@ ul { display: grid; grid-template-columns: repeat(3, 1fr); gap: 0.5rem; margin: 
 
 .wish {
   margin: 0;
-  padding: 0.3rem 0.45rem 0.4rem;
   border-radius: 3px;
   background: #fdf2d2;
   box-shadow: 0 1px 3px #3a2b2733;
@@ -13,5 +12,7 @@ ul { display: grid; grid-template-columns: repeat(3, 1fr); gap: 0.5rem; margin: 
 }
 .wish:nth-child(2) { rotate: 1.2deg }
 .wish.granted { background: #fbdfe0 }
-.wish div { display: flex; align-items: center; justify-content: space-between }
+.wish:hover { box-shadow: 0 0 0 2px var(--primary) }
+button { display: flex; flex-direction: column; align-items: stretch; justify-content: start; gap: 0; width: 100%; height: 100%; padding: 0.3rem 0.45rem 0.4rem; cursor: pointer }
+.top { display: flex; align-items: center; justify-content: space-between }
 small { display: block; font-size: 0.7rem; text-wrap: balance }

@@ -1,4 +1,5 @@
 // The neighbors who are waiting for a kitten.
+import ../focus
 import ../game
 import ../wishes { Wish }
 import ./cat_parts { FaceIcon, Hearts }
@@ -16,16 +17,18 @@ view Note(wish: Wish) {
   promised = game.house.promised_for(wish)
 
   <li class="wish" class.granted={promised is not none}>
-    <div>
-      <FaceIcon coat={wish.look.example()} seed={Int(wish.look)}/>
-      <Hearts count={wish.look.hearts}/>
-    </div>
-    <b>{wish.look.label}</b>
-    <small>
-      match promised {
-        some(id) => "{wish.person} gets {game.record.cats[id].name}!"
-        none => "{wish.person}, until season {wish.last_season}"
-      }
-    </small>
+    <button class="plain" aria-haspopup="dialog" on.click={focus.plan_for(wish.look)}>
+      <span class="top">
+        <FaceIcon coat={wish.look.example()} seed={Int(wish.look)}/>
+        <Hearts count={wish.look.hearts}/>
+      </span>
+      <b>{wish.look.label}</b>
+      <small>
+        match promised {
+          some(id) => "{wish.person} gets {game.record.cats[id].name}!"
+          none => "{wish.person}, until season {wish.last_season}"
+        }
+      </small>
+    </button>
   </li>
 }
