@@ -51,6 +51,11 @@ h2 { margin: 0; font-family: var(--font-heading); font-size: 1.2rem }
 .cat-name.female svg { color: var(--mother) }
 .cat-name.male svg { color: var(--father) }
 
+#goal, .best-mate { color: var(--primary-text) }
+#goal svg, .best-mate svg { width: 1em; height: 1em; margin-right: 0.25em; vertical-align: -0.14em }
+.best-mate { font-size: 0.72rem; font-weight: 600; line-height: 1.15; overflow-wrap: anywhere }
+.best-mate.unpaired { color: var(--muted-foreground); font-weight: 400 }
+
 .home-buttons { display: flex; flex-wrap: wrap; align-items: center; gap: 0.25rem 0.4rem; outline: none }
 .home-buttons small { font-size: 0.72rem; line-height: 1.1 }
 .home-buttons .grant { height: auto; flex-wrap: wrap; gap: 0 0.3rem; background: #fbdfe0; white-space: normal }

@@ -4,7 +4,7 @@ import ./family { Family }
 import ./genes { Gene }
 import ./household { Obstacle, cushions, most_litters }
 import ./odds { Reading }
-import ./plan { Note }
+import ./plan { Note, Plan }
 
 pub fn couple(family: Family, parents: Parents) -> Text {
   "{family.cats[parents.mother].name} and {family.cats[parents.father].name}"
@@ -26,6 +26,13 @@ pub fn note(family: Family, what: Note) -> Text {
     :grow_up(id) => "{family.cats[id].name} must grow up first"
     :too_late(person) => "Too late for {person}"
   }
+}
+
+// What a cat's card says of the goal.
+pub fn best_mate(plan: Plan, id: Size) -> Text {
+  row = plan.first_row_of(id) else return "No pair"
+  mate = if row.parents.mother == id { row.parents.father } else { row.parents.mother }
+  "{row.outlook.litter.label()} with {plan.family.cats[mate].name}"
 }
 
 pub fn story(family: Family, id: Size) -> Text {

@@ -10,6 +10,7 @@ svg { width: 100%; max-height: 6rem }
 ul { display: grid; margin: 0; padding: 0; list-style: none }
 h3 { margin: 0; font-size: 1rem }
 .new-look { display: inline-block; margin-left: 0.4rem; color: #94690a; font-size: 0.7rem }
+.kitten :global(.best-mate) { margin-bottom: 0.25rem }
 .coat { margin: 0 0 0.2rem; font-size: 0.8rem; color: var(--muted-foreground) }
 
 .kitten {

@@ -5,7 +5,7 @@ import ../genes { Gene }
 import ../looks
 import ../portrait/portrait { Face }
 import ../words
-import ./cat_parts { CatName, HomeButtons, PortraitButton }
+import ./cat_parts { BestMate, CatName, HomeButtons, PortraitButton }
 import ./gene_bars { GeneBars }
 
 const sleeper = """
@@ -69,6 +69,7 @@ view Kitten(id: Size) {
         }
       </h3>
       <p class="coat">{looks.describe(cat.coat)}</p>
+      <BestMate id={id}/>
       <HomeButtons id={id}/>
     </div>
     <GeneBars id={id}/>

@@ -5,6 +5,7 @@ import ../focus
 import ../game
 import ../genes { Coat }
 import ../portrait/portrait { Face, Portrait }
+import ../words
 
 pub view FaceIcon(coat: Coat, seed: Int) {
   <svg class="face-icon" viewBox="-66 -68 132 120" aria-hidden="true">
@@ -30,6 +31,15 @@ pub view CatName(cat: Cat) {
     <Icon name={if cat.coat.sex == :female { icons.venus } else { icons.mars }}/>
   </span>
   <span class="sr-only">", {cat.coat.sex.name}"</span>
+}
+
+pub view BestMate(id: Size) {
+  plan = game.goal_plan else return
+
+  <div class="best-mate" class.unpaired={plan.first_row_of(id) is none}>
+    <Icon name={icons.target}/>
+    {words.best_mate(plan, id)}
+  </div>
 }
 
 pub view HomeButtons(id: Size) {

@@ -3,7 +3,7 @@ import test_tabs { BrowserTab, css, open_tab, wait }
 import ../genes { Genome }
 import ../looks { Look }
 import ../playing { let_season_pass, meet_litter, open_game, open_saved, plan_for }
-import ../sample_games { SavedCat, before_misty, saved_with, with_misty }
+import ../sample_games { SavedCat, after_three_litters, before_misty, saved_with, with_misty }
 
 with test_tabs
 
@@ -104,6 +104,7 @@ test "a look that every kitten must have is certain, and one that none can have 
 
   plan_for(tab, "flame point")
   expect rows(tab) == ["Peach, Flint, all, certain"]
+  expect cards(tab) == ["certain with Flint", "certain with Peach"]
   tab.type("Goal", "long-haired point")
   expect rows(tab) == ["Peach, Flint, 7%, 18%"]
   tab.type("Goal", "cream")
@@ -132,6 +133,52 @@ test "a page of the album makes its look the goal, whether it's filled or not" {
     tab.press("escape")
     expect tab.is_focused(css("#album"))
   }
+}
+
+fn cards(tab: BrowserTab) -> List<Text> { tab.texts(css(".resident .best-mate")) }
+
+test "each card gives its cat's best mate, in every tab, for as long as there's a goal" {
+  set_time_limit(120s)
+  tab = open_tab("/")
+  expect cards(tab).is_empty()
+  tab.click(css("#album"))
+  tab.click(css("#look-cream"))
+  expect rows(tab) == ["Juniper, Bramble, 7%, 23%", "Juniper, Marmalade, 4%, 13%"]
+  expected: List<Text> = ["No pair", "13% with Juniper", "23% with Bramble", "23% with Juniper"]
+  expect cards(tab) == expected
+  tab.reload()
+  other = open_tab("/")
+  expect cards(tab) == expected and cards(other) == expected
+
+  for click in each(["Plan for a look", "Clear the goal"], ["New game", "Start over"]) {
+    other.click(click)
+  }
+
+  for either in [tab, other] { expect either.count(css("#goal, .best-mate")) == 0 }
+}
+
+test "the new kittens and the stray have their best mates too, under their newest names" {
+  tab = open_game(with_misty())
+  plan_for(tab, "gray")
+  tab.click("Close")
+  expect tab.texts(css(".kitten .best-mate"))
+    == [">99% with Ash", "22% with Juniper", "22% with Juniper"]
+  expect tab.texts(css("#door .best-mate")) == [">99% with Misty"]
+  expect cards(tab) == ["91% with Bramble", "36% with Misty", "36% with Bramble", "91% with Soot"]
+  tab.click("About Misty")
+  tab.type("Name", "Fog")
+  tab.click("Rename")
+  expect tab.texts(css("#door .best-mate")) == [">99% with Fog"]
+}
+
+test "a mother has no pair as soon as her fourth litter is on its way" {
+  tab = open_game(after_three_litters())
+  plan_for(tab, "gray")
+  tab.click("Pair Soot and Bramble now")
+  expect tab.count(css(".kitten")) == 0 and cards(tab)[0] == "No pair"
+  tab.click("Plan for a look")
+  expect rows(tab).has("Juniper, Marmalade, 2%, 7%")
+  expect not rows(tab).any(row => row.contains("Soot"))
 }
 
 test "choosing a goal changes nothing else in the saved game, or on the chart" {

@@ -3,7 +3,7 @@ import ../game
 import ../household { cushions }
 import ../looks
 import ../portrait/portrait { Portrait }
-import ./cat_parts { CatName, HomeButtons, PortraitButton }
+import ./cat_parts { BestMate, CatName, HomeButtons, PortraitButton }
 import ./gene_bars { GeneBars }
 
 pub view Shelf() {
@@ -46,6 +46,7 @@ view Resident(id: Size) {
     if game.house.stage(id) == :retired { <small class="retired">"retired"</small> }
     <h3><CatName cat={cat}/></h3>
     <GeneBars id={id}/>
+    <BestMate id={id}/>
     <HomeButtons id={id}/>
   </li>
 }
@@ -56,6 +57,7 @@ view Door() {
       <div class="doorway"><Portrait coat={stray.cat.coat} seed={stray.cat.markings}/></div>
       <h3><CatName cat={stray.cat}/></h3>
       <p>"A stray at the door: {looks.describe(stray.cat.coat)}."</p>
+      <BestMate id={game.record.cats.size}/>
       <div class="home-buttons">
         if game.house.unmet() > 0 {
           <small>"Meet the litter first"</small>
