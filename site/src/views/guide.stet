@@ -23,6 +23,18 @@ pub view Guide(on.close) {
       "cat retires after {most_litters} litters, so take in a stray now and then. A cat "
       "that you’ve promised away leaves when the season ends, so until then you can still keep it."
     </p>
+    <h3>"Plan for a look"</h3>
+    <p>
+      "Click a wish or a page of the album to make its look your goal, or press “Plan for a look” to "
+      "choose or clear one. The plan lists every pair that could have it, best first, counting the "
+      "new kittens, promised cats and the stray. A row gives the chance for each kitten, the chance "
+      "of at least one in their next litter, and anything that has to happen first. Littermates "
+      "share their parents, so if their mother doesn’t carry gray, none of them is gray."
+    </p>
+    <p>
+      "While you have a goal, each cat’s card gives its best mate and their litter’s chance, to help "
+      "you choose whom to keep. The goal lasts until you change it."
+    </p>
     <h3>"Five genes can hide"</h3>
     <p>
       "A kitten shows one of these only if it gets a copy from both parents. A cat with one copy "

@@ -32,7 +32,9 @@ pub view Masthead() {
       <span class="hearts" aria-hidden="true">"♥ "</span>
       {game.house.hearts().with_noun("heart", "hearts")}
     </p>
-    if game.house.goal is some(look) { <p id="goal"><Icon name={icons.target}/>"Goal: {look.label}"</p> }
+    if game.house.goal is some(look) {
+      <p id="goal"><Icon name={icons.target}/>"Goal: {look.label}"</p>
+    }
     <nav>
       <button on.click={focus.open_plan()}>"Plan for a look"</button>
       <button
