@@ -32,7 +32,15 @@ pub fn Factor.as_shares_of(self, sums: Factor) -> Factor {
   shares
 }
 
-pub fn Factor.normalized(self) -> Factor { @as_shares_of(@summed_to([])) }
+pub fn Factor.normalized(take self) -> Factor {
+  var shares = self
+  total = shares.weights.sum()
+  if total > 0.0 {
+    for edit weight in shares.weights { weight /= total }
+  }
+
+  shares
+}
 
 // For each position in a table over `wider`, gives the position in this one that agrees with it.
 fn Factor.positions_for(self, wider: [Size]) -> List<Int> {
