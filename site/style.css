@@ -79,6 +79,7 @@ dialog { max-width: calc(100vw - 1.5rem); background: var(--paper) }
 
 main { display: grid; grid-template-columns: minmax(0, 1fr); gap: 0.75rem }
 .chart { height: 26rem }
+.plan-place { display: contents }
 .sidebar { display: flex; flex-direction: column; gap: 0.75rem; min-height: 0 }
 
 @media (max-width: 40rem) {
@@ -90,12 +91,18 @@ main { display: grid; grid-template-columns: minmax(0, 1fr); gap: 0.75rem }
 @media (min-width: 60rem) {
   main { grid-template: minmax(0, 1fr) auto / minmax(0, 1fr) 25rem; height: max(45rem, 100dvh - 4.6rem) }
   .chart { height: auto }
+
+  /* The plan takes the chart's place. Unlike other ways to hide it, this is quick to undo. */
+  .planner, .chart { grid-area: 1 / 1 }
+  .planner { z-index: 1 }
+  .chart.covered { content-visibility: hidden; opacity: 0 }
+
   .chart.tall { grid-row: 1 / 3 }
   .chart.tall ~ .shelf { display: none }
   .sidebar { grid-area: 1 / 2 / 3 }
 
   /* A shadow shows along the bottom for as long as there's more to scroll to. */
-  .nursery {
+  .nursery, .planner {
     flex: 1;
     position: relative;
     overflow-y: auto;

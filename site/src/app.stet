@@ -29,11 +29,11 @@ view Page() {
     <Shapes/>
     <Masthead/>
     <main>
+      <div class="plan-place">if focus.shows_plan { <Planner/> }</div>
       <Chart/>
       <div class="sidebar"><Nursery/><WishList/></div>
       <Shelf/>
     </main>
     if focus.profile is some(id) { <Profile id={id} key={id}/> }
-    if focus.shows_plan { <Planner/> }
   </div>
 }

@@ -5,6 +5,7 @@ import ./looks { Look }
 
 pub var gene = Gene.gray
 pub var shows_plan = false
+var plan_opener = ""
 
 // Another tab may start a new game, so a cat is known by its markings as well as its number.
 var opened: (Size, Int)? = none
@@ -20,11 +21,25 @@ pub fn open_profile(id: Size) { @opened = (id, game.record.cats[id].markings) }
 
 pub fn close_profile() { @opened = none }
 
-pub fn open_plan() { @shows_plan = true }
+// `opener` is the id of the control that gets the focus back when the plan is closed.
+pub action open_plan(opener: Text) {
+  restart if running
 
-pub fn plan_for(look: Look) {
-  game.choose_goal(look)
-  open_plan()
+  @shows_plan = true
+  @plan_opener = opener
+  await next_draw()
+  Window.focus("plan-title")
+  Window.scroll_to("plan-title")
 }
 
-pub fn close_plan() { @shows_plan = false }
+pub fn plan_for(look: Look, opener: Str) {
+  game.choose_goal(look)
+  open_plan(opener)
+}
+
+pub fn hide_plan() { @shows_plan = false }
+
+pub fn close_plan() {
+  hide_plan()
+  Window.focus(@plan_opener)
+}

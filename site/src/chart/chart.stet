@@ -40,6 +40,7 @@ pub view Chart() {
   <section
     class="chart panel gene-{focus.gene.name}"
     class.tall={@is_tall}
+    class.covered={focus.shows_plan}
     aria-label="Family chart"
   >
     <header>

@@ -24,7 +24,7 @@ pub view Album(on.close) {
           look={look}
           on.pick={
             on.close()
-            focus.plan_for(look)
+            focus.plan_for(look, "album")
           }
         />
       }
@@ -34,7 +34,7 @@ pub view Album(on.close) {
 
 view Snapshot(look: Look, on.pick) {
   <li id="look-{look.name}" class.found={game.album.has(look)}>
-    <button class="plain" aria-haspopup="dialog" on.click={on.pick()}>
+    <button class="plain" on.click={on.pick()}>
       <Hearts count={look.hearts}/>
       if game.album.get(look) is some(id) {
         cat = game.record.cats[id]

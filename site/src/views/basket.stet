@@ -86,6 +86,7 @@ view Revelation(kitten: Size, gene: Gene) {
     class="plain revelation gene-{gene.name}"
     on.click={
       focus.follow(gene)
+      focus.hide_plan()
       Window.scroll_into_view("chart-frame")
     }
   >

@@ -36,7 +36,7 @@ pub view Masthead() {
       <p id="goal"><Icon name={icons.target}/>"Goal: {look.label}"</p>
     }
     <nav>
-      <button on.click={focus.open_plan()}>"Plan for a look"</button>
+      <button id="open-plan" on.click={focus.open_plan("open-plan")}>"Plan for a look"</button>
       <button
         id="album"
         class.primary={game.album.size == Look.all.size}

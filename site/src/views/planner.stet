@@ -1,7 +1,6 @@
 // Choosing a goal, and the pairs that could have a kitten with that look.
 import fields
 import extra/data_table { Query }
-import widgets/dialog
 import ../evidence { Parents }
 import ../family { Cat }
 import ../focus
@@ -9,12 +8,24 @@ import ../game
 import ../looks { Look }
 import ../plan { Plan }
 import ../words
-import ./cat_parts { DialogTop, FaceIcon }
+import ./cat_parts { FaceIcon }
 
+// It isn't a dialog, since one makes the browser restyle the whole chart as it opens and closes. In
+// a long game, that alone takes nearly all the time that a move is allowed.
 pub view Planner() {
-  <dialog.Dialog class="planner" aria-label="Plan" on.close={focus.close_plan()}>
-    <DialogTop on.close={focus.close_plan()}>"Plan for a look"</DialogTop>
-    <GoalPicker/>
+  <section
+    class="planner panel"
+    aria-label="Plan"
+    tabindex="-1"
+    on.keydown.escape={focus.close_plan()}
+  >
+    <header>
+      <h2 id="plan-title" tabindex="-1">"The plan"</h2>
+      <GoalPicker/>
+      <button class="small" aria-label="Close the plan" on.click={focus.close_plan()}>
+        "Close"
+      </button>
+    </header>
     match game.goal_plan {
       none => <p role="status">"Choose a look, and see which pairs could have it."</p>
       some(plan) if plan.rows.is_empty() => <div class="no-pair" role="status">
@@ -23,7 +34,7 @@ pub view Planner() {
       </div>
       some(plan) => <Pairs plan={plan}/>
     }
-  </dialog.Dialog>
+  </section>
 }
 
 view GoalPicker() {
@@ -82,7 +93,7 @@ view Pairs(plan: Plan) {
   if game.house.unfinished() is some(obstacle) {
     <p class="notice">{words.obstacle(obstacle, game.house.staying())}</p>
   }
-  <data_table.Table table={@table} label="Pairs">
+  <data_table.Table table={@table} label="Pairs" class="in-pane">
     view cell(line, field) {
       match field {
         "mother" => <Parent cat={plan.family.cats[line.mother]}/>
@@ -117,9 +128,7 @@ action pair_and_show(parents: Parents) {
   skip if running
 
   game.pair(parents)
-  focus.close_plan()
-
-  // A dialog gives the focus back as it closes, so this has to come after that.
+  focus.hide_plan()
   await next_draw()
   Window.focus("meet")
 }

@@ -1,9 +1,12 @@
 import json
+import random
 import test_tabs { BrowserTab, css, open_tab, wait }
 import ../genes { Genome }
 import ../looks { Look }
 import ../playing { let_season_pass, meet_litter, open_game, open_saved, plan_for }
-import ../sample_games { SavedCat, after_three_litters, before_misty, saved_with, with_misty }
+import ../sample_games {
+  SavedCat, after_three_litters, before_misty, played_for, saved_with, with_misty,
+}
 
 with test_tabs
 
@@ -43,7 +46,7 @@ test "a new game has no goal, and a row's button pairs them and shows their litt
 
   expect tab.count(css(".planner tbody .face-icon")) == 8
   tab.click("Pair Soot and Bramble now")
-  expect tab.count(css("dialog")) == 0 and tab.texts(css("#season")) == ["Season 2"]
+  expect tab.count(css(".planner")) == 0 and tab.texts(css("#season")) == ["Season 2"]
   expect tab.is_visible("Soot and Bramble’s kittens") and tab.count(css(".kitten")) == 0
   expect tab.texts(css("#goal")) == ["Goal: gray"]
 }
@@ -128,7 +131,7 @@ test "a page of the album makes its look the goal, whether it's filled or not" {
   for (page, look) in [("#look-cream:not(.found)", "cream"), ("#look-gray.found", "gray")] {
     tab.press_in(css("#album"), "enter")
     tab.press_in(css("{page} button"), "enter")
-    expect tab.texts(css("dialog h2")) == ["Plan for a look"]
+    expect tab.count(css("dialog")) == 0 and tab.is_focused(css("#plan-title"))
     expect tab.texts(css("#goal")) == ["Goal: {look}"] and tab.value("Goal") == look
     tab.press("escape")
     expect tab.is_focused(css("#album"))
@@ -160,7 +163,7 @@ test "each card gives its cat's best mate, in every tab, for as long as there's 
 test "the new kittens and the stray have their best mates too, under their newest names" {
   tab = open_game(with_misty())
   plan_for(tab, "gray")
-  tab.click("Close")
+  tab.click("Close the plan")
   expect tab.texts(css(".kitten .best-mate"))
     == [">99% with Ash", "22% with Juniper", "22% with Juniper"]
   expect tab.texts(css("#door .best-mate")) == [">99% with Misty"]
@@ -188,7 +191,9 @@ test "choosing a goal changes nothing else in the saved game, or on the chart" {
   plan_for(tab, "lilac")
   household.choose_goal(Look.lilac)
   expect tab.stored(:unsent, "household") == json.encode(household)
+  tab.click("Close the plan")
   expect tab.texts(css(".medallion")) == marks
+  tab.click("Plan for a look")
   tab.click("Clear the goal")
   expect tab.stored(:unsent, "household") == json.encode(before_misty())
 }
@@ -206,7 +211,12 @@ test "the keyboard can choose a goal, clear it, and go from a row to the new lit
 
   tab.press("enter")
   tab.type("Goal", "gray")
-  for stop in ["Clear the goal", css(".data-table"), "Pair Soot and Bramble now"] {
+  for stop in [
+    "Clear the goal",
+    "Close the plan",
+    css(".data-table"),
+    "Pair Soot and Bramble now",
+  ] {
     tab.press("tab")
     expect tab.is_focused(stop)
   }
@@ -215,22 +225,51 @@ test "the keyboard can choose a goal, clear it, and go from a row to the new lit
   expect tab.is_focused(css("#meet"))
 }
 
-test "the plan fits a narrow screen, and its new litter comes into view" {
+test "the plan fits a small screen and comes into view, and so does its new litter" {
   set_time_limit(120s)
   var household = with_misty()
   household.rename(2, "WWWWWWWWWWWW")
   household.rename(3, "MMMMMMMMMMMM")
   household.grant(copy household.wishes[0], 6)
   tab = open_game(household)
-  width = each(320, 768, 769)
+  width = each(320, 500, 830, 960)
   tab.resize(width, 500)
-  plan_for(tab, "gray")
-  expect not tab.overflows_horizontally(css("dialog"))
+  tab.click(css(".wish button"))
+  wait(1s)
+  expect 0.0 <= tab.bounding_box(css(".planner h2")).y < 450.0
+  expect not tab.overflows_horizontally(css(".planner"))
     and not tab.overflows_horizontally(css("html"))
-  (frame, button) = (tab.bounding_box(css("dialog")), tab.bounding_box("Pair Misty and Ash now"))
+  (frame, button) = (tab.bounding_box(css(".planner")), tab.bounding_box("Pair Misty and Ash now"))
   expect button.x + button.width < frame.x + frame.width <= F64(width)
   tab.click("Pair Soot and Marmalade now")
   wait(1s)
   meet = tab.bounding_box(css("#meet"))
   expect 0.0 <= meet.y and meet.y + meet.height <= 500.0
+}
+
+test "the chart is out of the keyboard's way while the plan covers it, and follows each birth" {
+  set_time_limit(120s)
+  var household = played_for(9, 1)
+  household.choose_goal(Look.gray)
+  var luck = random.new(1)
+  for id in household.kittens() { household.find_home(id, edit luck) }
+  tab = open_game(household)
+  tab.click("Next pairing")
+  tab.click("Plan for a look")
+  tab.click(css("#pair"))
+  meet_litter(tab)
+  tab.press_in("This litter", "shift+tab")
+  expect tab.count(css(".planner :focus")) == 1
+  tab.press("escape")
+  wait(1s)
+  newest = tab.bounding_box(css("#medallion-{household.homes.size + 2} .disc"))
+  expect newest.overlaps(tab.bounding_box(css("#chart-frame"))) and newest.width > 40.0
+}
+
+test "a discovery's way to the chart puts the plan away" {
+  tab = open_game(with_misty())
+  plan_for(tab, "gray")
+  expect tab.count(css(".planner")) == 1
+  tab.click(css(".revelation"))
+  expect tab.count(css(".planner")) == 0 and tab.is_visible("Who carries gray?")
 }

@@ -17,7 +17,11 @@ view Note(wish: Wish) {
   promised = game.house.promised_for(wish)
 
   <li class="wish" class.granted={promised is not none}>
-    <button class="plain" aria-haspopup="dialog" on.click={focus.plan_for(wish.look)}>
+    <button
+      id="wish-{wish.look.name}"
+      class="plain"
+      on.click={focus.plan_for(wish.look, "wish-{wish.look.name}")}
+    >
       <span class="top">
         <FaceIcon coat={wish.look.example()} seed={Int(wish.look)}/>
         <Hearts count={wish.look.hearts}/>
