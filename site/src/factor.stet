@@ -9,7 +9,8 @@ pub fn Factor.one() -> Factor { Factor { cats: [], weights: [1.0] } }
 pub fn Factor.times(self, other: Factor) -> Factor {
   cats = @cats + other.cats.filter(cat => not @cats.has(cat))
   (mine, theirs) = (@positions_for(cats), other.positions_for(cats))
-  weights = List.filled_by(mine.size, at => @weights[mine[at]] * other.weights[theirs[at]])
+  var weights = List.filled(mine.size, 0.0)
+  for at in 0..mine.size { weights[at] = @weights[mine[at]] * other.weights[theirs[at]] }
   Factor { cats, weights }
 }
 
@@ -44,10 +45,11 @@ pub fn Factor.normalized(take self) -> Factor {
 
 // For each position in a table over `wider`, gives the position in this one that agrees with it.
 fn Factor.positions_for(self, wider: [Size]) -> List<Int> {
-  var positions: List<Int> = [0]
+  var positions = List.filled(3.pow(wider.size), 0), done = 1
   for cat in wider {
     stride = if @cats.find(cat) is some(digit) { 3.pow(digit) } else { 0 }
-    for at in 0..2 * positions.size { positions.push(positions[at] + stride) }
+    for at in 0..2 * done { positions[done + at] = positions[at] + stride }
+    done *= 3
   }
 
   positions

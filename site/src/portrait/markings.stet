@@ -25,7 +25,7 @@ pub fn Features.new(seed: Int) -> Features {
 
 // Early on, each cell of a tortoiseshell shuts off one X at random, and its descendants wander off
 // to make a patch. White fur leaves fewer cells to do that, so a calico's patches are bolder.
-pub fn Patches.new(coat: Coat, seed: Int) -> Patches {
+pub fn Patches.new(coat: Coat, seed: Int, has_body: Bool = true) -> Patches {
   if coat.base != :tortoiseshell { return Patches {} }
   var luck = random.stream(seed, 1)
   size = 9.0 + 4.0 * F64(coat.white)
@@ -37,8 +37,12 @@ pub fn Patches.new(coat: Coat, seed: Int) -> Patches {
   face =
     wander(dark_brow, edit luck) + scatter(Spot { x: 0.0, y: -6.0, radius: 52.0 }, size, edit luck)
 
+  // The head grows first, so it's the same with a body or without.
+  head = outlines(face.filter(spot => not spot.touches(orange_brow)), edit luck)
+  if not has_body { return Patches { head, body: "" } }
+
   Patches {
-    head: outlines(face.filter(spot => not spot.touches(orange_brow)), edit luck),
+    head,
     body: outlines(
       scatter(Spot { x: 20.0, y: 140.0, radius: 70.0 }, size * 1.15, edit luck),
       edit luck,

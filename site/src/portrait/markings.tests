@@ -13,6 +13,7 @@ test "a tortoiseshell always has the same patches, and no other cat has any" (
   seed: u32,
 ) {
   expect Patches(coat, seed) == Patches(coat, seed)
+  expect Patches(coat, seed, has_body: false).head == Patches(coat, seed).head
   expect Patches(coat, seed).head.is_empty() == (coat.base != :tortoiseshell)
 }
 

@@ -60,7 +60,7 @@ pub view Portrait(coat: Coat, seed: Int, is_kitten: Bool = false) {
 // Just the head, about 100 wide, to go inside another drawing.
 pub view Face(coat: Coat, seed: Int) {
   live features = Features(seed)
-  live patches = Patches(coat, seed)
+  live patches = Patches(coat, seed, has_body: false)
 
   <Head coat={coat} features={@features} patches={@patches.head} is_kitten={false}/>
 }
