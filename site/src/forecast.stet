@@ -38,6 +38,11 @@ pub fn Forecast.new(family: Family, parents: Parents) -> Forecast {
 pub fn Forecast.from_joints(family: Family, parents: Parents, joints: [JointSpread]) -> Forecast {
   require parents.mother < family.cats.size and parents.father < family.cats.size
 
+  // Whatever odds it's given, it lists the same coats.
+  claim if Forecast(family, parents) returns usual {
+    every coat: Coat { result.chances.has(coat) == usual.chances.has(coat) }
+  }
+
   prospects = Gene.all.map(gene => Prospect {
     spread: inference.kitten_spread(joints[Int(gene)]),
     must_have_two: both_have_two(family.evidence(gene), parents),

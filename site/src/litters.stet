@@ -17,6 +17,8 @@ pub type LitterChance = certain | maybe(Chance)
 pub data Outlook { each_kitten: Text, litter: LitterChance }
 
 pub fn LitterChance.label(self) -> Text {
+  claim (result == "certain") == (self == :certain)
+
   match self {
     :certain => "certain"
     :maybe(chance) => chance.label()
@@ -38,6 +40,15 @@ pub fn summarize(family: Family, at_home: [Size]) -> List<Summary> {
 // It's none if the pair can't have the look. Both that and "certain" come from deduction.
 pub fn outlook(family: Family, summaries: [Summary], parents: Parents, look: Look) -> Outlook? {
   require parents.mother < family.cats.size and parents.father < family.cats.size
+  claim if Forecast(family, parents) returns usual {
+    (result is none) == every coat, _ in usual.chances { not look.matches(coat) }
+  }
+
+  claim if result is some(found) and Forecast(family, parents) returns usual {
+    (found.litter == :certain) == every coat, _ in usual.chances { look.matches(coat) }
+  }
+
+  claim if result is some(found) { (found.litter == :certain) == (found.each_kitten == "all") }
 
   joints = summaries.map(summary => summary.joint_spread(parents))
   coats = Forecast.from_joints(family, parents, joints)
