@@ -29,7 +29,9 @@ view Page() {
     <Shapes/>
     <Masthead/>
     <main>
-      <div class="plan-place">if focus.shows_plan { <Planner/> }</div>
+      <div class="plan-place">
+        if focus.shows_plan { <Planner/> }
+      </div>
       <Chart/>
       <div class="sidebar"><Nursery/><WishList/></div>
       <Shelf/>
