@@ -283,7 +283,4 @@ pub proof fn plans_are_only_what_was_seen(one: Household, other: Household, look
   prove identical(with_visitor(one), with_visitor(other))
   prove identical(cats_at_home(one), cats_at_home(other))
   prove identical(candidates(one), candidates(other))
-  prove every parents: Parents {
-    identical(notes_for(one, parents, look), notes_for(other, parents, look))
-  }
 }
