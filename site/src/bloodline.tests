@@ -1,7 +1,7 @@
 import random
 import test_tabs { css }
 import ./certainty
-import ./playing { open_saved }
+import ./playing { open_saved, plan_for }
 import ./sample_games { played_for }
 
 test "cats that look alike get the same odds, whatever they really carry" {
@@ -54,7 +54,7 @@ fn with_all_carriers(bloodline: Bloodline) -> Bloodline {
   Bloodline { family: bloodline.family, genomes }
 }
 
-// The litter, the forecast, the chart for each gene and each cat's profile.
+// The litter, the forecast, the chart for each gene, each cat's profile and a few plans.
 fn all_that_shows(saved: Str, cats: [Size]) -> List<Text> {
   tab = open_saved(saved)
   var shown: List<Text> = [tab.screen()]
@@ -74,6 +74,12 @@ fn all_that_shows(saved: Str, cats: [Size]) -> List<Text> {
     tab.press_in(css("#medallion-{id}"), "enter")
     shown.push(tab.texts(css("dialog"))[0])
     tab.press("escape")
+  }
+
+  for look in ["gray", "lilac", "long-haired point"] {
+    plan_for(tab, look)
+    expect tab.count(css(".planner .litter")) > 0
+    shown.push(tab.screen())
   }
 
   tab.close()

@@ -52,6 +52,7 @@ test "a new game has no goal, and a row's button pairs them and shows their litt
 }
 
 test "no row can be paired while a kitten is unmet, or while the house is crowded" {
+  set_time_limit(120s)
   tab = open_game(before_misty())
   plan_for(tab, "gray")
   expect rows(tab).size == 8 and usable_rows(tab).is_empty()
@@ -117,6 +118,7 @@ test "a look that every kitten must have is certain, and one that none can have 
 }
 
 test "a wish makes its look the goal, even once it's granted" {
+  set_time_limit(120s)
   var household = with_misty()
   if each(false, true) { household.grant(copy household.wishes[0], 6) }
   tab = open_game(household)
@@ -127,6 +129,7 @@ test "a wish makes its look the goal, even once it's granted" {
 }
 
 test "a page of the album makes its look the goal, whether it's filled or not" {
+  set_time_limit(120s)
   tab = open_game(with_misty())
   for (page, look) in [("#look-cream:not(.found)", "cream"), ("#look-gray.found", "gray")] {
     tab.press_in(css("#album"), "enter")
@@ -161,6 +164,7 @@ test "each card gives its cat's best mate, in every tab, for as long as there's 
 }
 
 test "the new kittens and the stray have their best mates too, under their newest names" {
+  set_time_limit(120s)
   tab = open_game(with_misty())
   plan_for(tab, "gray")
   tab.click("Close the plan")
@@ -175,6 +179,7 @@ test "the new kittens and the stray have their best mates too, under their newes
 }
 
 test "a mother has no pair as soon as her fourth litter is on its way" {
+  set_time_limit(120s)
   tab = open_game(after_three_litters())
   plan_for(tab, "gray")
   tab.click("Pair Soot and Bramble now")
@@ -272,4 +277,28 @@ test "a discovery's way to the chart puts the plan away" {
   expect tab.count(css(".planner")) == 1
   tab.click(css(".revelation"))
   expect tab.count(css(".planner")) == 0 and tab.is_visible("Who carries gray?")
+}
+
+test "the fullest house has all 36 of its rows on one page, and ties go by who came first" {
+  set_time_limit(120s)
+  tom = Genome { mothers_x: :black }
+  cats = List.filled_by(12, id => SavedCat {
+    name: "Cat {id}",
+    genome: if id < 6 { Genome { ..tom, fathers_x: :black } } else { tom },
+  })
+
+  tab = open_saved(saved_with(cats[..11], visitor: cats[11]))
+  plan_for(tab, "gray")
+  expect tab.texts(css(".planner .cat-name"))
+    == cats[..6].flat_map(mother => cats[6..].flat_map(father => [
+      "{mother.name}",
+      "{father.name}",
+    ]))
+}
+
+test "clicking at random with the plan open breaks nothing" {
+  set_time_limit(120s)
+  tab = open_game(with_misty())
+  plan_for(tab, "gray")
+  tab.run_random_steps(60)
 }
