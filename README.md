@@ -14,6 +14,8 @@ The page is written in Stet, whose pages are experimental. It has only been trie
 
 Click a wish or a page of the album to make its look your goal, and to see who could have it. "Plan for a look" shows that plan at any time, and there you can choose any of the 18 looks or clear the goal. The goal is saved with the game, and lasts until you change it, even once such a kitten is born. New games and older saves have none.
 
+The plan opens in the chart's place, or above it on a narrow screen, and the rest of the game can be played beside it. "Close", or Escape from inside it, puts it away and keeps the goal. So does a discovery's "See the chart".
+
 - **The pairs** come from the stray at the door and every cat that has neither left nor retired, including promised cats and the kittens that you've met. A cat whose fourth litter is still unmet counts as retired. Each female and male get a row, unless they're close kin or can't have the look.
 - **Each kitten** is the forecast's chance, with the stray counted as if it had been taken in.
 - **The litter** is the chance of at least one such kitten in their next litter, where three, four and five kittens are equally likely. Littermates share their parents, so if their mother doesn't carry gray, none of them is gray. It reads "certain" only when every kitten must have the look, and otherwise runs from "<1%" to ">99%".
@@ -26,6 +28,7 @@ Click a wish or a page of the album to make its look your goal, and to see who c
 
 - The game lives only in this browser, and ends if the site's data is cleared. It can't be downloaded, and one that can't be read can't be recovered.
 - Names that merely look alike are different. So "Soot" with a Cyrillic о, or with an invisible character in it, can stand beside the plain one.
+- Moves slow down as the chart grows. Timed by hand in Chromium, with a goal and twelve cats in season 50, meeting a kitten takes about 0.2 s and most other moves about 0.1 s. By season 200 it's about three times that.
 - Capitals follow Unicode's general rules, which don't pair the Turkish İ with i, or I with ı.
 
 ## The genes
@@ -52,6 +55,19 @@ The first four cats always have the same coats, but their hidden genes are drawn
 - Proved: each coat in a forecast keeps the rules for orange and white, and for each hidden gene, some explanation of the evidence allows it.
 - Proved: it says "none" just when none of its coats fits, and "all" just when they all do. It lists a look just when one of them has it.
 
+**The plan lists exactly the pairs that could have the look.**
+- Proved: a pair has a row just when they're a female and a male who are at home or at the door, haven't begun four litters, aren't close kin, and have the look in their forecast.
+- Proved: a row has just the notes that apply. Once the litter is met and there's room, its pair can be paired exactly when it asks for nothing first.
+- Proved: a litter is "certain" just when every coat in the pair's forecast has the look, so it never comes from rounding.
+- Proved: two games that differ only in their hidden genes, or in how many kittens are still to be met, get the very same plan.
+- Proved: the rows go by the rank of the litter's chance, then by mother and then by father, and the row that's found for a card is that cat's first. That a higher rank is a higher chance as it's shown is only tested.
+- Only tested: that doing what a row says leads to the pairing, and that no pair is listed twice. Every pair in hundreds of games is played out.
+- Only tested: the percentages. Each kitten's is compared with the forecast's. The litter's is compared with trying every genome of two strays, and with what really happens in 150 games.
+
+**Choosing a goal changes nothing else.**
+- Proved: it changes only the goal, and draws no luck, so it can't change a kitten or a stray to come. No other move changes the goal, and a new game has none.
+- Only tested: that an older save has none, and that every tab follows it.
+
 **Sons get their orange or black from their mother, and daughters get one from each parent.**
 - Proved for every kitten in every family, both in its genes and in its coat, and for every coat in a forecast. A kitten's other genes are proved to be ones that its parents could have passed on.
 - Only tested: that each possibility comes up as often as it should.
@@ -71,10 +87,10 @@ The first four cats always have the same coats, but their hidden genes are drawn
 - Proved: a wish is granted exactly when it's still open, and the cat is staying, was born here and has the look.
 - Proved: no move changes a cat's genes, coat or parents, or the seed of its patches.
 - Proved: a name that's typed is accepted only if it has more than spaces and invisible characters. That ordinary names are accepted is only tested.
-- Proved, as far as Stet's experimental model of a page goes: "New game" starts over only after a yes. Nothing else writes the saved game but a move and the page's first save, and no move makes a new household. That the first save leaves an existing game alone is only tested.
+- Proved, as far as Stet's experimental model of a page goes: "New game" starts over only after a yes. Nothing else writes the saved game but a move, a choice of goal and the page's first save, and neither a move nor a goal makes a new household. That the first save leaves an existing game alone is only tested.
 - Only tested: how wishes come and go, the sum of hearts, and which free name the game picks.
 
-**All that the page draws is only tested,** since the proofs stop at the values that it's given. So is handing it those values, and which move each button makes. The tests draw all 336 coats, and read back each portrait's colors, stripes, patches, points, white and length. They read the SVG and not its pixels, so they'd miss most mistakes in a style sheet or a shape. They also read back every mark in a long game, and the forecast. Each coat's description and each album hint are tried on all the coats.
+**All that the page draws is only tested,** since the proofs stop at the values that it's given. So is handing it those values, and which move each button makes. The tests draw all 336 coats, and read back each portrait's colors, stripes, patches, points, white and length. They read the SVG and not its pixels, so they'd miss most mistakes in a style sheet or a shape. They also read back every mark in a long game, the forecast, the plan and the cards. Each coat's description and each album hint are tried on all the coats.
 
 **Checked at run time:** a saved game is refused if its coats don't match its genes, or if a kitten's genes couldn't have come from its parents.
 
@@ -106,14 +122,14 @@ It's all in `site/src`.
 |-|-|
 | `genes`, `bloodline` | Inheritance, and the cats' real genes |
 | `family`, `evidence` | What the player has seen |
-| `certainty`, `factor`, `inference`, `odds`, `forecast` | What follows from that |
-| `household`, `wishes`, `looks`, `names`, `words` | The game's rules and its wording |
+| `certainty`, `factor`, `inference`, `odds`, `forecast`, `litters` | What follows from that |
+| `household`, `plan`, `wishes`, `looks`, `names`, `words` | The game's rules and its wording |
 | `game`, `focus` | The page's state |
 | `portrait/`, `chart/`, `views/` | Drawing |
 
-The page uses Stet's look, icons, dialogs, tabs and extra/zoomable. It leaves these parts out:
+The page uses Stet's look, icons, dialogs, tabs, extra/zoomable and, for the plan, extra/data_table. It leaves these parts out:
 - extra/tree_view, since a cat has two parents and a family isn't a tree of nested rows.
-- extra/data_table, since the cats are cards to compare at a glance, and there's no table.
+- A dialog for the plan, since opening or closing one restyles the whole chart, which takes about 200 ms in season 50.
 - extra/panes, since the row of cats has only one useful height, and one button gives its room to the chart.
 - widgets/list_keys, since it moves along one list, and the chart's arrows go between rows too.
 - Toasts and tooltips, since discoveries and reasons stay on the page, where they can be read on a phone too.
