@@ -79,7 +79,10 @@ dialog { max-width: calc(100vw - 1.5rem); background: var(--paper) }
 
 main { display: grid; grid-template-columns: minmax(0, 1fr); gap: 0.75rem }
 .chart { height: 26rem }
+
+/* It's always there, since giving the chart a new sibling would restyle all of it. */
 .plan-place { display: contents }
+
 .sidebar { display: flex; flex-direction: column; gap: 0.75rem; min-height: 0 }
 
 @media (max-width: 40rem) {

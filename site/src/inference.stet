@@ -3,7 +3,6 @@
 // This is variable elimination, which stays exact when a family has loops, as when cousins pair.
 // Going forward, each cat is summed out of the tables that mention it. Going back, what was learned
 // from the later cats is handed to the earlier ones.
-import arrays
 import ./evidence { Clue, Evidence, Parents }
 import ./factor { Factor }
 import ./genes { Copies }
@@ -62,7 +61,9 @@ pub fn Summary.joint_spread(self, parents: Parents) -> JointSpread {
   pair = [parents.father, parents.mother]
   left = sum_out(@factors, @cats, pair, @family_size)
   weights = left[0].times(left[1]).summed_to(pair).normalized().weights
-  arrays.map([0, 3, 6], at => [weights[at], weights[at + 1], weights[at + 2]])
+  var joint = [[0.0; 3]; 3]
+  for at, weight in weights { joint[at / 3][at % 3] = weight }
+  joint
 }
 
 // Sums out the cats in `order` that aren't `kept`, and gives a table for each one that is.
