@@ -115,6 +115,8 @@ test "a look that every kitten must have is certain, and one that none can have 
   expect rows(tab).is_empty()
   expect tab.texts(css(".no-pair p"))
     == ["No pair here can have this look.", "Orange fur, softened by gray"]
+  tab.type("Goal", "No goal")
+  expect tab.count(css("#goal, .no-pair, .best-mate")) == 0
 }
 
 test "a wish makes its look the goal, even once it's granted" {
