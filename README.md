@@ -2,7 +2,7 @@
 
 Raise generations of cats while a family chart works out the odds of the coats that each one might be hiding.
 
-Each season, choose a mother and a father, read the forecast, and meet their kittens one at a time. Every birth moves the odds over the parents and their relatives. Click any cat in the family for its portrait, the reasons for its odds, and a chance to rename it. There are only six cushions, so most kittens need other homes. Match the neighbors' wishes to earn hearts, take in strays for new blood, and try to fill the album's 18 looks in as few seasons as you can. The game is saved in your browser.
+Each season, choose a mother and a father, read the forecast, and meet their kittens one at a time. Every birth moves the odds over the parents and their relatives. Click any cat in the family for its portrait, the reasons for its odds, and a chance to rename it. There are only six cushions, so most kittens need other homes. Match the neighbors' wishes to earn hearts, take in strays for new blood, spend hearts on a stray with a gene that you lack, and try to fill the album's 18 looks in as few seasons as you can. The game is saved in your browser.
 
     stet run --watch                  # serves the page, and prints its address
     stet prove --thorough
@@ -24,6 +24,19 @@ The plan opens in the chart's place, or above it on a narrow screen, and the res
 - **The order** is by the litter's chance as it's shown, best first. In a tie, the mother who joined the family first leads, and then the father who did. The stray counts as last.
 - **The cards** of the cats at home, the new kittens and the stray each give the litter's chance and the mate from that cat's first row, as in "91% with Bramble", or else "No pair".
 
+## Asking the shelter
+
+"Ask the shelter" is by the door. Choose one of the five hidden genes and pay 5 hearts, and a stray with two copies of it comes to the door at once. Its sex, its color and its other genes fall as they do for any stray. "Cancel" or Escape backs out for nothing.
+
+- **It takes the place of any stray who was waiting,** and you're told who would go before you pay. From then on it's an ordinary stray, which needs a cushion, and goes when the season ends unless it's taken in.
+- **You can ask at any point in a season,** as often as you can pay. Asking doesn't end the season, or change any cat in the family, any wish or the goal.
+- **Hearts for a promised cat can't be spent until it has left,** since you might still keep it. When you can't pay, the door says why. It blames the promised cats only if their hearts would make up the price.
+- **The top of the page** gives the hearts that you've earned, with those for promised cats, less those that you've spent. Spending is saved with the game, and every tab follows it. New games and older saves have spent none.
+- **Both copies count** in the plan at once, and in the chart and the forecast once the stray is in. So each of its kittens is known to have one.
+- **Orange fur still masks chocolate and plain,** so a stray that's asked for either may not show it. Its mark then reads "certain" and not "shows", and its profile gives the shelter as the reason. The door always says which gene a shelter's stray was asked for.
+
+SPEC.md says that the odds use only the coats and parentage that the player has seen. The gene that the player asked the shelter for now counts too, since they know it, and the ticket asks that both copies count. It makes a difference only under orange fur.
+
 ## Limits
 
 - The game lives only in this browser, and ends if the site's data is cleared. It can't be downloaded, and one that can't be read can't be recovered.
@@ -39,7 +52,7 @@ The first four cats always have the same coats, but their hidden genes are drawn
 
 ## The rules, and how they're kept
 
-**The odds use only the coats and parentage that you've seen.** The real genes are private to `bloodline.stet`, and the odds and the forecast are worked out from a record that has no place for them.
+**The odds use only the coats and parentage that you've seen, and the genes that you asked the shelter for.** The real genes are private to `bloodline.stet`, and the odds and the forecast are worked out from a record that has no place for them.
 - Proved: two families with the same coats and parents get the very same marks, odds and forecasts, whatever their cats really carry.
 - Only tested: that the page gives nothing else away. Two saved games that differ only in their hidden genes show the same words and numbers. The saved game itself holds the real genes, for anyone who looks in the browser's storage.
 - Only tested: that the percentages are right, on the chart and in the forecast. Both are compared with hand-worked cases, with trying every explanation of small inbred families, and with what really happens in hundreds of games.
