@@ -4,15 +4,17 @@ import random { Rng }
 import ./evidence { Parents, allows }
 import ./family { Cat, Family, Name }
 import ./forecast { Forecast, lists_every_kitten }
-import ./genes { Coat, Gene, Genome, Sex, follows_orange_rule }
+import ./genes { Coat, Gene, Genome, Sex, follows_orange_rule, with_copies }
 
 // A cat with no known parents, who hasn't joined the family yet.
 pub type Stray { pub readonly cat: Cat, genome: Genome }
   claim @cat.coat == @genome.coat() and @cat.parents is none
+  claim is_as_asked(@cat, @genome)
 
 pub type Bloodline { pub readonly family: Family, genomes: List<Genome> }
   claim @genomes.size == @family.cats.size
   claim every id in 0..@genomes.size { @family.cats[id].coat == @genomes[id].coat() }
+  claim every id in 0..@genomes.size { is_as_asked(@family.cats[id], @genomes[id]) }
   claim every id in 0..@genomes.size {
     if @family.cats[id].parents is some(pair) {
       is_kitten_of(@genomes[id], @genomes[pair.mother], @genomes[pair.father])
@@ -26,12 +28,26 @@ fn is_kitten_of(kitten: Genome, mother: Genome, father: Genome) -> Bool {
   mother.sex() == :female and father.sex() == :male and kitten.could_be_born_to(mother, father)
 }
 
+fn is_as_asked(cat: Cat, genome: Genome) -> Bool {
+  gene = cat.asked_for else return true
+  genome.copies(gene) == 2
+}
+
 fn new_markings(edit luck: Rng) -> Int { luck.below(1 << 48) }
 
-pub fn Stray.new(take name: Name, sex: Sex, season: Int, edit luck: Rng) -> Stray {
-  genome = genes.stray(sex, edit luck)
+pub fn Stray.new(
+  take name: Name,
+  sex: Sex,
+  season: Int,
+  edit luck: Rng,
+  asked_for: Gene? = none,
+) -> Stray {
+  var genome = genes.stray(sex, edit luck)
+
+  // The genes are independent, so this leaves the rest as likely as in any stray.
+  if asked_for is some(gene) { genome = with_copies(genome, gene, 2) }
   Stray {
-    cat: Cat { name, coat: genome.coat(), season, markings: new_markings(edit luck) },
+    cat: Cat { name, coat: genome.coat(), season, markings: new_markings(edit luck), asked_for },
     genome,
   }
 }
@@ -126,6 +142,9 @@ pub proof fn reasons_are_true(bloodline: Bloodline, gene: Gene, id: Size) {
     match readings[id].finding {
       :open => not cats[id].coat.shows(gene)
       :shown => genomes[id].copies(gene) == 2
+      :from_shelter => cats[id].asked_for == gene
+        and cats[id].coat.base == :orange
+        and genomes[id].copies(gene) == 2
       :from_both_parents => cats[id].coat.base == :orange
         and genomes[id].copies(gene) == 2
         and cats[id].parents is some(pair)
@@ -189,9 +208,11 @@ pub proof fn forecasts_are_only_what_was_seen(one: Bloodline, other: Bloodline, 
   }
 }
 
-// Their cats may differ in all else: genes, names, seasons and the seeds of their markings.
+// Their cats may differ in all else: unseen genes, names, seasons and the seeds of their markings.
 pub spec fn look_alike(one: Family, other: Family) -> Bool {
   one.cats.size == other.cats.size and every id in 0..one.cats.size {
-    one.cats[id].coat == other.cats[id].coat and one.cats[id].parents == other.cats[id].parents
+    one.cats[id].coat == other.cats[id].coat
+      and one.cats[id].parents == other.cats[id].parents
+      and one.cats[id].asked_for == other.cats[id].asked_for
   }
 }

@@ -16,6 +16,34 @@ test "cats that look alike get the same odds, whatever they really carry" {
   expect 100 < carriers < 130
 }
 
+test "a stray that's asked for a gene has two copies, and is otherwise the stray that would have come" (
+  seed: u16,
+  gene: Gene,
+  sex: Sex,
+) {
+  var luck = random.new(seed), same_luck = random.new(seed)
+  asked = Stray("Sage", sex, 3, edit luck, asked_for: gene).genome
+  usual = Stray("Sage", sex, 3, edit same_luck).genome
+  expect (asked.mothers_x, asked.fathers_x, asked.white)
+    == (usual.mothers_x, usual.fathers_x, usual.white)
+  for other in Gene.all {
+    expect asked.copies(other) == if other == gene { 2 } else { usual.copies(other) }
+  }
+}
+
+test "a saved stray that lacks the gene it was asked for is refused, at the door or on the chart" {
+  var luck = random.new(2), bloodline = Bloodline()
+  stray = Stray("Sage", :male, 3, edit luck, asked_for: Gene.points)
+  expect stray.genome.long < 2
+  bloodline.welcome(stray)
+  (at_door, on_chart) = (json.encode(stray), json.encode(bloodline))
+  expect json.try_decode<Stray>(at_door) == stray
+    and json.try_decode<Bloodline>(on_chart) == bloodline
+  (truth, lie) = (`"asked_for":"points"`, `"asked_for":"long"`)
+  expect json.try_decode<Stray>(at_door.replace(truth, lie)) is none
+  expect json.try_decode<Bloodline>(on_chart.replace(truth, lie)) is none
+}
+
 test "over many games, cats really carry a gene as often as their odds say" {
   set_time_limit(120s)
 

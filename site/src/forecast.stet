@@ -2,7 +2,9 @@
 import ./certainty
 import ./evidence { Clue, Evidence, Parents, allows }
 import ./family { Family }
-import ./genes { Base, Coat, Copies, Gene, Genome, Pigment, can_inherit, follows_orange_rule }
+import ./genes {
+  Base, Coat, Copies, Gene, Genome, Pigment, can_inherit, follows_orange_rule, with_copies,
+}
 import ./inference { JointSpread, Spread }
 import ./looks { Look }
 import ./odds { Chance, rank_of_certainty }
@@ -238,18 +240,6 @@ table pigments(base: Base) -> [Pigment; 2] {
 
 fn Outcome.having(self, gene: Gene, copies: Copies, chance: F64) -> Outcome {
   Outcome { genome: with_copies(@genome, gene, copies), chance: @chance * chance }
-}
-
-fn with_copies(take genome: Genome, gene: Gene, copies: Copies) -> Genome {
-  match gene {
-    :gray => genome.gray = copies
-    :long => genome.long = copies
-    :chocolate => genome.chocolate = copies
-    :points => genome.points = copies
-    :plain => genome.plain = copies
-  }
-
-  genome
 }
 
 // No kitten is left out, whatever its parents carry within what the record says of them.

@@ -20,8 +20,9 @@ pub type Sex = female | male
 pub type Pigment = black | orange
 pub type Base = black | orange | tortoiseshell
 
-// What a coat says about a recessive gene. Where it's masked, the coat says nothing at all.
-pub type Sign = shown | not_shown | masked
+// What one cat tells of a recessive gene. Where it's masked, the coat says nothing at all, but the
+// shelter may have vouched for two copies.
+pub type Sign = shown | not_shown | masked | vouched
 
 // All that can be seen of a cat's genes.
 pub data Coat {
@@ -47,6 +48,7 @@ pub data Genome {
   plain: Copies = 0,
 }
 
+pub Gene is Json
 pub Sex is Json
 pub Pigment is Json
 pub Base is Json
@@ -71,7 +73,7 @@ pub fn Coat.sign(self, gene: Gene) -> Sign {
 
 pub fn Sign.allows(self, copies: Copies) -> Bool {
   match self {
-    :shown => copies == 2
+    :shown | :vouched => copies == 2
     :not_shown => copies < 2
     :masked => true
   }
@@ -85,6 +87,18 @@ pub fn Genome.copies(self, gene: Gene) -> Copies {
     :points => @points
     :plain => @plain
   }
+}
+
+pub fn with_copies(take genome: Genome, gene: Gene, copies: Copies) -> Genome {
+  match gene {
+    :gray => genome.gray = copies
+    :long => genome.long = copies
+    :chocolate => genome.chocolate = copies
+    :points => genome.points = copies
+    :plain => genome.plain = copies
+  }
+
+  genome
 }
 
 pub fn Genome.sex(self) -> Sex {
