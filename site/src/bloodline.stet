@@ -95,6 +95,8 @@ pub spec fn keeps_genes(before: Bloodline, after: Bloodline) -> Bool {
   every id, genome in before.genomes { after.genomes.get(id) == genome }
 }
 
+pub spec fn has_two_copies(stray: Stray, gene: Gene) -> Bool { stray.genome.copies(gene) == 2 }
+
 pub spec fn brings_its_genes(stray: Stray, before: Bloodline, after: Bloodline) -> Bool {
   after.genomes == before.genomes + [stray.genome]
 }

@@ -2,7 +2,7 @@ import random
 import test_tabs { css }
 import ./certainty
 import ./playing { open_saved, plan_for }
-import ./sample_games { played_for }
+import ./sample_games { played_for, with_hearts }
 
 test "cats that look alike get the same odds, whatever they really carry" {
   var luck = random.new(1), carriers = 0
@@ -29,6 +29,27 @@ test "a stray that's asked for a gene has two copies, and is otherwise the stray
   for other in Gene.all {
     expect asked.copies(other) == if other == gene { 2 } else { usual.copies(other) }
   }
+}
+
+test "strays that are asked for gray have all else as often as any stray" {
+  set_time_limit(120s)
+  start = with_hearts(5)
+  strays = List.filled_by(5000, seed => {
+    var luck = random.new(seed), household = copy start
+    household.ask_shelter(:gray, edit luck)
+    household.visitor else panic("nobody came")
+  })
+
+  expect strays.all(stray => stray.cat.coat.is_gray)
+  expect is_about(50, strays, stray => stray.cat.coat.sex == :female)
+  expect is_about(12, strays, stray => stray.cat.coat.is_long)
+  expect is_about(6, strays, stray => stray.cat.coat.is_pointed)
+  short_haired = strays.filter(stray => not stray.cat.coat.is_long)
+  expect is_about(52, short_haired, stray => stray.genome.long == 1)
+}
+
+fn is_about(percent: Int, strays: [Stray], is_counted: fn(Stray) -> Bool) -> Bool {
+  (100.0 * F64(strays.count(is_counted)) / F64(strays.size) - F64(percent)).abs() < 2.0
 }
 
 test "a saved stray that lacks the gene it was asked for is refused, at the door or on the chart" {

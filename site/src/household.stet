@@ -2,10 +2,10 @@
 import json { Json }
 import random { Rng }
 import unicode
-import ./bloodline { Bloodline, Stray, brings_its_genes, keeps_genes, look_alike }
+import ./bloodline { Bloodline, Stray, brings_its_genes, has_two_copies, keeps_genes, look_alike }
 import ./evidence { Parents }
 import ./family { Cat, Family, Name, are_too_close }
-import ./genes { Coat, Sex }
+import ./genes { Coat, Gene, Sex }
 import ./litters { litter_sizes }
 import ./looks { Look }
 import ./names
@@ -13,6 +13,7 @@ import ./wishes { Wish, topped_up }
 
 pub const cushions = 6
 pub const most_litters = 4
+pub const shelter_fee = 5
 
 pub data Adopter { person: Text, wished_for: Look? = none }
 
@@ -31,13 +32,21 @@ pub type Household {
   pub readonly wishes: List<Wish> = [],
   // The look that the player is planning for.
   pub readonly goal: Look? = none,
+  pub readonly spent_hearts: Size = 0,
 }
   claim @homes.size == @bloodline.family.cats.size
   claim if @litter is some(litter) { is_couple(@bloodline.family, litter.parents) }
+  // A promise can be taken back, so its hearts are never among those that were spent.
+  claim @spent_hearts <= settled_hearts(@homes)
   // A saved game may already have two cats of one name, so this is a rule about moves. `welcome` is
   // only a part of one.
   claim every method except [welcome] { adds_no_namesake(old self, self) }
   claim every method except [choose_goal] { @goal == old @goal }
+  // No other move costs hearts, or brings a stray from the shelter.
+  claim every method except [ask_shelter] {
+    @spent_hearts == old @spent_hearts
+      and (@visitor?.cat.asked_for is none or @visitor == old @visitor)
+  }
 
 pub Adopter is Json
 pub Home is Json
@@ -46,6 +55,7 @@ pub Household is Json
 
 pub type Stage = kitten | grown | retired
 pub type Obstacle = unmet_kittens | crowded | unavailable | close_kin
+pub type Shortfall = too_few_hearts | promised_hearts
 
 const founders: List<(Name, Coat)> = [
   ("Soot", Coat { sex: :female, base: :black, is_plain: true }),
@@ -60,7 +70,7 @@ fn is_couple(family: Family, parents: Parents) -> Bool {
 }
 
 pub fn Household.new(edit luck: Rng) -> Household {
-  claim result.goal is none
+  claim result.goal is none and result.spent_hearts == 0 and result.visitor is none
 
   var household = Household { bloodline: Bloodline(), wishes: topped_up([], 1, edit luck) }
   for (name, coat) in founders { household.welcome(Stray.with_coat(name, coat, edit luck)) }
@@ -178,8 +188,12 @@ fn Household.turn_season(edit self, edit luck: Rng) {
   @wishes = topped_up(waiting, @season, edit luck)
   @homes = @homes.map(home => if home is :promised(adopter) { Home.gone(adopter) } else { home })
   @litter = none
+  @visitor = @next_stray(none, edit luck)
+}
+
+fn Household.next_stray(self, asked_for: Gene?, edit luck: Rng) -> Stray {
   sex: Sex = if luck.chance(0.5) { :female } else { :male }
-  @visitor = Stray(@unused_name(edit luck), sex, @season, edit luck)
+  Stray(@unused_name(edit luck), sex, @season, edit luck, asked_for: asked_for)
 }
 
 pub fn Household.meet_kitten(edit self, edit luck: Rng) {
@@ -376,9 +390,73 @@ pub fn Household.choose_goal(edit self, goal: Look?) {
 }
 
 pub fn Household.hearts(self) -> Int {
-  @homes.sum(home => match home {
+  claim result == hearts_to_spend(self) + hearts_on_promise(self)
+  claim result >= 0
+
+  @homes.sum(hearts_for) - @spent_hearts
+}
+
+fn hearts_for(home: Home) -> Int {
+  match home {
     :here => 0
     :promised(adopter) | :gone(adopter) => adopter.wished_for?.hearts else 0
+  }
+}
+
+// The hearts that were earned by cats that have left.
+fn settled_hearts(homes: [Home]) -> Int {
+  homes.sum(home => if home is :gone(_) { hearts_for(home) } else { 0 })
+}
+
+// Why the shelter can't be paid, if it can't.
+pub fn Household.shortfall(self) -> Shortfall? {
+  claim (result is none) == (hearts_to_spend(self) >= 5)
+  claim (result == Shortfall.too_few_hearts)
+    == (hearts_to_spend(self) + hearts_on_promise(self) < 5)
+
+  if settled_hearts(@homes) - @spent_hearts >= shelter_fee { return none }
+  if @hearts() >= shelter_fee { :promised_hearts } else { :too_few_hearts }
+}
+
+pub fn Household.ask_shelter(edit self, gene: Gene, edit luck: Rng) {
+  claim if hearts_to_spend(old self) >= 5 {
+    @visitor is some(stray)
+      and has_two_copies(stray, gene)
+      and stray.cat.asked_for == gene
+      and stray.cat.season == @season
+      and identical(self, Household {
+        ..old self,
+        visitor: @visitor,
+        spent_hearts: old @spent_hearts + 5,
+      })
+  } else {
+    identical(self, old self)
+  }
+
+  // The player is never charged without a new stray, or given one for any other price.
+  claim old @hearts() - @hearts() == if @visitor == old @visitor { 0 } else { 5 }
+
+  if @shortfall() is not none { return }
+  @visitor = @next_stray(gene, edit luck)
+  @spent_hearts += shelter_fee
+}
+
+// The two kinds of heart, for the claims. They share no code with the sums above.
+pub spec fn hearts_to_spend(household: Household) -> Int {
+  earned = household.homes.sum(home => if home is :gone(to) and to.wished_for is some(look) {
+    look.hearts
+  } else {
+    0
+  })
+
+  earned - household.spent_hearts
+}
+
+pub spec fn hearts_on_promise(household: Household) -> Int {
+  household.homes.sum(home => if home is :promised(to) and to.wished_for is some(look) {
+    look.hearts
+  } else {
+    0
   })
 }
 

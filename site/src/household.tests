@@ -1,5 +1,7 @@
 import random
-import ./sample_games { SavedCat, first_litter_where, played_for, saved_with }
+import ./sample_games {
+  SavedCat, first_litter_where, played_for, saved_with, with_hearts, with_misty_and_fog,
+}
 
 const soot_and_marmalade = Parents { mother: 0, father: 1 }
 
@@ -115,6 +117,45 @@ test "a game that was saved before there were goals has none" {
   expect not saved.contains("goal") and json.decode<Household>(saved).goal is none
 }
 
+test "a promised cat's hearts can be spent only once it has left" {
+  var luck = random.new(1), household = with_misty_and_fog()
+  household.grant(copy household.wishes[0], 5)
+  expect household.hearts() == 2 and household.shortfall() == Shortfall.too_few_hearts
+  household.grant(copy household.wishes[1], 6)
+  promised = copy household
+  household.ask_shelter(:points, edit luck)
+  expect household == promised and household.shortfall() == Shortfall.promised_hearts
+
+  household.rest(edit luck)
+  expect household.hearts() == 5 and household.shortfall() is none
+  household.ask_shelter(:points, edit luck)
+  expect household.hearts() == 0 and household.visitor?.cat.coat.is_pointed == true
+}
+
+test "the shelter sends a new stray for every five hearts, and nothing else changes" {
+  hearts = each(0, 4, 5, 9, 10, 16)
+  var luck = random.new(1), household = with_hearts(hearts, unmet: 1), strays = 0
+  household.choose_goal(Look.lilac)
+  for gene in Gene.all {
+    before = copy household
+    household.ask_shelter(gene, edit luck)
+    if household == before { continue }
+    strays += 1
+    expect household.visitor?.cat.name != before.visitor?.cat.name
+    expect household == Household { ..before, visitor: household.visitor, spent_hearts: 5 * strays }
+  }
+
+  expect (strays, household.hearts()) == (hearts / 5, hearts % 5)
+}
+
+test "a saved game that has spent more hearts than it had is refused" {
+  saved = json.encode(with_hearts(5))
+  for (spent, hearts) in [(5, some(0)), (6, none), (-1, none)] {
+    changed = saved.replace(`"spent_hearts":0`, "\"spent_hearts\":{spent}")
+    expect json.try_decode<Household>(changed)?.hearts() == hearts
+  }
+}
+
 test "names don't run out" {
   var luck = random.new(1), taken = List<Name>()
   for _ in 0..300 { taken.push(names.unused_name(taken, edit luck)) }
@@ -210,7 +251,7 @@ fn try_a_move(edit household: Household, edit luck: Rng) {
   anyone = luck.below(household.homes.size + 2)
   id = if luck.chance(0.8) { luck.choice(at_home) else anyone } else { anyone }
   mate = luck.choice(at_home) else anyone
-  match luck.below(24) {
+  match luck.below(25) {
     0 => household.rest(edit luck)
     1 => household.keep(id)
     2 => household.rename(id, "Tib")
@@ -218,6 +259,7 @@ fn try_a_move(edit household: Household, edit luck: Rng) {
     5..=6 => if household.staying() > 4 { household.find_home(id, edit luck) }
     7..=10 => household.grant(copy household.wishes[luck.below(3)], id)
     11..=15 => household.meet_kitten(edit luck)
+    16 => household.ask_shelter(Gene.all[luck.below(5)], edit luck)
     else => if id != mate {
       household.pair(Parents { mother: id, father: mate }, edit luck)
     }
@@ -255,6 +297,10 @@ test "whatever the player tries, wishes and hearts add up, and the game can be s
     before = copy household
     try_a_move(edit household, edit luck)
     is_new_season = household.season != before.season
+    if not is_new_season and household.visitor is not none and household.visitor != before.visitor {
+      banked -= 5
+    }
+
     for wish in before.wishes {
       was_granted = before.homes.any(home => is_promised_for(home, wish))
       is_over = is_new_season and (was_granted or wish.last_season == before.season)
@@ -271,7 +317,8 @@ test "whatever the player tries, wishes and hearts add up, and the game can be s
       promised += cats * wish.look.hearts
     }
 
-    expect household.hearts() == banked + promised
+    expect household.hearts() == banked + promised and banked >= 0
+    expect (household.shortfall() is none) == (banked >= 5)
   }
 
   expect household.family().ids().all(id => household.family().litter_count(id) <= 4)

@@ -4,7 +4,8 @@ import random { Rng }
 import ./evidence { Parents }
 import ./family { Cat, Name }
 import ./genes { Coat, Genome }
-import ./household { Home, Household, Litter, cushions }
+import ./household { Adopter, Home, Household, Litter, cushions }
+import ./looks { Look }
 import ./wishes { Wish }
 
 // It ends with the last litter just met.
@@ -53,12 +54,14 @@ pub fn possible_pairs(household: Household) -> List<Parents> {
 
 pub data SavedCat { name: Name, genome: Genome, parents: Parents? = none, season: Int = 1 }
 
-// The text of a saved game in which all these cats are staying, in the last one's season.
+// The text of a game that was saved in the last cat's season, before there were goals or a shelter.
+// All the cats are staying, unless their homes are given.
 pub fn saved_with(
   cats: [SavedCat],
   wishes: List<Wish> = [],
   litter: Litter? = none,
   visitor: SavedCat? = none,
+  homes: List<Home>? = none,
 ) -> Text {
   seen = cats.map(as_seen)
   at_door = match visitor {
@@ -72,7 +75,7 @@ pub fn saved_with(
         "family": \{"cats": {json.encode(seen)}},
         "genomes": {json.encode(cats.map(cat => cat.genome))}
       },
-      "homes": {json.encode(cats.map(_ => Home.here))},
+      "homes": {json.encode(homes else cats.map(_ => Home.here))},
       "season": {cats[cats.size - 1].season},
       "litter": {json.encode(litter)},
       "visitor": {at_door},
@@ -87,31 +90,34 @@ fn as_seen(cat: SavedCat) -> Cat {
 
 pub const soot_and_bramble = Parents { mother: 0, father: 3 }
 
+const tom = Genome { mothers_x: :black }
+
+// Soot carries gray, and she and Bramble both carry long hair.
+const first_four: List<SavedCat> = [
+  SavedCat {
+    name: "Soot",
+    genome: Genome { ..tom, fathers_x: :black, gray: 1, long: 1, plain: 2 },
+  },
+  SavedCat { name: "Marmalade", genome: Genome { mothers_x: :orange, white: 1 } },
+  SavedCat {
+    name: "Juniper",
+    genome: Genome { ..tom, fathers_x: :orange, white: 1, long: 2, plain: 2 },
+  },
+  SavedCat { name: "Bramble", genome: Genome { ..tom, gray: 2, long: 1 } },
+]
+
+const pip = SavedCat {
+  name: "Pip",
+  genome: Genome { ..tom, gray: 1, plain: 1 },
+  parents: soot_and_bramble,
+  season: 2,
+}
+
 // Soot and Bramble have a litter of three, of whom Pip and Moss have been met. Ash is at the door,
 // and Noor wishes for a gray until next season.
 pub fn before_misty() -> Household {
-  tom = Genome { mothers_x: :black }
-  son = SavedCat {
-    name: "Pip",
-    genome: Genome { ..tom, gray: 1, plain: 1 },
-    parents: soot_and_bramble,
-    season: 2,
-  }
-
-  cats = [
-    SavedCat { name: "Soot", genome: Genome { ..tom, fathers_x: :black, gray: 1, plain: 2 } },
-    SavedCat { name: "Marmalade", genome: Genome { mothers_x: :orange, white: 1 } },
-    SavedCat {
-      name: "Juniper",
-      genome: Genome { ..tom, fathers_x: :orange, white: 1, long: 2, plain: 2 },
-    },
-    SavedCat { name: "Bramble", genome: Genome { ..tom, gray: 2 } },
-    son,
-    SavedCat { ..son, name: "Moss" },
-  ]
-
   saved = saved_with(
-    cats,
+    first_four + [pip, SavedCat { ..pip, name: "Moss" }],
     wishes: [Wish { person: "Noor", look: :gray, last_season: 3 }],
     litter: Litter { parents: soot_and_bramble, unmet: 1 },
     visitor: SavedCat { name: "Ash", genome: Genome { ..tom, gray: 2 }, season: 2 },
@@ -143,4 +149,37 @@ pub fn after_three_litters() -> Household {
 
   household.rest(edit luck)
   household
+}
+
+// Soot and Bramble's whole litter has been met. Noor would like Misty, and Ivo would like Fog.
+pub fn with_misty_and_fog() -> Household {
+  gray = Genome { ..pip.genome, gray: 2 }
+  misty = SavedCat { ..pip, name: "Misty", genome: Genome { ..gray, fathers_x: :black } }
+  fog = SavedCat { ..pip, name: "Fog", genome: Genome { ..gray, long: 2 } }
+  json.decode<Household>(
+    saved_with(
+      first_four + [pip, misty, fog],
+      wishes: [
+        Wish { person: "Noor", look: :gray, last_season: 6 },
+        Wish { person: "Ivo", look: :cloud, last_season: 8 },
+      ],
+      litter: Litter { parents: soot_and_bramble, unmet: 0 },
+    )
+  )
+}
+
+// The first four cats are staying, and nobody is at the door. Each of these hearts was earned by a
+// tabby that has left, and the latest litter has `unmet` more kittens.
+pub fn saved_with_hearts(hearts: Size, unmet: Size = 0) -> Text {
+  gone = Home.gone(Adopter { person: "Noor", wished_for: Look.tabby })
+  saved_with(
+    first_four
+      + List.filled_by(hearts, at => SavedCat { ..pip, name: "Tabby {at}", season: 2 + at / 4 }),
+    litter: if unmet > 0 { Litter { parents: soot_and_bramble, unmet } } else { none },
+    homes: List.filled(4, Home.here) + List.filled(hearts, gone),
+  )
+}
+
+pub fn with_hearts(hearts: Size, unmet: Size = 0) -> Household {
+  json.decode<Household>(saved_with_hearts(hearts, unmet: unmet))
 }
