@@ -9,6 +9,7 @@ import ./views/nursery { Nursery }
 import ./views/planner { Planner }
 import ./views/profile { Profile }
 import ./views/shelf { Shelf }
+import ./views/shelter { Shelter }
 import ./views/wish_list { WishList }
 
 // Starting over can't be undone.
@@ -37,5 +38,6 @@ view Page() {
       <Shelf/>
     </main>
     if focus.profile is some(id) { <Profile id={id} key={id}/> }
+    if focus.shows_shelter { <Shelter/> }
   </div>
 }

@@ -5,6 +5,7 @@ import ./looks { Look }
 
 pub var gene = Gene.gray
 pub var shows_plan = false
+pub var shows_shelter = false
 var plan_opener = ""
 
 // Another tab may start a new game, so a cat is known by its markings as well as its number.
@@ -42,4 +43,15 @@ pub fn hide_plan() { @shows_plan = false }
 pub fn close_plan() {
   hide_plan()
   Window.focus(@plan_opener)
+}
+
+pub fn open_shelter() { @shows_shelter = true }
+
+// The door gets the focus if there's a new stray to see, or if the shelter's button can't have it.
+pub action close_shelter(has_paid: Bool = false) {
+  restart if running
+
+  @shows_shelter = false
+  await next_draw()
+  Window.focus(if has_paid or game.house.shortfall() is not none { "door" } else { "ask-shelter" })
 }

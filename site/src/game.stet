@@ -86,6 +86,8 @@ pub fn grant(wish: Wish, id: Size) { play((it, _) => it.grant(wish, id)) }
 
 pub fn take_in_visitor() { play((it, _) => it.take_in_visitor()) }
 
+pub fn ask_shelter(gene: Gene) { play((it, luck) => it.ask_shelter(gene, edit luck)) }
+
 pub fn rename(id: Size, name: Name) { play((it, _) => it.rename(id, name)) }
 
 pub fn choose_goal(goal: Look?) {

@@ -38,6 +38,14 @@ pub fn plan_for(tab: BrowserTab, look: Str) {
   tab.type("Goal", look)
 }
 
+// Each row of the plan as "mother, father, each kitten, litter", and then its notes.
+pub fn rows(tab: BrowserTab) -> List<Text> {
+  List.filled_by(tab.count(css(".planner .litter")), at => {
+    row = ".planner tbody tr:nth-of-type({at + 1})"
+    tab.texts(css("{row} .cat-name, {row} .each-kitten, {row} .litter, {row} .note")).join(", ")
+  })
+}
+
 pub fn let_season_pass(tab: BrowserTab) {
   tab.click("Let a season pass without kittens")
   wait(1s)

@@ -2,7 +2,7 @@
 import ./evidence { Parents }
 import ./family { Family }
 import ./genes { Gene }
-import ./household { Obstacle, cushions, most_litters }
+import ./household { Obstacle, Shortfall, cushions, most_litters, shelter_fee }
 import ./odds { Reading }
 import ./plan { Note, Plan }
 
@@ -16,6 +16,13 @@ pub fn obstacle(reason: Obstacle, staying: Int) -> Text {
     :crowded => "There are only {cushions} cushions. Find a home for {(staying - cushions).with_noun("more cat", "more cats")}."
     :unavailable => "Only grown cats who are staying can be paired."
     :close_kin => "These two are close kin. Choose another mate, or take in a stray."
+  }
+}
+
+pub fn shortfall(reason: Shortfall, hearts: Int) -> Text {
+  match reason {
+    :too_few_hearts => "This takes {shelter_fee} hearts, and you have {hearts}."
+    :promised_hearts => "Hearts for promised cats can be spent once the cats have left."
   }
 }
 

@@ -3,20 +3,12 @@ import random
 import test_tabs { BrowserTab, css, open_tab, wait }
 import ../genes { Genome }
 import ../looks { Look }
-import ../playing { let_season_pass, meet_litter, open_game, open_saved, plan_for }
+import ../playing { let_season_pass, meet_litter, open_game, open_saved, plan_for, rows }
 import ../sample_games {
   SavedCat, after_three_litters, before_misty, played_for, saved_with, with_misty,
 }
 
 with test_tabs
-
-// Each row as "mother, father, each kitten, litter", and then its notes.
-fn rows(tab: BrowserTab) -> List<Text> {
-  List.filled_by(tab.count(css(".planner .litter")), at => {
-    row = ".planner tbody tr:nth-of-type({at + 1})"
-    tab.texts(css("{row} .cat-name, {row} .each-kitten, {row} .litter, {row} .note")).join(", ")
-  })
-}
 
 fn usable_rows(tab: BrowserTab) -> List<Text> {
   var usable = List<Text>()

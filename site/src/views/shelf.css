@@ -44,6 +44,20 @@ li:nth-child(3n) { --cushion: #e5c373 }
   background: linear-gradient(#d3e8ef 72%, #bfd6a4 0);
 }
 
+#door { outline: none }
+#asked-for { color: var(--gene); font-weight: 600 }
+
+.ask-shelter { display: flex; align-items: center; gap: 0.5rem; margin-top: 0.5rem }
+.ask-shelter button { flex: none }
+.ask-shelter small { color: var(--muted-foreground); font-size: 0.72rem; line-height: 1.1 }
+
+/* Above the door, it takes no room from the chart. */
+@media (width >= 60rem) {
+  .shelf { display: grid; grid-template-columns: auto minmax(0, 1fr); column-gap: 1rem }
+  ul { grid-column: 1 / -1 }
+  .ask-shelter { grid-area: 1 / 2; flex-direction: row-reverse; margin: 0; text-align: end }
+}
+
 @media (width < 60rem) {
   ul { grid-auto-flow: row; grid-template-columns: repeat(auto-fill, minmax(6.7rem, 1fr)); row-gap: 1rem }
 }

@@ -1,8 +1,10 @@
 // The grown cats of the house, side by side, each with all of its odds.
+import ../focus
 import ../game
 import ../household { cushions }
 import ../looks
 import ../portrait/portrait { Portrait }
+import ../words
 import ./cat_parts { BestMate, CatName, HomeButtons, PortraitButton }
 import ./gene_bars { GeneBars }
 
@@ -35,6 +37,7 @@ pub view Shelf() {
       }
       <Door/>
     </ul>
+    <AskShelter/>
   </section>
 }
 
@@ -52,11 +55,16 @@ view Resident(id: Size) {
 }
 
 view Door() {
-  <li id="door">
+  <li id="door" tabindex="-1">
     if game.house.visitor is some(stray) {
       <div class="doorway"><Portrait coat={stray.cat.coat} seed={stray.cat.markings}/></div>
       <h3><CatName cat={stray.cat}/></h3>
       <p>"A stray at the door: {looks.describe(stray.cat.coat)}."</p>
+      if stray.cat.asked_for is some(gene) {
+        <p id="asked-for" class="gene-{gene.name}">
+          "Has two copies of {gene.label.lower_ascii()}."
+        </p>
+      }
       <BestMate id={game.record.cats.size}/>
       <div class="home-buttons">
         if game.house.unmet() > 0 {
@@ -78,4 +86,23 @@ view Door() {
       <p>"A stray will come by next season."</p>
     }
   </li>
+}
+
+view AskShelter() {
+  shortfall = game.house.shortfall()
+
+  <div class="ask-shelter">
+    <button
+      id="ask-shelter"
+      class="small"
+      aria-describedby="shortfall"
+      disabled={shortfall is not none}
+      on.click={focus.open_shelter()}
+    >
+      "Ask the shelter"
+    </button>
+    <small id="shortfall">
+      if shortfall is some(reason) { {words.shortfall(reason, game.house.hearts())} }
+    </small>
+  </div>
 }
