@@ -1,7 +1,7 @@
 // How to play, and how the genes work.
 import widgets/dialog
 import ../genes { Gene }
-import ../household { cushions, most_litters }
+import ../household { cushions, most_litters, shelter_fee }
 import ../looks { Look }
 import ./cat_parts { DialogTop, FaceIcon }
 
@@ -35,6 +35,18 @@ pub view Guide(on.close) {
       "While you have a goal, each cat’s card gives its best mate and their litter’s chance, to help "
       "you choose whom to keep. The goal lasts until you change it."
     </p>
+    <h3>"Ask the shelter"</h3>
+    <p>
+      "If nobody seems to have a gene that you need, press “Ask the shelter” by the door. Choose the "
+      "gene and pay {shelter_fee} hearts, and a stray with two copies comes at once, so each of its "
+      "kittens will get one. The rest is up to chance, and orange fur may hide the gene, but the odds "
+      "still count both copies."
+    </p>
+    <p>
+      "It takes the place of any stray who was waiting. Like any other, it needs a cushion, and goes "
+      "when the season ends unless you take it in. You can ask as often as you can pay, but hearts "
+      "for a promised cat can’t be spent until it has left."
+    </p>
     <h3>"Five genes can hide"</h3>
     <p>
       "A kitten shows one of these only if it gets a copy from both parents. A cat with one copy "
@@ -57,9 +69,9 @@ pub view Guide(on.close) {
     </p>
     <h3>"The chart knows only what you do"</h3>
     <p>
-      "Its odds come from the coats and parents that you’ve seen, and from how common each gene is "
-      "in strays. It says “certain” only when there’s no other explanation. It never says 0%, "
-      "since a carrier might always have kept its secret by luck."
+      "Its odds come from the coats and parents that you’ve seen, the genes that you asked the "
+      "shelter for, and how common each gene is in strays. It says “certain” only when there’s no "
+      "other explanation. It never says 0%, since a carrier might always have kept its secret by luck."
     </p>
     <p>
       "Click a cat on the chart for the reasons behind its odds. With a keyboard, Tab to a cat, go to "

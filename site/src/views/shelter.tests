@@ -306,3 +306,10 @@ test "clicking at random with hearts to spend breaks nothing" {
   choose(tab, :plain)
   tab.run_random_steps(40)
 }
+
+test "How to play gives the shelter's price" {
+  tab = open_tab("/")
+  tab.click("How to play")
+  expect tab.texts(css("dialog h3")).has("Ask the shelter")
+  expect tab.has_text(css("dialog"), "pay 5 hearts, and a stray with two copies comes at once")
+}
