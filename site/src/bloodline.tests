@@ -68,10 +68,14 @@ test "a saved stray that lacks the gene it was asked for is refused, at the door
 test "over many games, cats really carry a gene as often as their odds say" {
   set_time_limit(120s)
 
+  // It takes longer to earn the shelter's fee, and to be sent a stray whose fur masks the gene.
+  (seasons, uses_shelter) = each((12, false), (20, true))
+
   // Each band is a fifth of the way from no chance to a sure thing.
-  var counts = [0.0; 5], surprises = [0.0; 5]
+  var counts = [0.0; 5], surprises = [0.0; 5], vouched = 0
   for seed in 0..1000 {
-    bloodline = played_for(12, seed).bloodline
+    bloodline = played_for(seasons, seed, uses_shelter: uses_shelter).bloodline
+    vouched += bloodline.family.cats.count(cat => Gene.all.any(gene => cat.sign(gene) == :vouched))
     for gene in Gene.all {
       for id, reading in bloodline.family.readings(gene) {
         if reading.finding != :open { continue }
@@ -82,6 +86,7 @@ test "over many games, cats really carry a gene as often as their odds say" {
     }
   }
 
+  expect (vouched > 100) == uses_shelter
   for band, count in counts { expect (surprises[band] / count).abs() < 0.02 }
 }
 

@@ -292,7 +292,13 @@ test "whatever the player tries, no two cats share a name" (seed: u16) {
 test "whatever the player tries, wishes and hearts add up, and the game can be saved" (seed: u16) {
   set_time_limit(120s)
 
+  // Play as clumsy as this seldom earns the shelter's fee, so half the games start with hearts.
   var luck = random.new(seed), household = Household(edit luck), banked = 0
+  if each(false, true) {
+    (household, banked) = (with_hearts(13), 13)
+    household.rest(edit luck)
+  }
+
   for _ in 0..400 {
     before = copy household
     try_a_move(edit household, edit luck)

@@ -95,7 +95,7 @@ test "a house with no tom has no rows" {
 
 // A game that's stopped anywhere in a season: perhaps with kittens unmet, or with cats promised.
 fn mid_season(edit luck: Rng) -> Household {
-  var household = played_for(1 + luck.below(12), luck.below(1000))
+  var household = played_for(1 + luck.below(12), luck.below(1000), uses_shelter: luck.chance(0.5))
   if luck.chance(0.7) {
     for id in household.kittens() { household.find_home(id, edit luck) }
     for _ in 0..luck.below(3) { household.rest(edit luck) }
@@ -111,6 +111,7 @@ fn mid_season(edit luck: Rng) -> Household {
     if luck.chance(0.5) { household.grant(copy household.wishes[luck.below(3)], id) }
   }
 
+  household.ask_shelter(if luck.chance(0.5) { :chocolate } else { :plain }, edit luck)
   household
 }
 

@@ -3,15 +3,16 @@ import json
 import random { Rng }
 import ./evidence { Parents }
 import ./family { Cat, Name }
-import ./genes { Coat, Genome }
+import ./genes { Coat, Gene, Genome }
 import ./household { Adopter, Home, Household, Litter, cushions }
 import ./looks { Look }
 import ./wishes { Wish }
 
 // It ends with the last litter just met.
-pub fn played_for(seasons: Int, seed: Int) -> Household {
+pub fn played_for(seasons: Int, seed: Int, uses_shelter: Bool = false) -> Household {
   var luck = random.new(seed), household = Household(edit luck)
   for _ in 1..seasons {
+    if uses_shelter { earn_and_spend(edit household, edit luck) }
     make_room(edit household, edit luck)
     household.take_in_visitor()
     match luck.choice(possible_pairs(household)) {
@@ -32,6 +33,16 @@ pub fn first_litter_where(is_wanted: fn(Household) -> Bool) -> Household {
   }
 
   panic("no such litter was born")
+}
+
+// It mostly asks for the genes that orange fur can mask.
+fn earn_and_spend(edit household: Household, edit luck: Rng) {
+  for wish in copy household.wishes {
+    for id in household.kittens() { household.grant(wish, id) }
+  }
+
+  asked = Gene.all[..] + [Gene.chocolate, :plain, :chocolate, :plain]
+  household.ask_shelter(asked[luck.below(asked.size)], edit luck)
 }
 
 fn make_room(edit household: Household, edit luck: Rng) {
