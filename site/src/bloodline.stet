@@ -1,8 +1,9 @@
 // The cats' real genes. They're private to this file, and leave it only in the saved game.
 import json { Json }
 import random { Rng }
+import ./certainty
 import ./evidence { Parents, allows }
-import ./family { Cat, Family, Name }
+import ./family { Cat, Family, Name, is_parent }
 import ./forecast { Forecast, lists_every_kitten }
 import ./genes { Coat, Gene, Genome, Sex, follows_orange_rule, with_copies }
 
@@ -131,6 +132,19 @@ pub proof fn shows_marks_match_the_coats(bloodline: Bloodline, gene: Gene, id: S
   require id < bloodline.family.cats.size
   claim if bloodline.family.readings(gene) returns readings {
     (readings[id].mark() == :shows) == bloodline.family.cats[id].coat.shows(gene)
+  }
+}
+
+// A cat that was asked for a gene is known to have both copies, whatever its fur masks. So neither
+// it nor any of its kittens is ever given mere odds.
+pub proof fn both_copies_count(bloodline: Bloodline, gene: Gene, id: Size, kitten: Size) {
+  require bloodline.family.cats.get(id)?.asked_for == gene
+  claim certainty.must_have_two(bloodline.family.evidence(gene))[id]
+  claim if bloodline.family.readings(gene) returns readings {
+    readings[id].mark() is :shows | :certain
+      and if is_parent(bloodline.family, id, kitten) {
+        readings[kitten].mark() is :shows | :certain
+      }
   }
 }
 

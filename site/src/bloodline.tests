@@ -1,6 +1,5 @@
 import random
 import test_tabs { css }
-import ./certainty
 import ./playing { open_saved, plan_for }
 import ./sample_games { played_for, with_hearts }
 
