@@ -30,7 +30,7 @@ The plan opens in the chart's place, or above it on a narrow screen, and the res
 
 - **It takes the place of any stray who was waiting,** and you're told who would go before you pay. From then on it's an ordinary stray, which needs a cushion, and goes when the season ends unless it's taken in.
 - **You can ask at any point in a season,** as often as you can pay. Asking doesn't end the season, or change any cat in the family, any wish or the goal.
-- **Hearts for a promised cat can't be spent until it has left,** since you might still keep it. When you can't pay, the door says why. It blames the promised cats only if their hearts would make up the price.
+- **Hearts for a promised cat can't be spent until it has left,** since you might still keep it. When you can't pay, a note beside the button says why. It blames the promised cats only if their hearts would make up the price.
 - **The top of the page** gives the hearts that you've earned, with those for promised cats, less those that you've spent. Spending is saved with the game, and every tab follows it. New games and older saves have spent none.
 - **Both copies count** in the plan at once, and in the chart and the forecast once the stray is in. So each of its kittens is known to have one.
 - **Orange fur still masks chocolate and plain,** so a stray that's asked for either may not show it. Its mark then reads "certain" and not "shows", and its profile gives the shelter as the reason. The door always says which gene a shelter's stray was asked for.
@@ -42,6 +42,7 @@ SPEC.md says that the odds use only the coats and parentage that the player has 
 - The game lives only in this browser, and ends if the site's data is cleared. It can't be downloaded, and one that can't be read can't be recovered.
 - Names that merely look alike are different. So "Soot" with a Cyrillic о, or with an invisible character in it, can stand beside the plain one.
 - Moves slow down as the chart grows. Timed by hand in Chromium, with a goal and twelve cats in season 50, meeting a kitten takes about 0.2 s and most other moves about 0.1 s. By season 200 it's about three times that.
+- Opening the shelter, or paying it, takes up to about 0.3 s in season 50, since it's a dialog. With enough hearts, any number of strays can be taken in and promised away in one season. With 25 of them, the plan has some 250 rows, and a move takes 0.3 to 0.8 s.
 - Capitals follow Unicode's general rules, which don't pair the Turkish İ with i, or I with ı.
 
 ## The genes
@@ -52,8 +53,8 @@ The first four cats always have the same coats, but their hidden genes are drawn
 
 ## The rules, and how they're kept
 
-**The odds use only the coats and parentage that you've seen, and the genes that you asked the shelter for.** The real genes are private to `bloodline.stet`, and the odds and the forecast are worked out from a record that has no place for them.
-- Proved: two families with the same coats and parents get the very same marks, odds and forecasts, whatever their cats really carry.
+**The odds use only the coats and parentage that you've seen, and the genes that you asked the shelter for.** The real genes are private to `bloodline.stet`, and the odds and the forecast are worked out from a record that has only what you know.
+- Proved: two families with the same coats, parents and genes asked for get the very same marks, odds and forecasts, whatever else their cats really carry.
 - Only tested: that the page gives nothing else away. Two saved games that differ only in their hidden genes show the same words and numbers. The saved game itself holds the real genes, for anyone who looks in the browser's storage.
 - Only tested: that the percentages are right, on the chart and in the forecast. Both are compared with hand-worked cases, with trying every explanation of small inbred families, and with what really happens in hundreds of games.
 
@@ -61,7 +62,7 @@ The first four cats always have the same coats, but their hidden genes are drawn
 - Proved: a cat that's marked certain has the gene in every explanation of the evidence, and really does have it.
 - Proved: the deduction misses nothing. Any cat that's given odds could have no copy.
 - Proved: a mark reads "shows" exactly when the coat shows the gene.
-- Proved: the reason for a certain mark is true, and points to the right parent or kitten. Putting it into a sentence is only tested.
+- Proved: the reason for a certain mark is true, and points to the right parent or kitten, or to the shelter. Putting it into a sentence is only tested.
 
 **The forecast's "none" and "all" are certainties too,** and also come from deduction.
 - Proved: every kitten that a pair can have is in their forecast.
@@ -80,6 +81,18 @@ The first four cats always have the same coats, but their hidden genes are drawn
 **Choosing a goal changes nothing else.**
 - Proved: it changes only the goal, and draws no luck, so it can't change a kitten or a stray to come. No other move changes the goal, and a new game has none.
 - Only tested: that an older save has none, and that every tab follows it.
+
+**The shelter's stray always has two copies of the gene that you paid for.**
+- Proved, at the door and for as long as it's on the chart.
+- Proved: once it's in, its mark for that gene reads "shows" or "certain", and so does each of its kittens'. The deduction that the forecast and the plan go by credits it with both copies.
+- Only tested: that all else about it falls as for any stray, in 5,000 tries, and that you're told who would go.
+
+**You pay exactly 5 hearts for each one that comes, and never have fewer than none.**
+- Proved: asking brings a new stray exactly when the hearts for cats that have left, less those spent, come to 5 or more. It then costs 5 and changes nothing else, and otherwise changes nothing at all.
+- Proved: no other move spends hearts or brings a stray from the shelter, and a new game has spent none.
+- Proved: your hearts are those of the wishes that you've granted, less those spent. They're never below zero, even if every promise is taken back.
+- Proved: which of the two reasons applies when you can't pay. Putting it into a sentence is only tested.
+- Only tested: that an older save has spent none, and that two tabs can't spend the same hearts.
 
 **Sons get their orange or black from their mother, and daughters get one from each parent.**
 - Proved for every kitten in every family, both in its genes and in its coat, and for every coat in a forecast. A kitten's other genes are proved to be ones that its parents could have passed on.
@@ -101,11 +114,11 @@ The first four cats always have the same coats, but their hidden genes are drawn
 - Proved: no move changes a cat's genes, coat or parents, or the seed of its patches.
 - Proved: a name that's typed is accepted only if it has more than spaces and invisible characters. That ordinary names are accepted is only tested.
 - Proved, as far as Stet's experimental model of a page goes: "New game" starts over only after a yes. Nothing else writes the saved game but a move, a choice of goal and the page's first save, and neither a move nor a goal makes a new household. That the first save leaves an existing game alone is only tested.
-- Only tested: how wishes come and go, the sum of hearts, and which free name the game picks.
+- Only tested: how wishes come and go, and which free name the game picks.
 
 **All that the page draws is only tested,** since the proofs stop at the values that it's given. So is handing it those values, and which move each button makes. The tests draw all 336 coats, and read back each portrait's colors, stripes, patches, points, white and length. They read the SVG and not its pixels, so they'd miss most mistakes in a style sheet or a shape. They also read back every mark in a long game, the forecast, the plan and the cards. Each coat's description and each album hint are tried on all the coats.
 
-**Checked at run time:** a saved game is refused if its coats don't match its genes, or if a kitten's genes couldn't have come from its parents.
+**Checked at run time:** a saved game is refused if its coats don't match its genes, if a kitten's genes couldn't have come from its parents, if a cat lacks the gene that it was asked for, or if it has spent more hearts than it could.
 
 The proofs say nothing about a call that panics or never ends.
 

@@ -273,7 +273,7 @@ test "a discovery's way to the chart puts the plan away" {
   expect tab.count(css(".planner")) == 0 and tab.is_visible("Who carries gray?")
 }
 
-test "the fullest house has all 36 of its rows on one page, and ties go by who came first" {
+test "a house of twelve has all 36 of its rows on one page, and ties go by who came first" {
   set_time_limit(120s)
   tom = Genome { mothers_x: :black }
   cats = List.filled_by(12, id => SavedCat {
