@@ -53,46 +53,47 @@ The first four cats always have the same coats, but their hidden genes are drawn
 
 ## The rules, and how they're kept
 
+The proofs are about the game's moves and what's worked out from them, and say nothing about a call that panics or never ends. Whatever the rule, these parts are only tested:
+- **The page:** all that it draws and says, the values that it's handed, and which move each button makes.
+- **Saving:** that a game comes back as it was, that older saves open with no goal and no hearts spent, and that tabs follow each other. So it's only tested that two tabs can't spend the same hearts, or give out the same name.
+- **Every percentage,** on the chart, in the forecast and in the plan. They're compared with hand-worked cases, with trying every explanation of small families, and with what really happens in many games.
+
 **The odds use only the coats and parentage that you've seen, and the genes that you asked the shelter for.** The real genes are private to `bloodline.stet`, and the odds and the forecast are worked out from a record that has only what you know.
 - Proved: two families with the same coats, parents and genes asked for get the very same marks, odds and forecasts, whatever else their cats really carry.
 - Only tested: that the page gives nothing else away. Two saved games that differ only in their hidden genes show the same words and numbers. The saved game itself holds the real genes, for anyone who looks in the browser's storage.
-- Only tested: that the percentages are right, on the chart and in the forecast. Both are compared with hand-worked cases, with trying every explanation of small inbred families, and with what really happens in hundreds of games.
 
 **A hidden gene is marked certain only when the evidence requires it.** Certainty comes from deduction, and never from rounding. The longest odds read "<1%" or ">99%".
 - Proved: a cat that's marked certain has the gene in every explanation of the evidence, and really does have it.
-- Proved: the deduction misses nothing. Any cat that's given odds could have no copy.
+- Proved: no certainty is missed. Any cat that's given odds could have no copy, for all that you know.
 - Proved: a mark reads "shows" exactly when the coat shows the gene.
-- Proved: the reason for a certain mark is true, and points to the right parent or kitten, or to the shelter. Putting it into a sentence is only tested.
+- Proved: the reason for a certain mark is true, and points to the right parent or kitten, or to the shelter.
 
 **The forecast's "none" and "all" are certainties too,** and also come from deduction.
 - Proved: every kitten that a pair can have is in their forecast.
 - Proved: each coat in a forecast keeps the rules for orange and white, and for each hidden gene, some explanation of the evidence allows it.
-- Proved: it says "none" just when none of its coats fits, and "all" just when they all do. It lists a look just when one of them has it.
+- Proved: a gene or a look reads "none" just when no coat in the forecast shows it, and "all" just when every coat does. A look is listed just when some coat has it.
 
 **The plan lists exactly the pairs that could have the look.**
 - Proved: a pair has a row just when they're a female and a male who are at home or at the door, haven't begun four litters, aren't close kin, and have the look in their forecast.
-- Proved: a row has just the notes that apply. Once the litter is met and there's room, its pair can be paired exactly when it asks for nothing first.
+- Proved: a row has just the notes that apply. Once the litter is met and at most six cats are staying, its pair can be paired exactly when no note asks for a step first.
 - Proved: a litter is "certain" just when every coat in the pair's forecast has the look, so it never comes from rounding.
-- Proved: two games that differ only in their hidden genes, or in how many kittens are still to be met, get the very same plan.
-- Proved: the rows go by the rank of the litter's chance, then by mother and then by father, and the row that's found for a card is that cat's first. That a higher rank is a higher chance as it's shown is only tested.
-- Only tested: that doing what a row says leads to the pairing, and that no pair is listed twice. Every pair in hundreds of games is played out.
-- Only tested: the percentages. Each kitten's is compared with the forecast's. The litter's is compared with trying every genome of two strays, and with what really happens in 150 games.
+- Proved: two games that differ only in their hidden genes get the very same plan. While any kittens are unmet, it doesn't matter how many.
+- Proved: rows that tie go by mother and then by father, and a cat's card goes by that cat's first row.
+- Only tested: which rows tie, that the best chance comes first, that doing what a row says leads to the pairing, and that no pair is listed twice. Every pair in hundreds of games is played out.
 
 **Choosing a goal changes nothing else.**
 - Proved: it changes only the goal, and draws no luck, so it can't change a kitten or a stray to come. No other move changes the goal, and a new game has none.
-- Only tested: that an older save has none, and that every tab follows it.
 
 **The shelter's stray always has two copies of the gene that you paid for.**
-- Proved, at the door and for as long as it's on the chart.
-- Proved: once it's in, its mark for that gene reads "shows" or "certain", and so does each of its kittens'. The deduction that the forecast and the plan go by credits it with both copies.
-- Only tested: that all else about it falls as for any stray, in 5,000 tries, and that you're told who would go.
+- Proved: it has them at the door, and for as long as it's on the chart.
+- Proved: once it's in, its mark for that gene reads "shows" or "certain", and so does each of its kittens'. The forecast and the plan count both copies when they say what's certain or impossible.
+- Only tested: that all else about it falls as for any stray, in 5,000 tries, and that it goes with the season unless it's taken in.
 
 **You pay exactly 5 hearts for each one that comes, and never have fewer than none.**
 - Proved: asking brings a new stray exactly when the hearts for cats that have left, less those spent, come to 5 or more. It then costs 5 and changes nothing else, and otherwise changes nothing at all.
 - Proved: no other move spends hearts or brings a stray from the shelter, and a new game has spent none.
 - Proved: your hearts are those of the wishes that you've granted, less those spent. They're never below zero, even if every promise is taken back.
-- Proved: which of the two reasons applies when you can't pay. Putting it into a sentence is only tested.
-- Only tested: that an older save has spent none, and that two tabs can't spend the same hearts.
+- Proved: when you can't pay, the promised cats are the reason just when their hearts would make up the price.
 
 **Sons get their orange or black from their mother, and daughters get one from each parent.**
 - Proved for every kitten in every family, both in its genes and in its coat, and for every coat in a forecast. A kitten's other genes are proved to be ones that its parents could have passed on.
@@ -102,8 +103,8 @@ The first four cats always have the same coats, but their hidden genes are drawn
 
 **No move gives a cat a name that another cat has.**
 - Proved for every move, whether the name is typed or picked, and even in a saved game that already has two cats of one name.
-- Proved: a cat is renamed exactly when no other cat on the chart or at the door has the name. A refusal changes nothing, and the spelling given for it is that of such a cat.
-- Only tested: which names count as the same, since the claims and the code both go by Stet's `unicode.name_key`. So is that the first four cats' names differ, that a tab checks a name against what another tab has just saved, and that a saved game with two of one name opens.
+- Proved: a cat is renamed exactly when no other cat on the chart or at the door has the name. A refusal changes nothing, and names a cat that really has it.
+- Only tested: which names count as the same, that the first four cats' names differ, and that a saved game with two of one name opens.
 
 **The household's own rules.**
 - Proved: a pairing is allowed exactly when the litter has been met, at most six cats are staying, and the pair are a female and a male who are staying, weren't born this season, haven't had four litters and aren't close kin. It brings three to five kittens, and each is recorded with those parents.
@@ -112,15 +113,19 @@ The first four cats always have the same coats, but their hidden genes are drawn
 - Proved: which coats have each look, that every coat has at least one, and that the album holds the first kitten born with each.
 - Proved: a wish is granted exactly when it's still open, and the cat is staying, was born here and has the look.
 - Proved: no move changes a cat's genes, coat or parents, or the seed of its patches.
-- Proved: a name that's typed is accepted only if it has more than spaces and invisible characters. That ordinary names are accepted is only tested.
-- Proved, as far as Stet's experimental model of a page goes: "New game" starts over only after a yes. Nothing else writes the saved game but a move, a choice of goal and the page's first save, and neither a move nor a goal makes a new household. That the first save leaves an existing game alone is only tested.
 - Only tested: how wishes come and go, and which free name the game picks.
 
-**All that the page draws is only tested,** since the proofs stop at the values that it's given. So is handing it those values, and which move each button makes. The tests draw all 336 coats, and read back each portrait's colors, stripes, patches, points, white and length. They read the SVG and not its pixels, so they'd miss most mistakes in a style sheet or a shape. They also read back every mark in a long game, the forecast, the plan and the cards. Each coat's description and each album hint are tried on all the coats.
+**A name has to have something in it to see.**
+- Proved: a typed name is refused if it has only spaces and the characters that Unicode lists as ignorable. That list leaves out a few that draw nothing, such as the Braille blank, so those get through (REVIEWS.md).
+- Only tested: that ordinary names are accepted.
+
+**Your game is replaced only after you say yes,** unless its save can't be read. Then your first move or goal saves a new game in its place.
+- Proved, as far as Stet's experimental model of a page goes: "New game" starts over only after a yes. Nothing else can save but a move, a choice of goal and the page's first save.
+- Only tested: that a move or a goal saves the game that you were playing, and that the first save leaves an existing game alone.
+
+**The page's tests** draw all 336 coats, and read back each portrait's colors, stripes, patches, points, white and length. They read the SVG and not its pixels, so they'd miss most mistakes in a style sheet or a shape. They also read back every mark in a long game, the forecast, the plan and the cards. Each coat's description and each album hint are tried on all the coats.
 
 **Checked at run time:** a saved game is refused if its coats don't match its genes, if a kitten's genes couldn't have come from its parents, if a cat lacks the gene that it was asked for, or if it has spent more hearts than it could.
-
-The proofs say nothing about a call that panics or never ends.
 
 ## Smaller rules
 
