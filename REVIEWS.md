@@ -36,3 +36,46 @@ It found two bugs, and neither loses a game or gives wrong odds. All of this was
 - **Two tabs.** The same five hearts never bought two strays. When a script paid in both tabs in the same millisecond, one payment was lost together with its stray, so the hearts still added up.
 - **Saving.** Every move came back after the browser was killed, also in a first visit, after "New game" and with an earlier version's save. Ten kinds of damaged save were each refused with the notice. With storage full, the page said that it couldn't save.
 - **Odd names and small screens.** Markup, quotes and twelve wide letters were kept as typed, and so were up to six emoji, which fill the field. The page didn't scroll sideways at widths of 320, 667 or 960.
+
+## 2027-01-08, a second look, at 8a978cb
+
+The code hasn't changed since the review above, so its bugs and questions still stand. This one looked elsewhere, and found one bug that costs the player something, and three small ones. None gives wrong odds. All of it was seen in the built page, in headless Chromium. Touch and slow devices were emulated.
+
+### Bugs, worst first
+
+**1. On a slow touch screen, a double tap can end the season, and throw away a stray that was just paid for.**
+- Input: a touch screen of 1024 × 768, with Chromium's CPU throttling at 4×. Take a game in season 52, with 153 cats, 29 hearts, the litter met and four cats staying. Open "Next pairing", press "Ask the shelter" and choose points. Tap "Pay 5 hearts" twice, 0.2 s apart, near its right end, where it lies over "Let a season pass without kittens". Which window height lines those up depends on the forecast's length.
+- Right answer: it's still season 52, and a stray with points is at the door, as happens with no throttling. The ticket says that the stray comes for those hearts, and the player never chose to end the season.
+- What it did: in 5 tries of 5, the 5 hearts were spent, it was season 53, and an ordinary stray was at the door. Nothing says what happened, and it can't be undone. The same happened in season 20 at 4×, in season 50 at 2×, and in season 200 with no throttling.
+- A second input needs nothing to line up. In the same game at 390 × 844 and 4×, tap "Let a season pass without kittens" in "Next pairing" twice, 0.2 s apart. One season should pass, as it does with no throttling. In 4 tries of 5, two did, so that a season's stray came and went.
+- A mouse's double click did no harm in any try, even at 4×.
+
+**2. A name with a direction override in it turns other cats' reasons backwards.** This is minor, since the player has to paste it, and can rename the cat again.
+- Input: rename a mother to U+202E followed by "evil", and open her kitten's profile.
+- Right answer: the name is refused, or it affects only itself. The reason for points should give the parents' odds as 19% and 33%.
+- What it did: it drew "Her odds start from .(%33) elbmihT dna (%91) live", and gave the kitten's season, 12, as "21". The litter's heading was reversed too.
+
+**3. Closing the plan drops the keyboard's focus, if the wish that opened it has gone.** This is minor, since Tab then goes on to the chart.
+- Input: press Enter on a wish that's in its last season. With the plan open, let a season pass, and then press Enter on the plan's "Close".
+- Right answer: some control gets the focus, as the wish does while it's still there.
+- What it did: nothing had the focus, and the console said "the focus wasn't moved, because no element has the id "wish-cream"".
+
+**4. The question before a new game is cramped.** This only affects its looks.
+- Input: press "New game" at 1366 × 768.
+- Right answer: the heading and the warning are clear of each other.
+- What it did: their lines overlap by 8 px, so "Start a new household?" sits right on the words below it.
+
+### For the owner to decide
+
+- **Should the chart be shorter on a phone that's held sideways?** At 844 × 340 it's taller than the screen, and takes every swipe. Six swipes up from its middle didn't move the page at all. Only a strip of 31 px at each side isn't chart, and the rest of the game is below it.
+- **Should there be a way to keep a copy of a game?** README.md names this gap. When the site's data was cleared, two open tabs went from season 17 to season 1, though both had the game in hand.
+
+### Tried, with nothing wrong
+
+- **The built page's own luck.** Over 10,400 pairings, the litters' sizes, the first kittens' genes, sexes and colors, and the strays' hidden genes and white all came at the stated rates. No two of those kittens had the same seed for their patches. An earlier sample of 2,000 was somewhat off, which the larger one didn't repeat.
+- **Tabs left open from three earlier versions.** Each one's game opened in this version, and a move in the old tab didn't undo a payment or a goal. Two said that they couldn't save. The oldest plays on with its own copy, and doesn't say so.
+- **Other ways to have a stale game.** A tab that was frozen, and one that came back by the Back button, both caught up. Two tabs took 2,276 random clicks, with eight new games, and agreed with each other and with a fresh tab whenever they were compared. Nothing panicked.
+- **Other places to run.** With storage blocked, the game played on, and said that it couldn't save. Over plain HTTP, it came back after the browser was killed.
+- **Very long games.** A made-up save of 1,000 seasons and 3,403 cats opened in under 14 s, and the slowest click tried took 3.5 s.
+- **The keyboard and the eye.** A season was played by keyboard alone. The page could be read in dark mode and with forced colors. In 54 tortoiseshells' portraits, of every shade and with and without points and white, the patches differed.
+- **Names.** Hebrew, Arabic, Hindi, Chinese, control characters and half an emoji all left a save that opened again.
