@@ -30,21 +30,39 @@ test "a stray that's asked for a gene has two copies, and is otherwise the stray
   }
 }
 
-test "strays that are asked for gray have all else as often as any stray" {
-  set_time_limit(120s)
+fn strays_asked_for(gene: Gene) -> List<Stray> {
   start = with_hearts(5)
-  strays = List.filled_by(5000, seed => {
+  List.filled_by(5000, seed => {
     var luck = random.new(seed), household = copy start
-    household.ask_shelter(:gray, edit luck)
+    household.ask_shelter(gene, edit luck)
     household.visitor else panic("nobody came")
   })
+}
 
+test "strays that are asked for gray have all else as often as any stray" {
+  set_time_limit(120s)
+  strays = strays_asked_for(:gray)
   expect strays.all(stray => stray.cat.coat.is_gray)
   expect is_about(50, strays, stray => stray.cat.coat.sex == :female)
+  expect is_about(20, strays, stray => stray.cat.coat.base == :orange)
   expect is_about(12, strays, stray => stray.cat.coat.is_long)
   expect is_about(6, strays, stray => stray.cat.coat.is_pointed)
   short_haired = strays.filter(stray => not stray.cat.coat.is_long)
   expect is_about(52, short_haired, stray => stray.genome.long == 1)
+}
+
+test "strays that are asked for chocolate or plain show it, and half are still female" {
+  set_time_limit(120s)
+  gene = each(Gene.chocolate, Gene.plain)
+  strays = strays_asked_for(gene)
+  expect strays.all(stray => stray.cat.coat.shows(gene) and stray.cat.coat.base != :orange)
+  expect is_about(50, strays, stray => stray.cat.coat.sex == :female)
+  expect is_about(16, strays, stray => stray.cat.coat.is_gray)
+  expect is_about(36, strays, stray => stray.cat.coat.white > 0)
+
+  // Of all females, 42% are tortoiseshells and 49% are black.
+  females = strays.filter(stray => stray.cat.coat.sex == :female)
+  expect is_about(46, females, stray => stray.cat.coat.base == :tortoiseshell)
 }
 
 fn is_about(percent: Int, strays: [Stray], is_counted: fn(Stray) -> Bool) -> Bool {

@@ -63,10 +63,16 @@ pub fn possible_pairs(household: Household) -> List<Parents> {
   pairs.filter(parents => household.obstacle_to(parents) is none)
 }
 
-pub data SavedCat { name: Name, genome: Genome, parents: Parents? = none, season: Int = 1 }
+pub data SavedCat {
+  name: Name,
+  genome: Genome,
+  parents: Parents? = none,
+  season: Int = 1,
+  asked_for: Gene? = none,
+}
 
-// The text of a game that was saved in the last cat's season, before there were goals or a shelter.
-// All the cats are staying, unless their homes are given.
+// The text of a game that was saved in the last cat's season, before there were goals or hearts to
+// spend. All the cats are staying, unless their homes are given.
 pub fn saved_with(
   cats: [SavedCat],
   wishes: List<Wish> = [],
@@ -87,7 +93,7 @@ pub fn saved_with(
         "genomes": {json.encode(cats.map(cat => cat.genome))}
       },
       "homes": {json.encode(homes else cats.map(_ => Home.here))},
-      "season": {cats[cats.size - 1].season},
+      "season": {visitor?.season else cats[cats.size - 1].season},
       "litter": {json.encode(litter)},
       "visitor": {at_door},
       "wishes": {json.encode(wishes)}
@@ -96,7 +102,13 @@ pub fn saved_with(
 }
 
 fn as_seen(cat: SavedCat) -> Cat {
-  Cat { name: cat.name, coat: cat.genome.coat(), parents: cat.parents, season: cat.season }
+  Cat {
+    name: cat.name,
+    coat: cat.genome.coat(),
+    parents: cat.parents,
+    season: cat.season,
+    asked_for: cat.asked_for,
+  }
 }
 
 pub const soot_and_bramble = Parents { mother: 0, father: 3 }
@@ -162,11 +174,12 @@ pub fn after_three_litters() -> Household {
   household
 }
 
+const gray_tom = Genome { ..pip.genome, gray: 2 }
+const misty = SavedCat { ..pip, name: "Misty", genome: Genome { ..gray_tom, fathers_x: :black } }
+const fog = SavedCat { ..pip, name: "Fog", genome: Genome { ..gray_tom, long: 2 } }
+
 // Soot and Bramble's whole litter has been met. Noor would like Misty, and Ivo would like Fog.
 pub fn with_misty_and_fog() -> Household {
-  gray = Genome { ..pip.genome, gray: 2 }
-  misty = SavedCat { ..pip, name: "Misty", genome: Genome { ..gray, fathers_x: :black } }
-  fog = SavedCat { ..pip, name: "Fog", genome: Genome { ..gray, long: 2 } }
   json.decode<Household>(
     saved_with(
       first_four + [pip, misty, fog],
@@ -177,6 +190,32 @@ pub fn with_misty_and_fog() -> Household {
       litter: Litter { parents: soot_and_bramble, unmet: 0 },
     )
   )
+}
+
+// That litter has left, and its 5 hearts went on chocolate when the shelter could still send a
+// ginger tom for it.
+pub fn saved_with_rusty(is_in: Bool) -> Text {
+  rusty = SavedCat {
+    name: "Rusty",
+    genome: Genome { mothers_x: :orange, chocolate: 2 },
+    season: 3,
+    asked_for: Gene.chocolate,
+  }
+
+  cats = first_four + [pip, misty, fog]
+  homes = List.filled(4, Home.here) + [
+    Home.gone(Adopter { person: "Yuki" }),
+    Home.gone(Adopter { person: "Noor", wished_for: Look.gray }),
+    Home.gone(Adopter { person: "Ivo", wished_for: Look.cloud }),
+  ]
+
+  saved = if is_in {
+    saved_with(cats + [rusty], homes: homes + [Home.here])
+  } else {
+    saved_with(cats, visitor: rusty, homes: homes)
+  }
+
+  saved.replace(`"wishes":`, `"spent_hearts": 5, "wishes":`)
 }
 
 // The first four cats are staying, and nobody is at the door. Each of these hearts was earned by a

@@ -4,10 +4,11 @@ import test_tabs { BrowserTab, css, open_tab, wait }
 import ../family { Cat }
 import ../genes { Coat, Gene }
 import ../household { Household }
+import ../looks { Look }
 import ../playing {
   kitten_names, let_season_pass, meet_litter, open_game, open_saved, plan_for, rows,
 }
-import ../sample_games { saved_with_hearts, with_hearts, with_misty_and_fog }
+import ../sample_games { saved_with_hearts, saved_with_rusty, with_hearts, with_misty_and_fog }
 
 with test_tabs
 
@@ -160,6 +161,32 @@ test "both copies of plain count, though orange fur masks them" {
   expect tab.texts(css("#gene-forecast .gene-plain dd")) == ["all"]
   plan_for(tab, "plain black")
   expect marks_of_litter(tab, name, :plain).all(mark => mark == "shows")
+}
+
+test "a saved ginger tom who was asked for chocolate has the odds of any ginger tom" {
+  set_time_limit(120s)
+  is_in = each(false, true)
+  tab = open_saved(saved_with_rusty(is_in))
+  expect hearts(tab) == "0 hearts" and tab.texts(css("#season")) == ["Season 3"]
+  plan_for(tab, "chocolate")
+  if not is_in {
+    expect tab.texts(css("#door p"))
+      == ["A stray at the door: ginger.", "Has two copies of chocolate."]
+    expect rows(tab)[..2] == ["Soot, Marmalade, 2%, 8%", "Soot, Rusty, 2%, 8%, Take in Rusty first"]
+    tab.click("Take in Rusty")
+  }
+
+  expect rows(tab)[..2] == ["Soot, Marmalade, 2%, 8%", "Soot, Rusty, 2%, 8%"]
+  expect tab.texts(css("#resident-7 dd")) == ["57%", "52%", "51%", "40%", "84%"]
+  tab.click("About Rusty")
+  expect not tab.has_text(css("dialog"), "shelter")
+  expect tab.texts(css("dialog dd"))[2]
+    == "His odds start from how common it is in strays. Orange fur would hide even two copies."
+
+  // His genes and the hearts are as they were.
+  var expected = json.decode<Household>(saved_with_rusty(true))
+  expected.choose_goal(Look.chocolate)
+  expect saved_game(tab) == expected
 }
 
 test "the shelter can be asked twice with a kitten unmet, and its stray goes with the season" {
