@@ -224,11 +224,10 @@ pub proof fn forecasts_are_only_what_was_seen(one: Bloodline, other: Bloodline, 
   }
 }
 
-// Their cats may differ in all else: unseen genes, names, seasons and the seeds of their markings.
+// Their cats may differ in all else: genes, requests to the shelter, names, seasons and the seeds
+// of their markings.
 pub spec fn look_alike(one: Family, other: Family) -> Bool {
   one.cats.size == other.cats.size and every id in 0..one.cats.size {
-    one.cats[id].coat == other.cats[id].coat
-      and one.cats[id].parents == other.cats[id].parents
-      and one.cats[id].asked_for == other.cats[id].asked_for
+    one.cats[id].coat == other.cats[id].coat and one.cats[id].parents == other.cats[id].parents
   }
 }

@@ -1,7 +1,11 @@
 import random
 import test_tabs { css }
+import ./household { Household }
+import ./looks { Look }
+import ./plan { Plan }
 import ./playing { open_saved, plan_for }
-import ./sample_games { played_for, with_hearts }
+import ./sample_games { played_for, possible_pairs, with_hearts }
+import ./words
 
 test "cats that look alike get the same odds, whatever they really carry" {
   var luck = random.new(1), carriers = 0
@@ -165,4 +169,51 @@ test "the page shows the same, whatever the cats really carry" with test_tabs {
   changed = saved.replace(json.encode(real), json.encode(other))
   expect changed != saved
   expect all_that_shows(changed, real.family.ids()) == all_that_shows(saved, real.family.ids())
+}
+
+// The same family, as if the shelter had been asked for this gene in each stray with two copies.
+fn with_requests(bloodline: Bloodline, gene: Gene) -> Bloodline {
+  var family = Family()
+  for id, cat in bloodline.family.cats {
+    could_be = cat.parents is none and bloodline.genomes[id].copies(gene) == 2
+    family.add(Cat { ..cat, asked_for: if could_be { gene } else { none } })
+  }
+
+  Bloodline { family, genomes: bloodline.genomes }
+}
+
+// Each cat's marks and their reasons, each pair's forecast, and a few plans.
+fn all_the_odds(household: Household) -> List<Text> {
+  family = household.family()
+  var said = List<Text>()
+  for gene in Gene.all {
+    readings = family.readings(gene)
+    for id, reading in readings {
+      said.push("{reading.mark().label()}: {words.reason(family, id, gene, readings)}")
+    }
+
+    for pair in possible_pairs(household) {
+      said.push(Forecast(family, pair).label(coat => coat.shows(gene)))
+    }
+  }
+
+  for look in [Look.gray, :chocolate, :black] {
+    said += Plan(household, look).rows
+      .map(row => "{row.outlook.each_kitten}, {row.outlook.litter.label()}")
+  }
+
+  said
+}
+
+test "no mark, reason, forecast or plan depends on what the shelter was asked for" (seed: u16) {
+  set_time_limit(120s)
+  var luck = random.new(seed), household = played_for(1 + seed % 8, seed)
+  for id in household.kittens() { household.find_home(id, edit luck) }
+  household.rest(edit luck)
+  (saved, odds) = (json.encode(household), all_the_odds(household))
+  for gene in Gene.all {
+    asked = with_requests(household.bloodline, gene)
+    changed = saved.replace(json.encode(household.bloodline), json.encode(asked))
+    expect all_the_odds(json.decode<Household>(changed)) == odds
+  }
 }

@@ -422,6 +422,7 @@ pub fn Household.ask_shelter(edit self, gene: Gene, edit luck: Rng) {
   claim if hearts_to_spend(old self) >= 5 {
     @visitor is some(stray)
       and has_two_copies(stray, gene)
+      and stray.cat.coat.shows(gene)
       and stray.cat.asked_for == gene
       and stray.cat.season == @season
       and identical(self, Household {
