@@ -26,16 +26,15 @@ The plan opens in the chart's place, or above it on a narrow screen, and the res
 
 ## Asking the shelter
 
-"Ask the shelter" is by the door. Choose one of the five hidden genes and pay 5 hearts, and a stray with two copies of it comes to the door at once. Its sex, its color and its other genes fall as they do for any stray. "Cancel" or Escape backs out for nothing.
+"Ask the shelter" is by the door. Choose one of the five hidden genes and pay 5 hearts, and a stray with two copies of it comes to the door at once. Its coat always shows the gene. "Cancel" or Escape backs out for nothing.
 
+- **The rest falls as it does for any stray,** except that one for chocolate or plain is never all orange, since orange fur would mask the gene. Half are still female, and within each sex the other colors keep their proportions.
 - **It takes the place of any stray who was waiting,** and you're told who would go before you pay. From then on it's an ordinary stray, which needs a cushion, and goes when the season ends unless it's taken in.
 - **You can ask at any point in a season,** as often as you can pay. Asking doesn't end the season, or change any cat in the family, any wish or the goal.
 - **Hearts for a promised cat can't be spent until it has left,** since you might still keep it. When you can't pay, a note beside the button says why. It blames the promised cats only if their hearts would make up the price.
 - **The top of the page** gives the hearts that you've earned, with those for promised cats, less those that you've spent. Spending is saved with the game, and every tab follows it. New games and older saves have spent none.
-- **Both copies count** in the plan at once, and in the chart and the forecast once the stray is in. So each of its kittens is known to have one.
-- **Orange fur still masks chocolate and plain,** so a stray that's asked for either may not show it. Its mark then reads "certain" and not "shows", and its profile gives the shelter as the reason. The door always says which gene a shelter's stray was asked for.
-
-SPEC.md says that the odds use only the coats and parentage that the player has seen. The gene that the player asked the shelter for now counts too, since they know it, and the ticket asks that both copies count. It makes a difference only under orange fur.
+- **Both copies count, since its coat shows them.** They count in the plan at once, and in the chart and the forecast once the stray is in. So each of its kittens is known to have one.
+- **The door says which gene it was asked for,** but no mark, forecast, plan or reason uses the request. So if an older save has an all-orange stray who was asked for chocolate or plain, it keeps both copies, and gets the odds of any stray with its coat.
 
 ## Limits
 
@@ -58,15 +57,15 @@ The proofs are about the game's moves and what's worked out from them, and say n
 - **Saving:** that a game comes back as it was, that older saves open with no goal and no hearts spent, and that tabs follow each other. So it's only tested that two tabs can't spend the same hearts, or give out the same name.
 - **Every percentage,** on the chart, in the forecast and in the plan. They're compared with hand-worked cases, with trying every explanation of small families, and with what really happens in many games.
 
-**The odds use only the coats and parentage that you've seen, and the genes that you asked the shelter for.** The real genes are private to `bloodline.stet`, and the odds and the forecast are worked out from a record that has only what you know.
-- Proved: two families with the same coats, parents and genes asked for get the very same marks, odds and forecasts, whatever else their cats really carry.
+**The odds use only the coats and parentage that you've seen.** The real genes are private to `bloodline.stet`, and the odds and the forecast are worked out from a record that has no place for them.
+- Proved: two families with the same coats and parents get the very same marks, odds and forecasts, whatever their cats really carry. The record has no place for a request to the shelter either.
 - Only tested: that the page gives nothing else away. Two saved games that differ only in their hidden genes show the same words and numbers. The saved game itself holds the real genes, for anyone who looks in the browser's storage.
 
 **A hidden gene is marked certain only when the evidence requires it.** Certainty comes from deduction, and never from rounding. The longest odds read "<1%" or ">99%".
 - Proved: a cat that's marked certain has the gene in every explanation of the evidence, and really does have it.
 - Proved: no certainty is missed. Any cat that's given odds could have no copy, for all that you know.
 - Proved: a mark reads "shows" exactly when the coat shows the gene.
-- Proved: the reason for a certain mark is true, and points to the right parent or kitten, or to the shelter.
+- Proved: the reason for a certain mark is true, and points to the right parent or kitten.
 
 **The forecast's "none" and "all" are certainties too,** and also come from deduction.
 - Proved: every kitten that a pair can have is in their forecast.
@@ -77,17 +76,17 @@ The proofs are about the game's moves and what's worked out from them, and say n
 - Proved: a pair has a row just when they're a female and a male who are at home or at the door, haven't begun four litters, aren't close kin, and have the look in their forecast.
 - Proved: a row has just the notes that apply. Once the litter is met and at most six cats are staying, its pair can be paired exactly when no note asks for a step first.
 - Proved: a litter is "certain" just when every coat in the pair's forecast has the look, so it never comes from rounding.
-- Proved: two games that differ only in their hidden genes get the very same plan. While any kittens are unmet, it doesn't matter how many.
+- Proved: two games that differ only in their hidden genes, or in what the shelter was asked for, get the very same plan. While any kittens are unmet, it doesn't matter how many.
 - Proved: rows that tie go by mother and then by father, and a cat's card goes by that cat's first row.
 - Only tested: which rows tie, that the best chance comes first, that doing what a row says leads to the pairing, and that no pair is listed twice. Every pair in hundreds of games is played out.
 
 **Choosing a goal changes nothing else.**
 - Proved: it changes only the goal, and draws no luck, so it can't change a kitten or a stray to come. No other move changes the goal, and a new game has none.
 
-**The shelter's stray always has two copies of the gene that you paid for.**
-- Proved: it has them at the door, and for as long as it's on the chart.
-- Proved: once it's in, its mark for that gene reads "shows" or "certain", and so does each of its kittens'. The forecast and the plan count both copies when they say what's certain or impossible.
-- Only tested: that all else about it falls as for any stray, in 5,000 tries, and that it goes with the season unless it's taken in.
+**The shelter's stray always has two copies of the gene that you paid for, and its coat shows it.**
+- Proved: it has them and shows them at the door, and for as long as it's on the chart.
+- Proved: once it's in, its mark for that gene reads "shows", and each of its kittens' reads "shows" or "certain". The forecast and the plan count both copies when they say what's certain or impossible.
+- Only tested: that all else about it falls as it should, in 5,000 tries each for gray, chocolate and plain, and that it goes with the season unless it's taken in.
 
 **You pay exactly 5 hearts for each one that comes, and never have fewer than none.**
 - Proved: asking brings a new stray exactly when the hearts for cats that have left, less those spent, come to 5 or more. It then costs 5 and changes nothing else, and otherwise changes nothing at all.
@@ -125,7 +124,7 @@ The proofs are about the game's moves and what's worked out from them, and say n
 
 **The page's tests** draw all 336 coats, and read back each portrait's colors, stripes, patches, points, white and length. They read the SVG and not its pixels, so they'd miss most mistakes in a style sheet or a shape. They also read back every mark in a long game, the forecast, the plan and the cards. Each coat's description and each album hint are tried on all the coats.
 
-**Checked at run time:** a saved game is refused if its coats don't match its genes, if a kitten's genes couldn't have come from its parents, if a cat lacks the gene that it was asked for, or if it has spent more hearts than it could.
+**Checked at run time:** a saved game is refused if its coats don't match its genes, if a kitten's genes couldn't have come from its parents, if the stray at the door lacks the gene that it was asked for, or if it has spent more hearts than it could.
 
 ## Smaller rules
 

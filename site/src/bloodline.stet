@@ -5,33 +5,64 @@ import ./certainty
 import ./evidence { Parents, allows }
 import ./family { Cat, Family, Name, is_parent }
 import ./forecast { Forecast, lists_every_kitten }
-import ./genes { Coat, Gene, Genome, Sex, follows_orange_rule, with_copies }
+import ./genes { Coat, Gene, Genome, Sex, follows_orange_rule }
 
 // A cat with no known parents, who hasn't joined the family yet.
-pub type Stray { pub readonly cat: Cat, genome: Genome }
+pub type Stray {
+  pub readonly cat: Cat,
+  // The gene that the player asked the shelter for, which the door mentions. It isn't part of the
+  // cat, so it never reaches the family's record or the odds.
+  pub readonly asked_for: Gene? = none,
+  genome: Genome,
+}
   claim @cat.coat == @genome.coat() and @cat.parents is none
-  claim is_as_asked(@cat, @genome)
+  claim if @asked_for is some(gene) { @genome.copies(gene) == 2 }
 
 pub type Bloodline { pub readonly family: Family, genomes: List<Genome> }
   claim @genomes.size == @family.cats.size
   claim every id in 0..@genomes.size { @family.cats[id].coat == @genomes[id].coat() }
-  claim every id in 0..@genomes.size { is_as_asked(@family.cats[id], @genomes[id]) }
   claim every id in 0..@genomes.size {
     if @family.cats[id].parents is some(pair) {
       is_kitten_of(@genomes[id], @genomes[pair.mother], @genomes[pair.father])
     }
   }
 
-pub Stray is Json
 pub Bloodline is Json
+
+// A saved game has the request among the cat's own fields, where every version can find it.
+data SavedStray { cat: SavedVisitor, genome: Genome }
+
+data SavedVisitor {
+  name: Name,
+  coat: Coat,
+  parents: Parents? = none,
+  season: Int = 1,
+  markings: Int = 0,
+  asked_for: Gene? = none,
+}
+
+pub SavedStray is Json
+pub SavedVisitor is Json
+
+pub Stray is StandIn {
+  fn stand_in(self) -> SavedStray {
+    Cat { name, coat, season, markings, .. } = @cat
+    SavedStray {
+      cat: SavedVisitor { name, coat, season, markings, asked_for: @asked_for },
+      genome: @genome,
+    }
+  }
+
+  fn from_stand_in(take saved: SavedStray) -> Stray? {
+    SavedVisitor { name, coat, parents, season, markings, asked_for } = saved.cat
+    if coat != saved.genome.coat() or parents is not none { return none }
+    if asked_for is some(gene) and saved.genome.copies(gene) != 2 { return none }
+    Stray { cat: Cat { name, coat, season, markings }, asked_for, genome: saved.genome }
+  }
+}
 
 fn is_kitten_of(kitten: Genome, mother: Genome, father: Genome) -> Bool {
   mother.sex() == :female and father.sex() == :male and kitten.could_be_born_to(mother, father)
-}
-
-fn is_as_asked(cat: Cat, genome: Genome) -> Bool {
-  gene = cat.asked_for else return true
-  genome.copies(gene) == 2
 }
 
 fn new_markings(edit luck: Rng) -> Int { luck.below(1 << 48) }
@@ -43,12 +74,16 @@ pub fn Stray.new(
   edit luck: Rng,
   asked_for: Gene? = none,
 ) -> Stray {
-  var genome = genes.stray(sex, edit luck)
+  claim if asked_for is some(gene) { result.cat.coat.shows(gene) }
 
-  // The genes are independent, so this leaves the rest as likely as in any stray.
-  if asked_for is some(gene) { genome = with_copies(genome, gene, 2) }
+  genome = match asked_for {
+    some(gene) => genes.stray_showing(gene, sex, edit luck)
+    none => genes.stray(sex, edit luck)
+  }
+
   Stray {
-    cat: Cat { name, coat: genome.coat(), season, markings: new_markings(edit luck), asked_for },
+    cat: Cat { name, coat: genome.coat(), season, markings: new_markings(edit luck) },
+    asked_for,
     genome,
   }
 }
@@ -135,13 +170,13 @@ pub proof fn shows_marks_match_the_coats(bloodline: Bloodline, gene: Gene, id: S
   }
 }
 
-// A cat that was asked for a gene is known to have both copies, whatever its fur masks. So neither
-// it nor any of its kittens is ever given mere odds.
+// A cat that shows a gene, as the shelter's stray does, is known to have both copies. So none of
+// its kittens is ever given mere odds.
 pub proof fn both_copies_count(bloodline: Bloodline, gene: Gene, id: Size, kitten: Size) {
-  require bloodline.family.cats.get(id)?.asked_for == gene
+  require id < bloodline.family.cats.size and bloodline.family.cats[id].coat.shows(gene)
   claim certainty.must_have_two(bloodline.family.evidence(gene))[id]
   claim if bloodline.family.readings(gene) returns readings {
-    readings[id].mark() is :shows | :certain
+    readings[id].mark() == :shows
       and if is_parent(bloodline.family, id, kitten) {
         readings[kitten].mark() is :shows | :certain
       }
@@ -158,9 +193,6 @@ pub proof fn reasons_are_true(bloodline: Bloodline, gene: Gene, id: Size) {
     match readings[id].finding {
       :open => not cats[id].coat.shows(gene)
       :shown => genomes[id].copies(gene) == 2
-      :from_shelter => cats[id].asked_for == gene
-        and cats[id].coat.base == :orange
-        and genomes[id].copies(gene) == 2
       :from_both_parents => cats[id].coat.base == :orange
         and genomes[id].copies(gene) == 2
         and cats[id].parents is some(pair)
@@ -224,8 +256,7 @@ pub proof fn forecasts_are_only_what_was_seen(one: Bloodline, other: Bloodline, 
   }
 }
 
-// Their cats may differ in all else: genes, requests to the shelter, names, seasons and the seeds
-// of their markings.
+// Their cats may differ in all else: genes, names, seasons and the seeds of their markings.
 pub spec fn look_alike(one: Family, other: Family) -> Bool {
   one.cats.size == other.cats.size and every id in 0..one.cats.size {
     one.cats[id].coat == other.cats[id].coat and one.cats[id].parents == other.cats[id].parents

@@ -19,14 +19,18 @@ test "cats that look alike get the same odds, whatever they really carry" {
   expect 100 < carriers < 130
 }
 
-test "a stray that's asked for a gene has two copies, and is otherwise the stray that would have come" (
+test "a stray that's asked for a gene has two copies, and is otherwise the next that could show it" (
   seed: u16,
   gene: Gene,
   sex: Sex,
 ) {
   var luck = random.new(seed), same_luck = random.new(seed)
   asked = Stray("Sage", sex, 3, edit luck, asked_for: gene).genome
-  usual = Stray("Sage", sex, 3, edit same_luck).genome
+  var usual = genes.stray(sex, edit same_luck)
+  while usual.coat().base == :orange and gene is :chocolate | :plain {
+    usual = genes.stray(sex, edit same_luck)
+  }
+
   expect (asked.mothers_x, asked.fathers_x, asked.white)
     == (usual.mothers_x, usual.fathers_x, usual.white)
   for other in Gene.all {
@@ -73,30 +77,40 @@ fn is_about(percent: Int, strays: [Stray], is_counted: fn(Stray) -> Bool) -> Boo
   (100.0 * F64(strays.count(is_counted)) / F64(strays.size) - F64(percent)).abs() < 2.0
 }
 
-test "a saved stray that lacks the gene it was asked for is refused, at the door or on the chart" {
-  var luck = random.new(2), bloodline = Bloodline()
+test "a stray at the door comes back from a save as it was, with its request" (
+  seed: u16,
+  gene: Gene?,
+  sex: Sex,
+) {
+  var luck = random.new(seed)
+  stray = Stray("Sage", sex, 3, edit luck, asked_for: gene)
+  expect json.try_decode<Stray>(json.encode(stray)) == stray
+}
+
+test "a saved stray is refused if it lacks the gene it was asked for, or has a false coat or parents" {
+  var luck = random.new(2)
   stray = Stray("Sage", :male, 3, edit luck, asked_for: Gene.points)
   expect stray.genome.long < 2
-  bloodline.welcome(stray)
-  (at_door, on_chart) = (json.encode(stray), json.encode(bloodline))
-  expect json.try_decode<Stray>(at_door) == stray
-    and json.try_decode<Bloodline>(on_chart) == bloodline
-  (truth, lie) = (`"asked_for":"points"`, `"asked_for":"long"`)
-  expect json.try_decode<Stray>(at_door.replace(truth, lie)) is none
-  expect json.try_decode<Bloodline>(on_chart.replace(truth, lie)) is none
+  (truth, lie) = each(
+    (`"asked_for":"points"`, `"asked_for":"long"`),
+    (`"is_long":false`, `"is_long":true`),
+    (`"season":3`, `"season":3,"parents":{"mother":0,"father":1}`),
+  )
+  expect json.try_decode<Stray>(json.encode(stray).replace(truth, lie)) is none
 }
 
 test "over many games, cats really carry a gene as often as their odds say" {
   set_time_limit(120s)
 
-  // It takes longer to earn the shelter's fee, and to be sent a stray whose fur masks the gene.
+  // It takes longer to earn the shelter's fee.
   (seasons, uses_shelter) = each((12, false), (20, true))
 
   // Each band is a fifth of the way from no chance to a sure thing.
-  var counts = [0.0; 5], surprises = [0.0; 5], vouched = 0
+  var counts = [0.0; 5], surprises = [0.0; 5], asked = 0
   for seed in 0..1000 {
-    bloodline = played_for(seasons, seed, uses_shelter: uses_shelter).bloodline
-    vouched += bloodline.family.cats.count(cat => Gene.all.any(gene => cat.sign(gene) == :vouched))
+    household = played_for(seasons, seed, uses_shelter: uses_shelter)
+    bloodline = household.bloodline
+    asked += household.spent_hearts / 5
     for gene in Gene.all {
       for id, reading in bloodline.family.readings(gene) {
         if reading.finding != :open { continue }
@@ -107,7 +121,7 @@ test "over many games, cats really carry a gene as often as their odds say" {
     }
   }
 
-  expect (vouched > 100) == uses_shelter
+  expect (asked > 100) == uses_shelter
   for band, count in counts { expect (surprises[band] / count).abs() < 0.02 }
 }
 
@@ -171,15 +185,19 @@ test "the page shows the same, whatever the cats really carry" with test_tabs {
   expect all_that_shows(changed, real.family.ids()) == all_that_shows(saved, real.family.ids())
 }
 
-// The same family, as if the shelter had been asked for this gene in each stray with two copies.
-fn with_requests(bloodline: Bloodline, gene: Gene) -> Bloodline {
-  var family = Family()
-  for id, cat in bloodline.family.cats {
-    could_be = cat.parents is none and bloodline.genomes[id].copies(gene) == 2
-    family.add(Cat { ..cat, asked_for: if could_be { gene } else { none } })
+// The game as an earlier version would have saved it, had the shelter been asked for this gene in
+// each stray with two copies, whatever its coat.
+fn saved_with_requests(household: Household, gene: Gene) -> Text {
+  var saved = json.encode(household)
+  cats = household.family().cats + if household.visitor is some(stray) { [stray.cat] } else { [] }
+  for id, cat in cats {
+    genome = household.bloodline.genomes.get(id) else household.visitor?.genome else continue
+    if cat.parents is not none or genome.copies(gene) < 2 { continue }
+    name = "\"name\":{json.encode(cat.name)}"
+    saved = saved.replace(name, "{name},\"asked_for\":{json.encode(gene)}")
   }
 
-  Bloodline { family, genomes: bloodline.genomes }
+  saved
 }
 
 // Each cat's marks and their reasons, each pair's forecast, and a few plans.
@@ -210,10 +228,8 @@ test "no mark, reason, forecast or plan depends on what the shelter was asked fo
   var luck = random.new(seed), household = played_for(1 + seed % 8, seed)
   for id in household.kittens() { household.find_home(id, edit luck) }
   household.rest(edit luck)
-  (saved, odds) = (json.encode(household), all_the_odds(household))
+  odds = all_the_odds(household)
   for gene in Gene.all {
-    asked = with_requests(household.bloodline, gene)
-    changed = saved.replace(json.encode(household.bloodline), json.encode(asked))
-    expect all_the_odds(json.decode<Household>(changed)) == odds
+    expect all_the_odds(json.decode<Household>(saved_with_requests(household, gene))) == odds
   }
 }

@@ -6,8 +6,6 @@ import ./genes { Copies }
 pub type Finding =
   | open
   | shown
-  // The shelter sent it for its two copies, which are under its orange fur.
-  | from_shelter
   // Both parents have two copies, so this cat does too, under its orange fur.
   | from_both_parents
   // That parent has two copies, and had to pass one on.
@@ -19,7 +17,7 @@ pub fn Finding.least_copies(self) -> Copies {
   match self {
     :open => 0
     :from_parent(_) | :from_kitten(_) => 1
-    :shown | :from_shelter | :from_both_parents => 2
+    :shown | :from_both_parents => 2
   }
 }
 
@@ -45,7 +43,6 @@ pub spec fn is_grounded(evidence: Evidence, found: [Finding], cat: Size) -> Bool
   clues = evidence.clues
   (found[cat] == :shown) == (clues[cat].sign == :shown) and match found[cat] {
     :open | :shown => true
-    :from_shelter => clues[cat].sign == :vouched
     :from_both_parents => clues[cat].parents is some(pair)
       and found[pair.mother].least_copies() == 2
       and found[pair.father].least_copies() == 2
@@ -62,7 +59,7 @@ pub fn must_have_two(evidence: Evidence) -> List<Bool> {
   claim result.size == evidence.clues.size
   claim every cat in 0..result.size {
     result[cat]
-      == (evidence.clues[cat].sign is :shown | :vouched
+      == (evidence.clues[cat].sign == :shown
         or (evidence.clues[cat].parents is some(pair)
           and result[pair.mother]
           and result[pair.father]))
@@ -79,7 +76,7 @@ pub fn must_have_two(evidence: Evidence) -> List<Bool> {
   var has_two = List<Bool>()
   for clue in evidence.clues {
     gets_two = clue.parents is some(pair) and has_two[pair.mother] and has_two[pair.father]
-    has_two.push(clue.sign is :shown | :vouched or gets_two)
+    has_two.push(clue.sign == :shown or gets_two)
   }
 
   has_two
@@ -88,7 +85,6 @@ pub fn must_have_two(evidence: Evidence) -> List<Bool> {
 fn finding(evidence: Evidence, has_two: [Bool], cat: Size) -> Finding {
   clue = evidence.clues[cat]
   if clue.sign == :shown { return :shown }
-  if clue.sign == :vouched { return :from_shelter }
   if has_two[cat] { return :from_both_parents }
   if clue.parents is some(pair) {
     if has_two[pair.mother] { return :from_parent(pair.mother) }

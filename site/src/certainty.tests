@@ -28,8 +28,3 @@ test "an orange kitten of two chocolate parents has both copies" {
 test "no number of kittens that don't show a gene settles anything" {
   expect litter(:not_shown, :not_shown, List.filled(100, Sign.not_shown)).all(it => it == :open)
 }
-
-test "the shelter's word counts as two copies, for a stray and for its kittens" {
-  expect litter(:not_shown, :vouched, [:not_shown]) == [:open, :from_shelter, :from_parent(1)]
-  expect litter(:vouched, :shown, [:masked]) == [:from_shelter, :shown, :from_both_parents]
-}

@@ -7,8 +7,7 @@ import ./genes { Copies, Sign, can_inherit }
 pub data Parents { mother: Size, father: Size } where mother != father
 pub Parents is Json
 
-// The shelter vouches only for strays.
-pub data Clue { sign: Sign, parents: Parents? = none } where sign != :vouched or parents is none
+pub data Clue { sign: Sign, parents: Parents? = none }
 
 pub type Evidence { pub readonly clues: List<Clue> }
   claim every cat in 0..@clues.size { come_before(@clues[cat].parents, cat) }

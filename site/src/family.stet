@@ -1,7 +1,7 @@
-// The player's own record of every cat. It holds what was seen or asked for, and no secrets.
+// The player's own record of every cat. It holds what was seen, and no genes.
 import json { Json }
 import ./evidence { Clue, Evidence, Parents, come_before }
-import ./genes { Coat, Gene, Sign }
+import ./genes { Coat, Gene }
 import ./looks { Look, has_look }
 import ./odds { Reading }
 
@@ -16,21 +16,13 @@ pub data Cat {
   season: Int = 1,
   // The seed that its patches and its face grow from. It has nothing to do with its genes.
   markings: Int = 0,
-  // The gene that the player asked the shelter for, if that's how it came. It has two copies.
-  asked_for: Gene? = none,
-} where asked_for is none or parents is none
+}
 
 pub type Family { pub readonly cats: List<Cat> }
   claim every id in 0..@cats.size { come_before(@cats[id].parents, id) }
 
-pub Cat is Json
+pub Cat is Json { removed = ["asked_for"] }
 pub Family is Json
-
-// The shelter's word only adds something where the coat says nothing.
-pub fn Cat.sign(self, gene: Gene) -> Sign {
-  sign = @coat.sign(gene)
-  if sign == :masked and @asked_for == gene { :vouched } else { sign }
-}
 
 pub fn Family.new() -> Family { Family { cats: [] } }
 
@@ -46,7 +38,7 @@ pub fn Family.rename(edit self, id: Size, take name: Name) { @cats[id].name = na
 pub fn Family.first(self, count: Size) -> Family { Family { cats: @cats[..count] } }
 
 pub fn Family.evidence(self, gene: Gene) -> Evidence {
-  Evidence(@cats.map(cat => Clue { sign: cat.sign(gene), parents: cat.parents }))
+  Evidence(@cats.map(cat => Clue { sign: cat.coat.sign(gene), parents: cat.parents }))
 }
 
 pub fn Family.readings(self, gene: Gene) -> List<Reading> {

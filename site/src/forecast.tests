@@ -48,21 +48,6 @@ test "an orange mother's sons are all orange, and two copies of white reach ever
   expect forecast.label(coat => coat.white == 1) == "all"
 }
 
-test "a ginger tom who was asked for chocolate gives a chocolate mother only chocolate kittens" {
-  var family = Family()
-  family.add(Cat { name: "Mum", coat: Coat { ..black_mother, is_chocolate: true } })
-  family.add(Cat {
-    name: "Dad",
-    coat: Coat { sex: :male, base: :orange },
-    asked_for: Gene.chocolate,
-  })
-
-  expect Forecast(family, pair).label(coat => coat.is_chocolate) == "all"
-
-  // She passes on plain 3 times in 8, and he as often as any orange stray, which is 3 in 5.
-  expect Forecast(family, pair).label(coat => coat.is_plain) == "23%"
-}
-
 test "odds that are too long for a float still aren't called none or all" {
   // Each black kitten halves the odds that their mother carries gray, until they round to zero.
   gray_father = Coat { ..black_father, is_gray: true }
@@ -120,16 +105,14 @@ test "cousins' kittens get two copies as often as Wright's formula says" {
 }
 
 // That pedigree, with coats that real genes gave it.
-fn family_with_cousins(seed: Int, asked_for: Gene?) -> Family {
+fn family_with_cousins(seed: Int) -> Family {
   var luck = random.new(seed), bloodline = Bloodline()
   for id, (sex, parents) in pedigree {
     while bloodline.family.cats.size == id {
       var attempt = copy bloodline
       match parents {
         some(couple) => attempt.bear_kitten(couple, "Kitten", id, edit luck)
-        none => attempt.welcome(
-          Stray("Stray", sex, 1, edit luck, asked_for: if id % 3 == 0 { asked_for } else { none })
-        )
+        none => attempt.welcome(Stray("Stray", sex, 1, edit luck))
       }
 
       if attempt.family.cats[id].coat.sex == sex { bloodline = attempt }
@@ -163,7 +146,6 @@ fn weigh(family: Family, parents: Parents, gene: Gene, chosen: List<F64>) -> (F6
   var seen = 0.0, with_two = 0.0
   for copies in 0..=2 {
     if not is_masked and cat.coat.shows(gene) != (copies == 2) { continue }
-    if cat.asked_for == gene and copies != 2 { continue }
     chance = chance_of_copies(copies, from_mother, from_father)
     rest = weigh(family, parents, gene, chosen + [F64(copies)])
     seen += chance * rest.0
@@ -200,9 +182,8 @@ fn chance_of_coat(coat: Coat, mother: Coat, father: Coat, chances_of_two: [F64])
 }
 
 test "each coat's chance agrees with trying every explanation, for cousins too" (seed: u16) {
-  whole = family_with_cousins(seed, none)
-  sheltered = family_with_cousins(seed, if seed % 2 == 0 { Gene.chocolate } else { Gene.plain })
-  for family in [whole.first(8), whole, sheltered] {
+  whole = family_with_cousins(seed)
+  for family in [whole.first(8), whole] {
     for parents in [pair, cousins] {
       chances_of_two = Gene.all.map(gene => {
         (seen, with_two) = weigh(family, parents, gene, [])

@@ -20,9 +20,8 @@ pub type Sex = female | male
 pub type Pigment = black | orange
 pub type Base = black | orange | tortoiseshell
 
-// What one cat tells of a recessive gene. Where it's masked, the coat says nothing at all, but the
-// shelter may have vouched for two copies.
-pub type Sign = shown | not_shown | masked | vouched
+// What a coat says about a recessive gene. Where it's masked, the coat says nothing at all.
+pub type Sign = shown | not_shown | masked
 
 // All that can be seen of a cat's genes.
 pub data Coat {
@@ -73,7 +72,7 @@ pub fn Coat.sign(self, gene: Gene) -> Sign {
 
 pub fn Sign.allows(self, copies: Copies) -> Bool {
   match self {
-    :shown | :vouched => copies == 2
+    :shown => copies == 2
     :not_shown => copies < 2
     :masked => true
   }
@@ -197,6 +196,17 @@ pub fn stray(sex: Sex, edit luck: Rng) -> Genome {
     chocolate: draw_copies(Gene.chocolate.frequency, edit luck),
     points: draw_copies(Gene.points.frequency, edit luck),
     plain: draw_copies(Gene.plain.frequency, edit luck),
+  }
+}
+
+// The genes are independent, so giving it two copies leaves the rest as likely as in any stray.
+// Passing over those whose orange fur would mask them leaves the other colors in proportion.
+pub fn stray_showing(gene: Gene, sex: Sex, edit luck: Rng) -> Genome {
+  claim result.sex() == sex and result.coat().shows(gene)
+
+  loop {
+    genome = with_copies(stray(sex, edit luck), gene, 2)
+    if genome.coat().shows(gene) { return genome }
   }
 }
 

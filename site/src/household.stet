@@ -44,8 +44,7 @@ pub type Household {
   claim every method except [choose_goal] { @goal == old @goal }
   // No other move costs hearts, or brings a stray from the shelter.
   claim every method except [ask_shelter] {
-    @spent_hearts == old @spent_hearts
-      and (@visitor?.cat.asked_for is none or @visitor == old @visitor)
+    @spent_hearts == old @spent_hearts and (@visitor?.asked_for is none or @visitor == old @visitor)
   }
 
 pub Adopter is Json
@@ -423,7 +422,7 @@ pub fn Household.ask_shelter(edit self, gene: Gene, edit luck: Rng) {
     @visitor is some(stray)
       and has_two_copies(stray, gene)
       and stray.cat.coat.shows(gene)
-      and stray.cat.asked_for == gene
+      and stray.asked_for == gene
       and stray.cat.season == @season
       and identical(self, Household {
         ..old self,

@@ -42,8 +42,7 @@ test "odds that are too long for a float are neither certain nor left out" {
 
 data Guess { genome: Genome, weight: F64 }
 
-fn guesses(cat: Cat) -> List<Guess> {
-  coat = cat.coat
+fn guesses(coat: Coat) -> List<Guess> {
   mothers_x: genes.Pigment = if coat.base == :black { :black } else { :orange }
   fathers_x: genes.Pigment = if coat.base == :orange { :orange } else { :black }
   var found = List<Guess>()
@@ -60,7 +59,6 @@ fn guesses(cat: Cat) -> List<Guess> {
     }
 
     if genome.coat() != coat { continue }
-    if cat.asked_for is some(gene) and genome.copies(gene) != 2 { continue }
     var weight = 1.0
     for gene in Gene.all {
       weight *= chance_of(genome.copies(gene), gene.frequency, gene.frequency)
@@ -114,12 +112,7 @@ test "a litter's chance agrees with trying every genome, before kittens and afte
   set_time_limit(120s)
   var luck = random.new(seed), family = Family()
   (her, him) = (genes.stray(:female, edit luck), genes.stray(:male, edit luck))
-  for genome in [her, him] {
-    asked_for =
-      [Gene.chocolate, :plain].first_where(gene => seed % 2 == 1 and genome.copies(gene) == 2)
-    family.add(Cat { name: "Parent", coat: genome.coat(), asked_for })
-  }
-
+  for genome in [her, him] { family.add(Cat { name: "Parent", coat: genome.coat() }) }
   for _ in 0..luck.below(4) {
     family.add(Cat {
       name: "Kitten",
@@ -129,8 +122,8 @@ test "a litter's chance agrees with trying every genome, before kittens and afte
   }
 
   var totals = List.filled(Look.all.size, 0.0), whole = 0.0
-  for mother in guesses(family.cats[0]) {
-    for father in guesses(family.cats[1]) {
+  for mother in guesses(her.coat()) {
+    for father in guesses(him.coat()) {
       var weight = mother.weight * father.weight
       for kitten in family.cats[2..] {
         for gene in Gene.all {

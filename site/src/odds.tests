@@ -28,10 +28,6 @@ test "a masked coat leaves a stray's odds as they were" {
   expect litter(:masked, :masked, [:masked]) == ["64%", "64%", "64%"]
 }
 
-test "a father that the shelter vouches for tells as much as one who shows the gene" {
-  expect litter(:not_shown, :vouched, [:not_shown]) == ["40%", "certain", "certain"]
-}
-
 test "long odds are never rounded to a certainty" {
   expect litter(:not_shown, :shown, List.filled(2000, Sign.not_shown))[0] == "<1%"
   expect Reading { finding: :open, spread: [0.0, 1.0, 0.0] }.mark().label() == ">99%"
@@ -50,7 +46,7 @@ fn tangled_family(seed: Int, size: Int) -> List<Clue> {
     }
 
     sign: Sign = if luck.chance(0.25) {
-      if seed % 2 == 1 and parents is none and pair[0] and pair[1] { :vouched } else { :masked }
+      :masked
     } else if pair[0] and pair[1] {
       :shown
     } else {
@@ -68,10 +64,7 @@ fn tangled_family(seed: Int, size: Int) -> List<Clue> {
 fn weight_of(clues: [Clue], copies: [Int], frequency: F64) -> F64 {
   var weight = 1.0
   for cat, clue in clues {
-    if clue.sign != :masked and (clue.sign is :shown | :vouched) != (copies[cat] == 2) {
-      return 0.0
-    }
-
+    if clue.sign != :masked and (clue.sign == :shown) != (copies[cat] == 2) { return 0.0 }
     (egg, sperm) = match clue.parents {
       some(pair) => (F64(copies[pair.mother]) * 0.5, F64(copies[pair.father]) * 0.5)
       none => (frequency, frequency)

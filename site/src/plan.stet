@@ -270,19 +270,17 @@ proof fn keeps_ancestors(before: Family, after: Family, id: Size, elder: Size) {
   }
 }
 
-// Two games that look the same get the very same rows, whatever their cats and their strays really
-// carry or were asked for, and however many kittens are still to be met.
+// Two games that look the same get the very same plan, whatever their cats and their strays really
+// carry, and however many kittens are still to be met.
 pub proof fn plans_are_only_what_was_seen(one: Household, other: Household, look: Look) {
-  require one.family().cats.map(as_seen) == other.family().cats.map(as_seen)
-  require at_door(one).map(as_seen) == at_door(other).map(as_seen)
+  require identical(one.family(), other.family()) and one.visitor?.cat == other.visitor?.cat
   require one.homes == other.homes and one.season == other.season and one.wishes == other.wishes
   require one.litter?.parents == other.litter?.parents and (one.unmet() > 0) == (other.unmet() > 0)
   claim if Plan(one, look) returns first {
-    if Plan(other, look) returns second { identical(first.rows, second.rows) }
+    if Plan(other, look) returns second { identical(first, second) }
   }
 
+  prove identical(with_visitor(one), with_visitor(other))
   prove identical(cats_at_home(one), cats_at_home(other))
   prove identical(candidates(one), candidates(other))
 }
-
-spec fn as_seen(cat: Cat) -> Cat { Cat { ..cat, asked_for: none } }

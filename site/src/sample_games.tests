@@ -63,13 +63,7 @@ pub fn possible_pairs(household: Household) -> List<Parents> {
   pairs.filter(parents => household.obstacle_to(parents) is none)
 }
 
-pub data SavedCat {
-  name: Name,
-  genome: Genome,
-  parents: Parents? = none,
-  season: Int = 1,
-  asked_for: Gene? = none,
-}
+pub data SavedCat { name: Name, genome: Genome, parents: Parents? = none, season: Int = 1 }
 
 // The text of a game that was saved in the last cat's season, before there were goals or hearts to
 // spend. All the cats are staying, unless their homes are given.
@@ -102,13 +96,7 @@ pub fn saved_with(
 }
 
 fn as_seen(cat: SavedCat) -> Cat {
-  Cat {
-    name: cat.name,
-    coat: cat.genome.coat(),
-    parents: cat.parents,
-    season: cat.season,
-    asked_for: cat.asked_for,
-  }
+  Cat { name: cat.name, coat: cat.genome.coat(), parents: cat.parents, season: cat.season }
 }
 
 pub const soot_and_bramble = Parents { mother: 0, father: 3 }
@@ -195,13 +183,7 @@ pub fn with_misty_and_fog() -> Household {
 // That litter has left, and its 5 hearts went on chocolate when the shelter could still send a
 // ginger tom for it.
 pub fn saved_with_rusty(is_in: Bool) -> Text {
-  rusty = SavedCat {
-    name: "Rusty",
-    genome: Genome { mothers_x: :orange, chocolate: 2 },
-    season: 3,
-    asked_for: Gene.chocolate,
-  }
-
+  rusty = SavedCat { name: "Rusty", genome: Genome { mothers_x: :orange, chocolate: 2 }, season: 3 }
   cats = first_four + [pip, misty, fog]
   homes = List.filled(4, Home.here) + [
     Home.gone(Adopter { person: "Yuki" }),
@@ -215,7 +197,9 @@ pub fn saved_with_rusty(is_in: Bool) -> Text {
     saved_with(cats, visitor: rusty, homes: homes)
   }
 
-  saved.replace(`"wishes":`, `"spent_hearts": 5, "wishes":`)
+  saved
+    .replace(`"name":"Rusty"`, `"name":"Rusty","asked_for":"chocolate"`)
+    .replace(`"wishes":`, `"spent_hearts": 5, "wishes":`)
 }
 
 // The first four cats are staying, and nobody is at the door. Each of these hearts was earned by a

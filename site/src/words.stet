@@ -66,8 +66,6 @@ pub fn reason(family: Family, id: Size, gene: Gene, readings: [Reading]) -> Text
   their = if family.cats[id].coat.sex == :female { "Her" } else { "His" }
   match readings[id].finding {
     :shown => "It takes two copies to show, so every kitten will get one."
-    :from_shelter =>
-      "The shelter vouches for two copies under that orange fur, so every kitten will get one."
     :from_both_parents =>
       "{their} parents both have two copies, so there are two under that orange fur."
     :from_parent(parent) => {

@@ -40,21 +40,6 @@ test "two copies under orange fur are put down to both parents" {
   ]
 }
 
-test "a shelter's stray is put down to the shelter only for a gene that it can't show" {
-  var family = Family()
-  family.add(Cat { name: "Mum", coat: tortoiseshell })
-  family.add(Cat { name: "Dad", coat: ginger_tom, asked_for: Gene.chocolate })
-  family.add(Cat { name: "Ink", coat: black_tom, parents: mum_and_dad })
-  family.add(Cat { name: "Fog", coat: Coat { ..ginger_tom, is_gray: true }, asked_for: Gene.gray })
-  expect reasons(family, :chocolate)[1..3] == [
-    "The shelter vouches for two copies under that orange fur, so every kitten will get one.",
-    "His father Dad has two copies, and had to pass one on.",
-  ]
-
-  expect reasons(family, :plain)[1].starts_with("His odds start from how common it is in strays.")
-  expect reasons(family, :gray)[3] == "It takes two copies to show, so every kitten will get one."
-}
-
 test "a copy that had to be passed on is put down to the parent with two" {
   gray_mother = Coat { ..tortoiseshell, is_gray: true }
   expect reasons(litter_of(gray_mother, black_tom, [("Ink", black_tom)]), :gray)[2]

@@ -39,8 +39,8 @@ pub view Guide(on.close) {
     <p>
       "If nobody seems to have a gene that you need, press “Ask the shelter” by the door. Choose the "
       "gene and pay {shelter_fee} hearts, and a stray with two copies comes at once, so each of its "
-      "kittens will get one. The rest is up to chance, and orange fur may hide the gene, but the odds "
-      "still count both copies."
+      "kittens will get one. Its coat always shows the gene, so a stray for chocolate or plain is "
+      "never all orange. The rest is up to chance."
     </p>
     <p>
       "It takes the place of any stray who was waiting. Like any other, it needs a cushion, and goes "
@@ -69,9 +69,9 @@ pub view Guide(on.close) {
     </p>
     <h3>"The chart knows only what you do"</h3>
     <p>
-      "Its odds come from the coats and parents that you’ve seen, the genes that you asked the "
-      "shelter for, and how common each gene is in strays. It says “certain” only when there’s no "
-      "other explanation. It never says 0%, since a carrier might always have kept its secret by luck."
+      "Its odds come from the coats and parents that you’ve seen, and from how common each gene is "
+      "in strays. It says “certain” only when there’s no other explanation. It never says 0%, "
+      "since a carrier might always have kept its secret by luck."
     </p>
     <p>
       "Click a cat on the chart for the reasons behind its odds. With a keyboard, Tab to a cat, go to "

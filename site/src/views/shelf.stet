@@ -60,7 +60,7 @@ view Door() {
       <div class="doorway"><Portrait coat={stray.cat.coat} seed={stray.cat.markings}/></div>
       <h3><CatName cat={stray.cat}/></h3>
       <p>"A stray at the door: {looks.describe(stray.cat.coat)}."</p>
-      if stray.cat.asked_for is some(gene) {
+      if stray.asked_for is some(gene) {
         <p id="asked-for" class="gene-{gene.name}">
           "Has two copies of {gene.label.lower_ascii()}."
         </p>

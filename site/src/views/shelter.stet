@@ -29,7 +29,9 @@ pub view Shelter() {
           </label>
         }
       </fieldset>
-      <p class="muted">"Orange fur hides chocolate and plain, but both copies will be there."</p>
+      <p class="muted">
+        "Its coat will show it, so one for chocolate or plain is never all orange."
+      </p>
 
       // Another tab may change this while the player is choosing.
       <div id="shelter-warning" role="status">

@@ -140,11 +140,13 @@ test "the plan counts on Sage's points at once, and the chart does once he's in"
   expect marks_of_litter(tab, "Sage", :points).all(mark => mark is "shows" | "certain")
 }
 
-test "both copies of plain count, though orange fur masks them" {
+test "both copies of plain count, since the stray's coat shows them" {
   set_time_limit(120s)
-  tab = open_game(after_asking(:plain, cat => cat.coat == Coat { sex: :male, base: :orange }))
+  plain_tom = Coat { sex: :male, base: :black, is_plain: true }
+  tab = open_game(after_asking(:plain, cat => cat.coat == plain_tom))
   name = stray_name(tab)
-  expect tab.texts(css("#door p")) == ["A stray at the door: ginger.", "Has two copies of plain."]
+  expect tab.texts(css("#door p"))
+    == ["A stray at the door: plain black.", "Has two copies of plain."]
 
   // Soot is plain too, so none of their sons can be a tabby.
   plan_for(tab, "brown tabby")
@@ -153,9 +155,9 @@ test "both copies of plain count, though orange fur masks them" {
 
   tab.click("Take in {name}")
   tab.reload()
-  expect tab.texts(css("#resident-7 dd")) == ["57%", "52%", "51%", "40%", "certain"]
+  expect tab.texts(css("#resident-7 dd")) == ["57%", "52%", "46%", "40%", "shows"]
   tab.click("About {name}")
-  expect tab.texts(css("dialog dd"))[4].starts_with("The shelter vouches for two copies")
+  expect tab.texts(css("dialog dd"))[4].starts_with("It takes two copies to show")
   tab.click("Close")
   tab.click("Father: {name}")
   expect tab.texts(css("#gene-forecast .gene-plain dd")) == ["all"]
@@ -184,6 +186,7 @@ test "a saved ginger tom who was asked for chocolate has the odds of any ginger 
     == "His odds start from how common it is in strays. Orange fur would hide even two copies."
 
   // His genes and the hearts are as they were.
+  expect json.encode(saved_game(tab)).contains(`"chocolate":2`)
   var expected = json.decode<Household>(saved_with_rusty(true))
   expected.choose_goal(Look.chocolate)
   expect saved_game(tab) == expected
@@ -334,9 +337,11 @@ test "clicking at random with hearts to spend breaks nothing" {
   tab.run_random_steps(40)
 }
 
-test "How to play gives the shelter's price" {
+test "How to play gives the shelter's price, and leaves the shelter out of the odds" {
   tab = open_tab("/")
   tab.click("How to play")
   expect tab.texts(css("dialog h3")).has("Ask the shelter")
   expect tab.has_text(css("dialog"), "pay 5 hearts, and a stray with two copies comes at once")
+  expect tab.has_text(css("dialog"), "a stray for chocolate or plain is never all orange")
+  expect tab.has_text(css("dialog"), "coats and parents that you’ve seen, and from how common")
 }
