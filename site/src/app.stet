@@ -3,6 +3,7 @@ import ./chart/chart { Chart }
 import ./focus
 import ./game
 import ./household { Household }
+import ./pointer
 import ./portrait/shapes { Shapes }
 import ./views/masthead { Masthead }
 import ./views/nursery { Nursery }
@@ -25,8 +26,13 @@ claim never uses Storage.set except [
 
 claim never uses Household.new except [game.first_household, game.start_over]
 
+// The second half of a double tap never ends a season, and only these two moves can end one.
+claim before game.pair(_) { pointer.is_second_tap returned false }
+claim before game.rest() { pointer.is_second_tap returned false }
+claim never uses Household.turn_season except [game.pair, game.rest]
+
 view Page() {
-  <div class="page light">
+  <div class="page light" on.pointerdown={pointer.press(event)} on.pointerup={pointer.lift(event)}>
     <Shapes/>
     <Masthead/>
     <main>
