@@ -39,6 +39,7 @@ The plan opens in the chart's place, or above it on a narrow screen, and the res
 ## Limits
 
 - The game lives only in this browser, and ends if the site's data is cleared. It can't be downloaded, and one that can't be read can't be recovered.
+- A tap or a click can't end a season if it comes down within 0.4 s and 30 px of where the last one lifted. So wait that long between seasons. It goes by when you tapped, however slow the device. Other buttons, such as "Meet a kitten", still count quick taps, and keys aren't taps.
 - Names that merely look alike are different. So "Soot" with a Cyrillic о, or with an invisible character in it, can stand beside the plain one.
 - Moves slow down as the chart grows. Timed by hand in Chromium, with a goal and twelve cats in season 50, meeting a kitten takes about 0.2 s and most other moves about 0.1 s. By season 200 it's about three times that.
 - Opening the shelter, or paying it, takes up to about 0.3 s in season 50, since it's a dialog. With enough hearts, any number of strays can be taken in and promised away in one season. With 25 of them, the plan has some 250 rows, and a move takes 0.3 to 0.8 s.
@@ -118,6 +119,10 @@ The proofs are about the game's moves and what's worked out from them, and say n
 - Proved: a typed name is refused if it has only spaces and the characters that Unicode lists as ignorable. That list leaves out a few that draw nothing, such as the Braille blank, so those get through (REVIEWS.md).
 - Only tested: that ordinary names are accepted.
 
+**The second half of a double tap never ends a season.**
+- Proved, as far as Stet's experimental model of a page goes: no button ends a season without first finding that its click wasn't a second tap.
+- Only tested: telling which taps those are, and that the others count. A script also taps the built page in season 52, on a touch screen that's emulated and slowed four times.
+
 **Your game is replaced only after you say yes,** unless its save can't be read. Then your first move or goal saves a new game in its place.
 - Proved, as far as Stet's experimental model of a page goes: "New game" starts over only after a yes. Nothing else can save but a move, a choice of goal and the page's first save.
 - Only tested: that a move or a goal saves the game that you were playing, and that the first save leaves an existing game alone.
@@ -154,7 +159,8 @@ It's all in `site/src`.
 | `family`, `evidence` | What the player has seen |
 | `certainty`, `factor`, `inference`, `odds`, `forecast`, `litters` | What follows from that |
 | `household`, `plan`, `wishes`, `looks`, `names`, `words` | The game's rules and its wording |
-| `game`, `focus` | The page's state |
+| `taps` | Which taps are the second half of a double tap |
+| `game`, `focus`, `pointer` | The page's state |
 | `portrait/`, `chart/`, `views/` | Drawing |
 
 The page uses Stet's look, icons, dialogs, tabs, extra/zoomable and, for the plan, extra/data_table. It leaves these parts out:

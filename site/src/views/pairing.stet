@@ -4,6 +4,7 @@ import ../forecast { Forecast }
 import ../game
 import ../genes { Base, Gene, Sex }
 import ../looks { Look }
+import ../pointer
 import ../words
 import ./cat_parts { FaceIcon }
 
@@ -44,11 +45,12 @@ pub view Pairing() {
     if (@mother, @father) is (some(mother), some(father)) {
       <Plan parents={Parents { mother, father }}/>
     }
-    // The pause keeps a double click from costing two seasons.
+    // The pause keeps a key that's pressed twice from costing two seasons.
     <button
       class="ghost small"
       disabled={game.house.unfinished() is not none}
       on.click={
+        if pointer.is_second_tap(event) { return }
         game.rest()
         await sleep(400ms)
       }
@@ -95,7 +97,12 @@ view Plan(parents: Parents) {
   if obstacle is some(reason) {
     <p class="notice">{words.obstacle(reason, game.house.staying())}</p>
   }
-  <button id="pair" class="primary" disabled={obstacle is not none} on.click={game.pair(parents)}>
+  <button
+    id="pair"
+    class="primary"
+    disabled={obstacle is not none}
+    on.click={if not pointer.is_second_tap(event) { game.pair(parents) }}
+  >
     "Pair {words.couple(game.record, parents)}"
   </button>
   <Prospects parents={parents}/>

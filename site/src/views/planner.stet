@@ -7,6 +7,7 @@ import ../focus
 import ../game
 import ../looks { Look }
 import ../plan { Plan }
+import ../pointer
 import ../words
 import ./cat_parts { FaceIcon }
 
@@ -107,7 +108,7 @@ view Pairs(plan: Plan) {
             class="small"
             aria-label="Pair {words.couple(plan.family, parents)} now"
             disabled={game.house.obstacle_to(parents) is not none}
-            on.click={pair_and_show(parents)}
+            on.click={pair_and_show(parents, event)}
           >
             "Pair"
           </button>
@@ -124,9 +125,10 @@ view Parent(cat: Cat) {
   </span>
 }
 
-action pair_and_show(parents: Parents) {
+action pair_and_show(parents: Parents, click: PointerEvent) {
   skip if running
 
+  if pointer.is_second_tap(click) { return }
   game.pair(parents)
   focus.hide_plan()
   await next_draw()
