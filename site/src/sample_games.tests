@@ -15,15 +15,35 @@ pub fn played_for(seasons: Int, seed: Int, uses_shelter: Bool = false) -> Househ
     if uses_shelter { earn_and_spend(edit household, edit luck) }
     make_room(edit household, edit luck)
     household.take_in_visitor()
-    match luck.choice(possible_pairs(household)) {
-      some(parents) => household.pair(parents, edit luck)
-      none => household.rest(edit luck)
-    }
-
-    while household.unmet() > 0 { household.meet_kitten(edit luck) }
+    play_season(edit household, edit luck)
   }
 
   household
+}
+
+// Only strays breed and every kitten leaves, so the chart has two rows that grow ever wider.
+pub fn bred_from_strays(seasons: Int, seed: Int) -> Household {
+  var luck = random.new(seed), household = Household(edit luck)
+  for _ in 1..seasons {
+    for id in household.family().ids() {
+      if household.stage(id) != :grown { household.find_home(id, edit luck) }
+    }
+
+    if possible_pairs(household).is_empty() { make_room(edit household, edit luck) }
+    household.take_in_visitor()
+    play_season(edit household, edit luck)
+  }
+
+  household
+}
+
+fn play_season(edit household: Household, edit luck: Rng) {
+  match luck.choice(possible_pairs(household)) {
+    some(parents) => household.pair(parents, edit luck)
+    none => household.rest(edit luck)
+  }
+
+  while household.unmet() > 0 { household.meet_kitten(edit luck) }
 }
 
 pub fn first_litter_where(is_wanted: fn(Household) -> Bool) -> Household {

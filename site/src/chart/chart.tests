@@ -1,7 +1,8 @@
 import random
 import test_tabs { BrowserTab, css, open_tab, wait }
+import ../household { Household }
 import ../playing { let_season_pass, open_game }
-import ../sample_games { played_for }
+import ../sample_games { bred_from_strays, played_for }
 
 with test_tabs
 
@@ -107,4 +108,68 @@ test "a click after the keyboard opens that cat's profile, and leaves the chart 
   wait(1s)
   expect tab.texts(css("dialog .cat-name")) == [household.family().cats[id].name]
   expect tab.bounding_box(css("#medallion-{id} .disc")) == before
+}
+
+// The size of the odds over the smallest cat, in pixels. A disc is 76 across where they're 14.
+fn type_size(tab: BrowserTab) -> F64 {
+  (tab.bounding_boxes(css(".disc")).map(disc => disc.width).min() else 0.0) * 14.0 / 76.0
+}
+
+fn open_chart(household: Household, width: Int, height: Int) -> BrowserTab {
+  tab = open_game(household)
+  tab.resize(width, height)
+  tab.reload()
+  wait(1s)
+  tab
+}
+
+fn expect_drag_only_to_pan(tab: BrowserTab) {
+  before = type_size(tab)
+  tab.point_at(css(".zoomable-frame"), 40.0, 20.0)
+  tab.pointer_down()
+  for x in [80.0, 120.0] { tab.point_at(css(".zoomable-frame"), x, 20.0) }
+  tab.pointer_up()
+  wait(1s)
+  expect (type_size(tab) / before - 1.0).abs() < 0.001
+}
+
+fn can_press(tab: BrowserTab, button: Str) -> Bool {
+  tab.is_enabled(button) and tab.attribute(button, "aria-disabled") != "true"
+}
+
+fn expect_zoom_to_enlarge(tab: BrowserTab) {
+  var size = type_size(tab)
+  while can_press(tab, "Zoom in") {
+    tab.click("Zoom in")
+    wait(1s)
+    larger = type_size(tab)
+    expect larger > size
+    size = larger
+  }
+
+  expect size >= 14.0
+}
+
+fn expect_zoom_to_show_all(tab: BrowserTab) {
+  while can_press(tab, "Zoom out") {
+    tab.click("Zoom out")
+    wait(1s)
+  }
+
+  frame = tab.bounding_box(css(".zoomable-frame"))
+  for disc in tab.bounding_boxes(css(".disc")) {
+    expect frame.x <= disc.x and disc.x + disc.width <= frame.x + frame.width
+    expect frame.y <= disc.y and disc.y + disc.height <= frame.y + frame.height
+  }
+}
+
+test "in season 60 of breeding only strays, the chart can be dragged, read and seen whole" {
+  set_time_limit(180s)
+  household = bred_from_strays(60, 1)
+  expect 250 < household.homes.size < 290
+  (width, height) = each((390, 844), (1366, 768))
+  tab = open_chart(household, width, height)
+  expect_drag_only_to_pan(tab)
+  expect_zoom_to_enlarge(tab)
+  expect_zoom_to_show_all(tab)
 }
