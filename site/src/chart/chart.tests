@@ -173,3 +173,18 @@ test "in season 60 of breeding only strays, the chart can be dragged, read and s
   expect_zoom_to_enlarge(tab)
   expect_zoom_to_show_all(tab)
 }
+
+test "any family in any window can be dragged, read and seen whole, even once the window changes" {
+  set_time_limit(180s)
+  household = each(played_for(1, 1), played_for(16, 1), bred_from_strays(16, 1))
+  (first, second) =
+    each(((320, 568), (1920, 1080)), ((844, 340), (340, 844)), ((1920, 1080), (568, 260)))
+  tab = open_chart(household, first.0, first.1)
+  expect_drag_only_to_pan(tab)
+  expect_zoom_to_enlarge(tab)
+  tab.resize(second.0, second.1)
+  wait(1s)
+  expect_drag_only_to_pan(tab)
+  expect_zoom_to_enlarge(tab)
+  expect_zoom_to_show_all(tab)
+}
