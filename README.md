@@ -41,6 +41,7 @@ The plan opens in the chart's place, or above it on a narrow screen, and the res
 - The game lives only in this browser, and ends if the site's data is cleared. It can't be downloaded, and one that can't be read can't be recovered.
 - A tap or a click can't end a season if it comes down within 0.4 s and 30 px of where the last one lifted. So wait that long between seasons. It goes by when you tapped, however slow the device. Other buttons, such as "Meet a kitten", still count quick taps, and keys aren't taps.
 - Names that merely look alike are different. So "Soot" with a Cyrillic о, or with an invisible character in it, can stand beside the plain one.
+- Stet's zoom stops at 1,000 times the whole chart. On a phone, that's short of 14 px once a single generation has about 3,000 cats, which takes some 800 seasons of breeding only strays.
 - Moves slow down as the chart grows. Timed by hand in Chromium, with a goal and twelve cats in season 50, meeting a kitten takes about 0.2 s and most other moves about 0.1 s. By season 200 it's about three times that.
 - Opening the shelter, or paying it, takes up to about 0.3 s in season 50, since it's a dialog. With enough hearts, any number of strays can be taken in and promised away in one season. With 25 of them, the plan has some 250 rows, and a move takes 0.3 to 0.8 s.
 - Capitals follow Unicode's general rules, which don't pair the Turkish İ with i, or I with ı.
@@ -127,7 +128,7 @@ The proofs are about the game's moves and what's worked out from them, and say n
 - Proved, as far as Stet's experimental model of a page goes: "New game" starts over only after a yes. Nothing else can save but a move, a choice of goal and the page's first save.
 - Only tested: that a move or a goal saves the game that you were playing, and that the first save leaves an existing game alone.
 
-**The page's tests** draw all 336 coats, and read back each portrait's colors, stripes, patches, points, white and length. They read the SVG and not its pixels, so they'd miss most mistakes in a style sheet or a shape. They also read back every mark in a long game, the forecast, the plan and the cards. Each coat's description and each album hint are tried on all the coats.
+**The page's tests** draw all 336 coats, and read back each portrait's colors, stripes, patches, points, white and length. They read the SVG and not its pixels, so they'd miss most mistakes in a style sheet or a shape. They also read back every mark in a long game, the forecast, the plan and the cards. They drag and zoom new, deep and wide families in windows of several shapes. Each coat's description and each album hint are tried on all the coats.
 
 **Checked at run time:** a saved game is refused if its coats don't match its genes, if a kitten's genes couldn't have come from its parents, if the stray at the door lacks the gene that it was asked for, or if it has spent more hearts than it could.
 
@@ -144,6 +145,7 @@ The proofs are about the game's moves and what's worked out from them, and say n
 - Two names are the same if they differ only in capitals, or in spaces at either end. An é is the same letter however the keyboard encodes it, and ß is the same as ss, since both are SS in capitals.
 - While a typed name is taken, "Rename" can't be used, and the profile says which cat has it. A cat may change the capitals of its own name, unless another cat has that name too.
 - A saved game that already has two cats of one name plays on, and either can be given a free name. Until then, each one's profile says that its name is taken. If one is the stray at the door, it can still be taken in.
+- The chart zooms out to the whole family, and in until every cat's odds are at least 14 px. A drag only pans, and zooming in never shrinks anything.
 - On the chart, Tab goes to the cats that haven't left, and to the newest. From a cat, the arrow keys go to any other, and the chart follows. From its frame, they pan.
 - Each move is saved at once, where it outlasts a crash of the browser. Tabs share one game, and a profile stays open for as long as its cat is in it.
 - A game that an earlier version of the page saved is brought over once. The old copy is left as it was.

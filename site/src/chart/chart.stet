@@ -12,6 +12,9 @@ import ./layout { Direction, Layout, Place }
 const readable_scale = 0.85
 const smallest_scale = 0.55
 
+// The player can always zoom in this far, where even the smallest type is over 14 px.
+const close_scale = 2.0
+
 // A cat that has left with no kittens is still evidence, but it needs less room.
 live is_small = game.record.ids()
   .map(id => game.house.homes[id] is :gone(_) and game.record.kittens_of(id).is_empty())
@@ -28,6 +31,21 @@ live traced = @keyboard_at else @pointed_at
 
 pub view Chart() {
   var is_tall = false
+  var closest_zoom = 1.0
+
+  // A zoom of 1 fits the whole family in the frame, so the limit depends on the size of both.
+  task limit_zoom {
+    restart on @plan.width, @plan.height
+
+    await page.watch_rect("#chart-frame", frame => {
+      if frame is some(box) {
+        @closest_zoom = close_scale / fitted_scale(box.width, box.height)
+      }
+    })
+  }
+
+  // It's never below the present zoom, which the next drag would then shrink.
+  live most = max(max(4.0 + @plan.height / 150.0, @closest_zoom), @zoom.scale)
 
   task follow_newest_cats {
     restart on game.record.cats.size, @is_tall
@@ -61,7 +79,7 @@ pub view Chart() {
       </button>
     </header>
     <div id="chart-frame">
-      <Zoomable label="The family" zoom={edit @zoom} most={4.0 + @plan.height / 150.0} fills={true}>
+      <Zoomable label="The family" zoom={edit @zoom} most={@most} fills={true}>
         <Drawing/>
       </Zoomable>
     </div>

@@ -118,6 +118,7 @@ fn type_size(tab: BrowserTab) -> F64 {
 fn open_chart(household: Household, width: Int, height: Int) -> BrowserTab {
   tab = open_game(household)
   tab.resize(width, height)
+  tab.set_frame_rate(10)
   tab.reload()
   wait(1s)
   tab
