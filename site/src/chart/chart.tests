@@ -211,3 +211,21 @@ test "on a phone that's held sideways, there's always some page to swipe beside 
     frame = scrolled
   }
 }
+
+test "in any window with one column, the part that pans takes at most two thirds of its height" {
+  set_time_limit(180s)
+  tab = open_game(played_for(each(1, 3), 1))
+  for width in [320, 568, 844, 959] {
+    for height in [240, 340, 430, 530, 568, 844] {
+      tab.resize(width, height)
+      (frame, panel) = (tab.bounding_box(css(".zoomable-frame")), tab.bounding_box(css(".chart")))
+      expect frame.height <= F64(height) * 2.0 / 3.0
+
+      // It gives up no more than it has to, and leaves no gap in its panel.
+      expect panel.height == 416.0 or frame.height > F64(height) * 2.0 / 3.0 - 1.0
+      expect panel.height <= 416.0
+      last = tab.bounding_box(css(".chart > :last-child"))
+      expect panel.y + panel.height - last.y - last.height < 20.0
+    }
+  }
+}
