@@ -146,6 +146,7 @@ The proofs are about the game's moves and what's worked out from them, and say n
 - While a typed name is taken, "Rename" can't be used, and the profile says which cat has it. A cat may change the capitals of its own name, unless another cat has that name too.
 - A saved game that already has two cats of one name plays on, and either can be given a free name. Until then, each one's profile says that its name is taken. If one is the stray at the door, it can still be taken in.
 - The chart zooms out to the whole family, and in until every cat's odds are at least 14 px. A drag only pans, and zooming in never shrinks anything.
+- Where the page is one column, the part of the chart that pans takes at most two thirds of the window's height, so there's always some page to scroll by.
 - On the chart, Tab goes to the cats that haven't left, and to the newest. From a cat, the arrow keys go to any other, and the chart follows. From its frame, they pan.
 - Each move is saved at once, where it outlasts a crash of the browser. Tabs share one game, and a profile stays open for as long as its cat is in it.
 - A game that an earlier version of the page saved is brought over once. The old copy is left as it was.

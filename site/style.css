@@ -78,7 +78,6 @@ dialog { max-width: calc(100vw - 1.5rem); background: var(--paper) }
 .nursery [role="tabpanel"] { margin: 0; padding: 0 }
 
 main { display: grid; grid-template-columns: minmax(0, 1fr); gap: 0.75rem }
-.chart { height: 26rem }
 
 /* It's always there, since giving the chart a new sibling would restyle all of it. */
 .plan-place { display: contents }
@@ -93,7 +92,6 @@ main { display: grid; grid-template-columns: minmax(0, 1fr); gap: 0.75rem }
 /* On a wide screen, the whole game fits in the window. */
 @media (min-width: 60rem) {
   main { grid-template: minmax(0, 1fr) auto / minmax(0, 1fr) 25rem; height: max(45rem, 100dvh - 4.6rem) }
-  .chart { height: auto }
 
   /* The plan takes the chart's place. Unlike other ways to hide it, this is quick to undo. */
   .planner, .chart { grid-area: 1 / 1 }

@@ -46,6 +46,10 @@ header h2 { margin-right: auto }
 .certain .tag text { fill: white }
 
 @media (width < 60rem) {
+  /* The frame takes every swipe, so it leaves a third of the window to scroll the page by. */
+  .chart { display: flex; flex-direction: column; max-height: 26rem }
+  #chart-frame { display: grid; grid-template: minmax(0, 1fr) / minmax(0, 1fr); flex: 0 1 66.6svh; min-height: 0 }
+
   .resize { display: none }
   .genes button { padding-inline: 0.45rem; font-size: 0.74rem }
 }

@@ -195,13 +195,13 @@ test "on a phone that's held sideways, there's always some page to swipe beside 
   tab = open_chart(played_for(20, 1), 844, 340)
   expect tab.bounding_box(css(".zoomable-frame")).height <= 227.0
 
-  // Each swipe starts in the middle of the taller gap, above the chart or below it.
+  // Each swipe starts at the foot of the taller gap, above the chart or below it.
   var frame = tab.bounding_box(css(".zoomable-frame"))
   while frame.y + frame.height > 0.0 {
     (above, below) = (frame.y, 340.0 - frame.y - frame.height)
     expect max(above, below) > 50.0
     page = tab.bounding_box(css(".page"))
-    y = (if above > below { above / 2.0 } else { 340.0 - below / 2.0 }) - page.y
+    y = (if above > below { above } else { 340.0 }) - 3.0 - page.y
     tab.finger_down(css(".page"), 400.0, y)
     tab.finger_move(css(".page"), 400.0, y - 45.0)
     tab.finger_up()
