@@ -17,12 +17,16 @@ fn rename(tab: BrowserTab, cat: Str, name: Str) {
 }
 
 fn expect_refusal(tab: BrowserTab, typed: Str, namesake: Str) {
+  expect_refusal_saying(tab, typed, "There’s already a cat called {namesake}.")
+}
+
+fn expect_refusal_saying(tab: BrowserTab, typed: Str, why: Str) {
   before = saved_game(tab)
   tab.press_in("Name", "enter")
   expect saved_game(tab) == before and tab.value("Name") == typed and tab.is_disabled("Rename")
   expect tab.attribute("Name", "aria-invalid") == "true"
   note = tab.attribute("Name", "aria-describedby") else panic("no description")
-  expect tab.texts(css("#{note}[role=status]")) == ["There’s already a cat called {namesake}."]
+  expect tab.texts(css("#{note}[role=status]")) == [why]
 }
 
 test "a name is refused for as long as it's another cat's, but a cat can change its capitals" {
@@ -111,4 +115,49 @@ test "a stray whose name a saved game gave to another cat can still be taken in"
   tab = open_saved(saved_game(earlier).replace("Juniper", stray))
   tab.click("Take in {stray}")
   expect chart_names(tab) == ["Soot", "Marmalade", stray, "Bramble", stray]
+}
+
+test "a name that turns text round or can't be seen is refused, and the profile says why" {
+  set_time_limit(120s)
+  turns =
+    "This has a hidden character that changes the direction of text. Clear it and type it again."
+  blank = "A name needs something in it that can be seen."
+  tab = open_tab("/")
+  tab.click("About Soot")
+  for (typed, why) in [
+    ("\u{202e}evil", turns),
+    ("So\u{2067}ot", turns),
+    ("\u{2800}", blank),
+    ("\u{fffc} \u{2800}", blank),
+    ("  ", blank),
+  ] {
+    tab.type("Name", typed)
+    expect_refusal_saying(tab, typed, why)
+  }
+
+  expect chart_names(tab)[0] == "Soot"
+  for name in ["שלום", "Zoë", "🐈"] {
+    tab.type("Name", name)
+    expect tab.texts(css("dialog [role=status]")) == [""]
+    tab.click("Rename")
+    expect chart_names(tab)[0] == name
+  }
+}
+
+test "a saved game that has such names plays on, and those cats can be renamed" {
+  set_time_limit(120s)
+  saved = saved_game(open_tab("/")).replace("Soot", "\u{2800}").replace("Juniper", "\u{202e}evil")
+  tab = open_saved(saved)
+  expect tab.count(css(".notice")) == 0
+  tab.click(css("#pair"))
+  meet_litter(tab)
+  expect kitten_names(tab).size >= 3
+  for (id, name) in [(0, "Smut"), (2, "Jinx")] {
+    tab.click(css("#resident-{id} .portrait-button"))
+    tab.type("Name", name)
+    tab.click("Rename")
+    tab.click("Close")
+  }
+
+  expect chart_names(tab)[..4] == ["Smut", "Marmalade", "Jinx", "Bramble"]
 }
