@@ -45,12 +45,25 @@ pub fn unused_name(taken: [Name], edit luck: Rng) -> Name {
 // The name that a player means by what they've typed. Name itself asks for less, since a game
 // that's already saved has to stay readable.
 pub fn typed_name(typed: Str) -> Name? {
-  // No cat is given a name with nothing in it to see.
-  claim if result is some(name) {
-    any c in name.chars { not c.is_space() and not unicode.is_default_ignorable(c) }
-  }
+  claim (result is not none) == is_fit(unicode.trim(typed))
+  claim if result is some(name) { name == unicode.trim(typed) }
 
   name = try Name.of(unicode.trim(typed))
   can_be_seen = name.chars.any(c => not c.is_space() and not unicode.is_default_ignorable(c))
   if can_be_seen { name } else { none }
+}
+
+// A name has something in it to see, and nothing that embeds, overrides or isolates a direction,
+// which would carry on into the words after it.
+spec fn is_fit(name: Str) -> Bool {
+  1 <= name.char_count() <= 12
+    and (any c in name.chars {
+      not c.is_space()
+        and not unicode.is_default_ignorable(c)
+        and c != '\u{2800}'
+        and c != '\u{fffc}'
+    })
+    and every c in name.chars {
+      not (0x202a <= Int(c) <= 0x202e or 0x2066 <= Int(c) <= 0x2069)
+    }
 }

@@ -23,3 +23,15 @@ test "a name is taken whatever its capitals or the spaces round it, and so is a 
 
   expect unused_name(taken, edit luck) == "Fig 2"
 }
+
+test "of all that Unicode lists as controlling direction, a name can have just the three marks" {
+  ranges = unicode.property_ranges("Bidi_Control") else panic("there's no such property")
+  var controls = List<Int>()
+  for range in ranges.chunks(2) {
+    for code in range[0]..=range[1] { controls.push(code) }
+  }
+
+  (before, after) = each(("", "Soot"), ("So", "ot"), ("Soot", ""))
+  expect controls.filter(code => typed_name("{before}{Char(code)}{after}") is not none)
+    == [0x61c, 0x200e, 0x200f]
+}
