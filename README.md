@@ -40,6 +40,7 @@ The plan opens in the chart's place, or above it on a narrow screen, and the res
 
 - The game lives only in this browser, and ends if the site's data is cleared. It can't be downloaded, and one that can't be read can't be recovered.
 - A tap or a click can't end a season if it comes down within 0.4 s and 30 px of where the last one lifted. So wait that long between seasons. It goes by when you tapped, however slow the device. Other buttons, such as "Meet a kitten", still count quick taps, and keys aren't taps.
+- A typed name is refused if it has any of the direction controls U+202A to U+202E or U+2066 to U+2069. So is a blank one, which has only spaces, U+2800, U+FFFC and the characters that Unicode lists as ignorable. The profile says why. A saved game that has such a name still opens, and the name stays blank, or goes on reversing the words after it, until you rename the cat.
 - Names that merely look alike are different. So "Soot" with a Cyrillic о, or with an invisible character in it, can stand beside the plain one.
 - Stet's zoom stops at 1,000 times the whole chart. On a phone, that's short of 14 px once a single generation has about 3,000 cats, which takes some 800 seasons of breeding only strays.
 - Moves slow down as the chart grows. Timed by hand in Chromium, with a goal and twelve cats in season 50, meeting a kitten takes about 0.2 s and most other moves about 0.1 s. By season 200 it's about three times that.
@@ -116,9 +117,9 @@ The proofs are about the game's moves and what's worked out from them, and say n
 - Proved: no move changes a cat's genes, coat or parents, or the seed of its patches.
 - Only tested: how wishes come and go, and which free name the game picks.
 
-**A name has to have something in it to see.**
-- Proved: a typed name is refused if it has only spaces and the characters that Unicode lists as ignorable. That list leaves out a few that draw nothing, such as the Braille blank, so those get through (REVIEWS.md).
-- Only tested: that ordinary names are accepted.
+**A name has to have something in it to see, and can't reverse the words after it.**
+- Proved: a typed name is fit to use exactly when it has 1 to 12 characters once it's trimmed, isn't blank, and has none of the direction controls that are listed under Limits.
+- Only tested: that "Rename" goes by that, the reasons that the profile gives, and that a saved game with an unfit name opens.
 
 **The second half of a double tap never ends a season.**
 - Proved, as far as Stet's experimental model of a page goes: no button ends a season without first finding that its click wasn't a second tap.

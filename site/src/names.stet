@@ -49,8 +49,22 @@ pub fn typed_name(typed: Str) -> Name? {
   claim if result is some(name) { name == unicode.trim(typed) }
 
   name = try Name.of(unicode.trim(typed))
-  can_be_seen = name.chars.any(c => not c.is_space() and not unicode.is_default_ignorable(c))
-  if can_be_seen { name } else { none }
+  if flaw_in(name) is none { name } else { none }
+}
+
+pub type Flaw = turns_text | blank
+
+pub fn flaw_in(typed: Str) -> Flaw? {
+  if typed.chars.any(c => c is '\u{202a}'..='\u{202e}' | '\u{2066}'..='\u{2069}') {
+    return :turns_text
+  }
+
+  if typed.chars.all(is_blank) { :blank } else { none }
+}
+
+// Unicode's lists leave out the Braille blank, and the stand-in for an embedded object.
+fn is_blank(c: Char) -> Bool {
+  c.is_space() or unicode.is_default_ignorable(c) or c is '\u{2800}' | '\u{fffc}'
 }
 
 // A name has something in it to see, and nothing that embeds, overrides or isolates a direction,

@@ -3,6 +3,7 @@ import ./evidence { Parents }
 import ./family { Family }
 import ./genes { Gene }
 import ./household { Obstacle, Shortfall, cushions, most_litters, shelter_fee }
+import ./names { Flaw }
 import ./odds { Reading }
 import ./plan { Note, Plan }
 
@@ -23,6 +24,13 @@ pub fn shortfall(reason: Shortfall, hearts: Int) -> Text {
   match reason {
     :too_few_hearts => "This takes {shelter_fee} hearts, and you have {hearts}."
     :promised_hearts => "Hearts for promised cats can be spent once the cats have left."
+  }
+}
+
+pub fn flaw(what: Flaw) -> Text {
+  match what {
+    :turns_text => "This has a hidden character that changes the direction of text. Clear it and type it again."
+    :blank => "A name needs something in it that can be seen."
   }
 }
 

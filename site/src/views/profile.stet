@@ -49,11 +49,14 @@ view Renaming(id: Size, name: Name) {
   live new_name = names.typed_name(@draft)
   live namesake = game.house.namesake(id, try @new_name)
 
+  // An empty field is only waiting to be typed in.
+  live flaw = if @draft.is_empty() { none } else { names.flaw_in(@draft) }
+
   <form on.submit={game.rename(id, @new_name else return)}>
     <input
       aria-label="Name"
       aria-describedby="name-taken"
-      aria-invalid={@namesake is not none}
+      aria-invalid={@flaw is not none or @namesake is not none}
       maxlength={longest_name}
       value={edit @draft}
     />
@@ -64,6 +67,7 @@ view Renaming(id: Size, name: Name) {
 
   // It's there while it's empty too, or a screen reader might not hear it change.
   <p id="name-taken" class="danger" role="status">
+    if @flaw is some(flaw) { {words.flaw(flaw)} }
     if @namesake is some(spelling) { "There’s already a cat called {spelling}." }
   </p>
 }
