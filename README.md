@@ -39,7 +39,7 @@ The plan opens in the chart's place, or above it on a narrow screen, and the res
 ## Limits
 
 - The game lives only in this browser, and ends if the site's data is cleared. It can't be downloaded, and one that can't be read can't be recovered.
-- A tap or a click can't end a season if it comes down within 0.4 s and 30 px of where the last one lifted. So wait that long between seasons. It goes by when you tapped, however slow the device. Other buttons, such as "Meet a kitten", still count quick taps, and keys aren't taps.
+- A tap or a click can't end a season if it comes down within 0.4 s and 30 px of where the last one lifted. So wait that long between seasons. It goes by when you tapped, however slow the device. Other buttons, such as "Meet a kitten", still count quick taps, and keys aren't taps. The page can't see a tap in the browser's own list of goals, so that one doesn't count as a first half.
 - A typed name is refused if it has any of the direction controls U+202A to U+202E or U+2066 to U+2069. So is a blank one, which has only spaces, U+2800, U+FFFC and the characters that Unicode lists as ignorable. The profile says why. A saved game that has such a name still opens, and the name stays blank, or goes on reversing the words after it, until you rename the cat.
 - Names that merely look alike are different. So "Soot" with a Cyrillic о, or with an invisible character in it, can stand beside the plain one.
 - Stet's zoom stops at 1,000 times the whole chart. On a phone, that's short of 14 px once a single generation has about 3,000 cats, which takes some 800 seasons of breeding only strays.
@@ -117,7 +117,7 @@ The proofs are about the game's moves and what's worked out from them, and say n
 - Proved: no move changes a cat's genes, coat or parents, or the seed of its patches.
 - Only tested: how wishes come and go, and which free name the game picks.
 
-**A name has to have something in it to see, and can't reverse the words after it.**
+**A name has to have something in it to see, and nothing that forces a direction on the words after it.**
 - Proved: a typed name is fit to use exactly when it has 1 to 12 characters once it's trimmed, isn't blank, and has none of the direction controls that are listed under Limits.
 - Only tested: that "Rename" goes by that, the reasons that the profile gives, and that a saved game with an unfit name opens.
 

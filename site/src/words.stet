@@ -29,7 +29,8 @@ pub fn shortfall(reason: Shortfall, hearts: Int) -> Text {
 
 pub fn flaw(what: Flaw) -> Text {
   match what {
-    :turns_text => "This has a hidden character that changes the direction of text. Clear it and type it again."
+    :turns_text =>
+      "This has a hidden character that changes the direction of text. Clear it and type it again."
     :blank => "A name needs something in it that can be seen."
   }
 }
