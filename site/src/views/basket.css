@@ -49,3 +49,6 @@ h3 { margin: 0; font-size: 1rem }
 @media (prefers-reduced-motion: reduce) {
   .sleeper, .picture, .picture :global(.patches) { animation: none }
 }
+
+/* A page scrolls by whole pixels, so without this a sliver of it may stay off the screen. */
+#meet { scroll-margin-block: 0.5rem }
