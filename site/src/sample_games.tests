@@ -169,6 +169,21 @@ pub fn with_misty() -> Household {
   }
 }
 
+// It's season 3, and Soot and Juniper have left. Dot and Pip are Soot's kittens by Marmalade.
+pub fn with_dot_and_pip() -> Household {
+  parents = Parents { mother: 0, father: 1 }
+  son = SavedCat { name: "Pip", genome: Genome { ..tom, plain: 1 }, parents, season: 2 }
+  dot = SavedCat { ..son, name: "Dot", genome: Genome { ..son.genome, fathers_x: :orange } }
+  gone = Home.gone(Adopter { person: "Yuki" })
+  json.decode<Household>(
+    saved_with(
+      first_four + [dot, son],
+      visitor: SavedCat { name: "Ash", genome: tom, season: 3 },
+      homes: [gone, :here, gone, :here, :here, :here],
+    )
+  )
+}
+
 // Soot has had three litters with Bramble, which have all left.
 pub fn after_three_litters() -> Household {
   var luck = random.new(1), household = Household(edit luck)

@@ -2,7 +2,7 @@ import random
 import test_tabs { BrowserTab, css, open_tab, wait }
 import ../household { Household }
 import ../playing { let_season_pass, open_game }
-import ../sample_games { bred_from_strays, played_for }
+import ../sample_games { bred_from_strays, played_for, with_misty_and_fog }
 
 with test_tabs
 
@@ -228,4 +228,43 @@ test "in any window with one column, the part that pans takes at most two thirds
       expect panel.y + panel.height - last.y - last.height < 20.0
     }
   }
+}
+
+// Each cat's size on the chart, as a percentage of the first cat's.
+fn sizes(tab: BrowserTab) -> List<F64> {
+  discs = tab.bounding_boxes(css(".disc"))
+  discs.map(disc => (100.0 * disc.width / discs[0].width).round())
+}
+
+test "a cat is drawn smaller once it has left, unless it has kittens" {
+  set_time_limit(120s)
+  tab = open_game(with_misty_and_fog())
+  for move in ["Give Misty to Noor", "Give Fog to Ivo"] { tab.click(move) }
+  for name in ["Pip", "Bramble"] { tab.click("Find a home for {name}") }
+  expect sizes(tab) == List.filled(7, 100.0)
+  tab.click("Next pairing")
+  let_season_pass(tab)
+  expect sizes(tab) == [100.0, 100.0, 100.0, 100.0, 76.0, 76.0, 76.0]
+}
+
+test "the chart has a note for the first season alone" {
+  tab = open_tab("/")
+  expect tab.texts(css(".welcome"))[0].starts_with("Any cat may be hiding a coat")
+  let_season_pass(tab)
+  expect tab.count(css(".welcome")) == 0
+}
+
+test "a new game's cats can be zoomed in on well past the size at which they can be read" {
+  set_time_limit(120s)
+  tab = open_chart(played_for(1, 1), 1366, 768)
+  opened_at = type_size(tab)
+  expect_zoom_to_enlarge(tab)
+  expect (type_size(tab) / opened_at).to_fixed(2) == "5.27"
+}
+
+test "an arrow goes to the next cat, but not while Ctrl, Meta or Alt is held" {
+  tab = open_tab("/")
+  tab.focus(css("#medallion-0"))
+  for held in ["ctrl", "meta", "alt"] { expect not moves(tab, "{held}+right") }
+  expect moves(tab, "right") and tab.is_focused("Marmalade, gray: 57%")
 }

@@ -1,5 +1,6 @@
 import test_tabs { BrowserTab, css, open_tab }
-import ../playing { kitten_names, let_season_pass, meet_litter, open_saved }
+import ../playing { kitten_names, let_season_pass, meet_litter, open_game, open_saved }
+import ../sample_games { with_misty_and_fog }
 
 with test_tabs
 
@@ -160,4 +161,27 @@ test "a saved game that has such names plays on, and those cats can be renamed" 
   }
 
   expect chart_names(tab)[..4] == ["Smut", "Marmalade", "Jinx", "Bramble"]
+}
+
+test "an empty field gets no reason, but a single space does" {
+  tab = open_tab("/")
+  tab.click("About Soot")
+  tab.type("Name", "")
+  expect tab.is_disabled("Rename") and tab.attribute("Name", "aria-invalid") == "false"
+  expect tab.texts(css("dialog [role=status]")) == [""]
+  tab.type("Name", " ")
+  expect_refusal_saying(tab, " ", "A name needs something in it that can be seen.")
+}
+
+test "a profile says where its cat is going, and offers no way back once the cat has left" {
+  set_time_limit(120s)
+  tab = open_game(with_misty_and_fog())
+  for move in ["Give Misty to Noor", "Give Fog to Ivo", "Find a home for Pip"] { tab.click(move) }
+  tab.click("About Misty")
+  expect tab.texts(css("dialog .home-buttons > *")) == ["Going to Noor", "Keep"]
+  tab.click("Close")
+  tab.click("Next pairing")
+  let_season_pass(tab)
+  tab.press_in(css("#medallion-5"), "enter")
+  expect tab.texts(css("dialog .home-buttons > *")) == ["Lives with Noor"]
 }

@@ -192,6 +192,21 @@ test "a saved ginger tom who was asked for chocolate has the odds of any ginger 
   expect saved_game(tab) == expected
 }
 
+test "a saved stray keeps its request and its best mate through later saves, and can be taken in" {
+  set_time_limit(120s)
+  tab = open_saved(saved_with_rusty(false))
+  plan_for(tab, "chocolate")
+  said: List<Text> = ["Has two copies of chocolate.", "8% with Soot"]
+  expect tab.texts(css("#door #asked-for, #door .best-mate")) == said
+  tab.click("Find a home for Marmalade")
+  tab.reload()
+  expect tab.texts(css("#door #asked-for, #door .best-mate")) == said
+  tab.click("Take in Rusty")
+  tab.reload()
+  expect tab.texts(css("#resident-7 .best-mate")) == ["8% with Soot"]
+  expect tab.texts(css("#door")) == ["A stray will come by next season."]
+}
+
 test "the shelter can be asked twice with a kitten unmet, and its stray goes with the season" {
   set_time_limit(120s)
   tab = open_game(with_hearts(11, unmet: 1))
