@@ -1,0 +1,48 @@
+// Giving each cat a name that no other cat has.
+part of household
+
+pub fn Household.rename(edit self, id: Size, name: Name) {
+  spec is_allowed = id < old @homes.size and is_free_for(old self, id, name)
+  claim if is_allowed { @family().cats[id].name == name } else { identical(self, old self) }
+  claim every other, cat in (old @bloodline).family.cats {
+    @family().cats[other] == if other == id and is_allowed { Cat { ..cat, name } } else { cat }
+  }
+
+  claim keeps_genes(old @bloodline, @bloodline)
+    and @season == old @season
+    and @litter == old @litter
+    and @visitor == old @visitor
+    and @wishes == old @wishes
+
+  // A new name can't move the odds.
+  claim look_alike(@family(), (old @bloodline).family) and @homes == old @homes
+
+  if id < @homes.size and @namesake(id, name) is none { @bloodline.rename(id, name) }
+}
+
+// If a cat other than `id` has this name, gives it as that cat spells it.
+pub fn Household.namesake(self, id: Size, name: Name) -> Name? {
+  claim (result is none) == is_free_for(self, id, name)
+  claim if result is some(spelling) {
+    names.are_same(spelling, name)
+      and any other in 0..=@homes.size { other != id and name_of(self, other) == spelling }
+  }
+
+  (taken, key) = (@taken_names(), unicode.name_key(name))
+  for other, spelling in taken {
+    if other != id and unicode.name_key(spelling) == key { return spelling }
+  }
+
+  none
+}
+
+fn Household.unused_name(self, edit luck: Rng) -> Name {
+  names.unused_name(@taken_names(), edit luck)
+}
+
+// The name of each cat on the chart, by its number, and then that of the stray at the door.
+fn Household.taken_names(self) -> List<Name> {
+  var taken: List<Name> = @family().cats.map(cat => cat.name)
+  if @visitor is some(stray) { taken.push(stray.cat.name) }
+  taken
+}
