@@ -1,5 +1,6 @@
 // A whole game as it's saved, and what every move has to keep true of it. The moves are in the
-// parts, and each does nothing if the rules don't allow it.
+// parts, and each does nothing if the rules don't allow it. To say that nothing else changes, a
+// move claims that the game is `identical` to the old one but for the fields that it names.
 import json { Json }
 import random { Rng }
 import unicode

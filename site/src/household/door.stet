@@ -18,11 +18,13 @@ pub fn Household.take_in_visitor(edit self) {
   claim if is_welcome and (old @visitor) is some(stray) {
     @family().cats == (old @bloodline).family.cats + [stray.cat]
       and @homes == old @homes + [Home.here]
-      and @visitor is none
       and brings_its_genes(stray, old @bloodline, @bloodline)
-      and @season == old @season
-      and @litter == old @litter
-      and @wishes == old @wishes
+      and identical(self, Household {
+        ..old self,
+        bloodline: @bloodline,
+        homes: @homes,
+        visitor: none,
+      })
   } else {
     identical(self, old self)
   }

@@ -9,13 +9,10 @@ pub fn Household.rename(edit self, id: Size, name: Name) {
   }
 
   claim keeps_genes(old @bloodline, @bloodline)
-    and @season == old @season
-    and @litter == old @litter
-    and @visitor == old @visitor
-    and @wishes == old @wishes
+  claim identical(self, Household { ..old self, bloodline: @bloodline })
 
   // A new name can't move the odds.
-  claim look_alike(@family(), (old @bloodline).family) and @homes == old @homes
+  claim look_alike(@family(), (old @bloodline).family)
 
   if id < @homes.size and @namesake(id, name) is none { @bloodline.rename(id, name) }
 }

@@ -37,15 +37,8 @@ pub fn Household.pair(edit self, parents: Parents, edit luck: Rng) {
     identical(self, old self)
   }
 
-  // No litter is born into a crowded house, to a cat that's leaving, or over one that's unmet.
-  claim if @season != old @season {
-    old @staying() <= cushions
-      and old @unmet() == 0
-      and (old @homes)[parents.mother] == :here
-      and (old @homes)[parents.father] == :here
-  }
-
-  // Nor is one ever born to close kin, a kitten or a retired cat, and no other pair is refused.
+  // No litter is born into a crowded house or over one that's unmet, nor to close kin, a kitten, a
+  // retired cat or one that's leaving. No other pair is refused.
   claim (@season != old @season) == may_pair(old self, parents)
   claim if @season != old @season { is_next_season(old self, self) }
 
@@ -84,10 +77,14 @@ pub fn Household.meet_kitten(edit self, edit luck: Rng) {
       and @unmet() == old @unmet() - 1
       and @litter?.parents == (old @litter)?.parents
       and keeps_genes(old @bloodline, @bloodline)
-      and @season == old @season
-      and @visitor == old @visitor
-      and @wishes == old @wishes
   }
+
+  claim identical(self, Household {
+    ..old self,
+    bloodline: @bloodline,
+    homes: @homes,
+    litter: @litter,
+  })
 
   litter = @litter else return
   if litter.unmet == 0 { return }

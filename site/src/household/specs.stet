@@ -40,11 +40,7 @@ pub spec fn is_next_season(before: Household, after: Household) -> Bool {
 pub spec fn only_moves(before: Household, after: Household, id: Size, home: Home) -> Bool {
   id < before.homes.size
     and after.homes == before.homes.with_item_at(id, home)
-    and identical(after.bloodline, before.bloodline)
-    and after.season == before.season
-    and after.litter == before.litter
-    and after.visitor == before.visitor
-    and after.wishes == before.wishes
+    and identical(after, Household { ..before, homes: after.homes })
 }
 
 // Those that cats who have left earned, less those that were spent.
