@@ -406,7 +406,7 @@ test "in a long game, each cat has its own mark for each gene, after the one tha
 
 test "the forecast promises an orange mother only orange sons" {
   household = first_litter_where(
-    it => it.visitor is some(stray)
+    it => it.stray is some(stray)
       and stray.cat.coat.sex == :female
       and stray.cat.coat.base == :orange
   )

@@ -29,10 +29,12 @@ pub type Bloodline { pub readonly family: Family, genomes: List<Genome> }
 
 pub Bloodline is Json
 
-// A saved game has the request among the cat's own fields, where every version can find it.
-data SavedStray { cat: SavedVisitor, genome: Genome }
+// The saved form of a Stray, which has to stay as it is. It dates from when the request was one of
+// the cat's own fields.
+data SavedStray { cat: CatWithRequest, genome: Genome }
 
-data SavedVisitor {
+// It can't hold a flattened Cat in place of these fields, since Cat has retired `asked_for`.
+data CatWithRequest {
   name: Name,
   coat: Coat,
   parents: Parents? = none,
@@ -42,19 +44,20 @@ data SavedVisitor {
 }
 
 pub SavedStray is Json
-pub SavedVisitor is Json
+pub CatWithRequest is Json
 
 pub Stray is StandIn {
   fn stand_in(self) -> SavedStray {
-    Cat { name, coat, season, markings, .. } = @cat
+    // Every field is named, so that one that's added to Cat can't be left out of the save.
+    Cat { name, coat, parents, season, markings } = @cat
     SavedStray {
-      cat: SavedVisitor { name, coat, season, markings, asked_for: @asked_for },
+      cat: CatWithRequest { name, coat, parents, season, markings, asked_for: @asked_for },
       genome: @genome,
     }
   }
 
   fn from_stand_in(take saved: SavedStray) -> Stray? {
-    SavedVisitor { name, coat, parents, season, markings, asked_for } = saved.cat
+    CatWithRequest { name, coat, parents, season, markings, asked_for } = saved.cat
     if coat != saved.genome.coat() or parents is not none { return none }
     if asked_for is some(gene) and saved.genome.copies(gene) != 2 { return none }
     Stray { cat: Cat { name, coat, season, markings }, asked_for, genome: saved.genome }

@@ -43,7 +43,7 @@ fn strays_asked_for(gene: Gene) -> List<Stray> {
   List.filled_by(5000, seed => {
     var luck = random.new(seed), household = copy start
     household.ask_shelter(gene, edit luck)
-    household.visitor else panic("nobody came")
+    household.stray else panic("nobody came")
   })
 }
 
@@ -85,6 +85,21 @@ test "a stray at the door comes back from a save as it was, with its request" (
   var luck = random.new(seed)
   stray = Stray("Sage", sex, 3, edit luck, asked_for: gene)
   expect json.try_decode<Stray>(json.encode(stray)) == stray
+}
+
+test "a stray is saved with its request among the cat's own fields" {
+  (gene, request) = each((some(Gene.points), `,"asked_for":"points"`), (none, ""))
+  genome = Genome { mothers_x: :black, points: 2 }
+  cat = Cat { name: "Sage", coat: genome.coat(), season: 3, markings: 7 }
+  saved = `{"cat":{"name":"Sage","coat":`
+    + json.encode(cat.coat)
+    + `,"season":3,"markings":7`
+    + request
+    + `},"genome":`
+    + json.encode(genome)
+    + `}`
+  stray = Stray { cat, asked_for: gene, genome }
+  expect json.encode(stray) == saved and json.decode<Stray>(saved) == stray
 }
 
 test "a saved stray is refused if it lacks the gene it was asked for, or has a false coat or parents" {
@@ -189,9 +204,9 @@ test "the page shows the same, whatever the cats really carry" with test_tabs {
 // each stray with two copies, whatever its coat.
 fn saved_with_requests(household: Household, gene: Gene) -> Text {
   var saved = json.encode(household)
-  cats = household.family().cats + if household.visitor is some(stray) { [stray.cat] } else { [] }
+  cats = household.family().cats + if household.stray is some(stray) { [stray.cat] } else { [] }
   for id, cat in cats {
-    genome = household.bloodline.genomes.get(id) else household.visitor?.genome else continue
+    genome = household.bloodline.genomes.get(id) else household.stray?.genome else continue
     if cat.parents is not none or genome.copies(gene) < 2 { continue }
     name = "\"name\":{json.encode(cat.name)}"
     saved = saved.replace(name, "{name},\"asked_for\":{json.encode(gene)}")

@@ -21,6 +21,8 @@ pub data Cat {
 pub type Family { pub readonly cats: List<Cat> }
   claim every id in 0..@cats.size { come_before(@cats[id].parents, id) }
 
+// Older saves have a request to the shelter on cats that were taken in. It's skipped, since the
+// odds mustn't use it, and no new field may take its name.
 pub Cat is Json { removed = ["asked_for"] }
 pub Family is Json
 

@@ -84,7 +84,7 @@ pub fn keep(id: Size) { play((it, _) => it.keep(id)) }
 
 pub fn grant(wish: Wish, id: Size) { play((it, _) => it.grant(wish, id)) }
 
-pub fn take_in_visitor() { play((it, _) => it.take_in_visitor()) }
+pub fn take_in_stray() { play((it, _) => it.take_in_stray()) }
 
 pub fn ask_shelter(gene: Gene) { play((it, luck) => it.ask_shelter(gene, edit luck)) }
 

@@ -31,7 +31,8 @@ pub type Household {
   pub readonly homes: List<Home> = [],
   pub readonly season: Int = 1,
   pub readonly litter: Litter? = none,
-  pub readonly visitor: Stray? = none,
+  // The one at the door.
+  pub readonly stray: Stray? = none,
   pub readonly wishes: List<Wish> = [],
   // The look that the player is planning for.
   pub readonly goal: Look? = none,
@@ -47,13 +48,13 @@ pub type Household {
   claim every method except [choose_goal] { @goal == old @goal }
   // No other move costs hearts, or brings a stray from the shelter.
   claim every method except [ask_shelter] {
-    @spent_hearts == old @spent_hearts and (@visitor?.asked_for is none or @visitor == old @visitor)
+    @spent_hearts == old @spent_hearts and (@stray?.asked_for is none or @stray == old @stray)
   }
 
 pub Adopter is Json
 pub Home is Json
 pub Litter is Json
-pub Household is Json
+pub Household is Json { stray as "visitor" }
 
 const founders: List<(Name, Coat)> = [
   ("Soot", Coat { sex: :female, base: :black, is_plain: true }),
@@ -68,7 +69,7 @@ fn is_couple(family: Family, parents: Parents) -> Bool {
 }
 
 pub fn Household.new(edit luck: Rng) -> Household {
-  claim result.goal is none and result.spent_hearts == 0 and result.visitor is none
+  claim result.goal is none and result.spent_hearts == 0 and result.stray is none
 
   var household = Household { bloodline: Bloodline(), wishes: topped_up([], 1, edit luck) }
   for (name, coat) in founders { household.welcome(Stray.with_coat(name, coat, edit luck)) }

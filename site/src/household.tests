@@ -1,6 +1,7 @@
 import random
 import ./sample_games {
-  SavedCat, first_litter_where, played_for, saved_with, with_hearts, with_misty_and_fog,
+  SavedCat, before_misty, first_litter_where, played_for, saved_with, with_hearts,
+  with_misty_and_fog,
 }
 
 const soot_and_marmalade = Parents { mother: 0, father: 1 }
@@ -18,8 +19,8 @@ test "a season can't end until the kittens are met and there's a cushion for eve
   expect 3 <= household.kittens().size <= 5
   expect household.unfinished() == Obstacle.crowded
   household.rest(edit luck)
-  household.take_in_visitor()
-  expect household.season == 2 and household.visitor is not none
+  household.take_in_stray()
+  expect household.season == 2 and household.stray is not none
 
   for id in household.kittens()[2..] { household.find_home(id, edit luck) }
   household.rest(edit luck)
@@ -117,6 +118,11 @@ test "a game that was saved before there were goals has none" {
   expect not saved.contains("goal") and json.decode<Household>(saved).goal is none
 }
 
+test "the stray at the door is saved under the name that every version has used" {
+  household = before_misty()
+  expect json.encode(household).contains(`"visitor":` + json.encode(household.stray))
+}
+
 test "a promised cat's hearts can be spent only once it has left" {
   var luck = random.new(1), household = with_misty_and_fog()
   household.grant(copy household.wishes[0], 5)
@@ -129,7 +135,7 @@ test "a promised cat's hearts can be spent only once it has left" {
   household.rest(edit luck)
   expect household.hearts() == 5 and household.shortfall() is none
   household.ask_shelter(:points, edit luck)
-  expect household.hearts() == 0 and household.visitor?.cat.coat.is_pointed == true
+  expect household.hearts() == 0 and household.stray?.cat.coat.is_pointed == true
 }
 
 test "the shelter sends a new stray for every five hearts, and nothing else changes" {
@@ -141,8 +147,8 @@ test "the shelter sends a new stray for every five hearts, and nothing else chan
     household.ask_shelter(gene, edit luck)
     if household == before { continue }
     strays += 1
-    expect household.visitor?.cat.name != before.visitor?.cat.name
-    expect household == Household { ..before, visitor: household.visitor, spent_hearts: 5 * strays }
+    expect household.stray?.cat.name != before.stray?.cat.name
+    expect household == Household { ..before, stray: household.stray, spent_hearts: 5 * strays }
   }
 
   expect (strays, household.hearts()) == (hearts / 5, hearts % 5)
@@ -225,13 +231,13 @@ test "names that merely look alike are different" {
 test "a stray waits until the kittens are met, even if there's a cushion" {
   var luck = random.new(1), household = Household(edit luck)
   household.pair(soot_and_marmalade, edit luck)
-  household.take_in_visitor()
-  expect household.staying() == 4 and household.visitor is not none
+  household.take_in_stray()
+  expect household.staying() == 4 and household.stray is not none
 
   while household.unmet() > 0 { household.meet_kitten(edit luck) }
   for id in household.kittens() { household.find_home(id, edit luck) }
-  household.take_in_visitor()
-  expect household.staying() == 5 and household.visitor is none
+  household.take_in_stray()
+  expect household.staying() == 5 and household.stray is none
 }
 
 test "neighbors wait three, five and seven seasons, by how rare their wish is" (seed: u8) {
@@ -255,7 +261,7 @@ fn try_a_move(edit household: Household, edit luck: Rng) {
     0 => household.rest(edit luck)
     1 => household.keep(id)
     2 => household.rename(id, "Tib")
-    3..=4 => household.take_in_visitor()
+    3..=4 => household.take_in_stray()
     5..=6 => if household.staying() > 4 { household.find_home(id, edit luck) }
     7..=10 => household.grant(copy household.wishes[luck.below(3)], id)
     11..=15 => household.meet_kitten(edit luck)
@@ -276,7 +282,7 @@ test "whatever the player tries, no two cats share a name" (seed: u16) {
   var luck = random.new(seed), household = Household(edit luck)
   for _ in 0..200 {
     var cats = copy household.family().cats
-    if household.visitor is some(stray) { cats.push(stray.cat) }
+    if household.stray is some(stray) { cats.push(stray.cat) }
     expect Set.of(cats.map(cat => cat.name.lower_ascii())).size == cats.size
 
     // Try names that cats have, and names that the game might pick later.
@@ -303,7 +309,7 @@ test "whatever the player tries, wishes and hearts add up, and the game can be s
     before = copy household
     try_a_move(edit household, edit luck)
     is_new_season = household.season != before.season
-    if not is_new_season and household.visitor is not none and household.visitor != before.visitor {
+    if not is_new_season and household.stray is not none and household.stray != before.stray {
       banked -= 5
     }
 

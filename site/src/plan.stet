@@ -49,7 +49,7 @@ pub fn Plan.new(household: Household, look: Look) -> Plan {
 
   claim every at in 1..result.rows.size { may_lead(result.rows[at - 1], result.rows[at]) }
 
-  family = with_visitor(household)
+  family = with_stray(household)
   at_home = cats_at_home(household)
   pairs = pairs_among(family, candidates(household))
   prove every parents: Parents {
@@ -102,9 +102,9 @@ pub fn Plan.first_row_of(self, id: Size) -> read Row? {
 }
 
 // The record as it would be if the stray at the door were taken in.
-fn with_visitor(household: Household) -> Family {
+fn with_stray(household: Household) -> Family {
   var family = copy household.family()
-  if household.visitor is some(stray) { family.add(stray.cat) }
+  if household.stray is some(stray) { family.add(stray.cat) }
   family
 }
 
@@ -113,7 +113,7 @@ fn cats_at_home(household: Household) -> List<Size> {
   claim every id: Size { result.has(id) == is_at_home(household, id) }
 
   var ids = household.family().ids().filter(id => household.homes[id] is not :gone(_))
-  if household.visitor is not none { ids.push(household.homes.size) }
+  if household.stray is not none { ids.push(household.homes.size) }
   ids
 }
 
@@ -177,7 +177,7 @@ fn notes_for(household: Household, parents: Parents, look: Look) -> List<Note> {
 // claims check the constants too.
 
 spec fn at_door(household: Household) -> [Cat] {
-  if household.visitor is some(stray) { [stray.cat] } else { [] }
+  if household.stray is some(stray) { [stray.cat] } else { [] }
 }
 
 spec fn is_eligible(household: Household, family: Family, parents: Parents) -> Bool {
@@ -193,7 +193,7 @@ spec fn is_candidate(household: Household, id: Size) -> Bool {
 }
 
 spec fn is_at_home(household: Household, id: Size) -> Bool {
-  if id == household.homes.size { return household.visitor is not none }
+  if id == household.homes.size { return household.stray is not none }
   id < household.homes.size and household.homes[id] is not :gone(_)
 }
 
@@ -273,14 +273,14 @@ proof fn keeps_ancestors(before: Family, after: Family, id: Size, elder: Size) {
 // Two games that look the same get the very same plan, whatever their cats and their strays really
 // carry, and however many kittens are still to be met.
 pub proof fn plans_are_only_what_was_seen(one: Household, other: Household, look: Look) {
-  require identical(one.family(), other.family()) and one.visitor?.cat == other.visitor?.cat
+  require identical(one.family(), other.family()) and one.stray?.cat == other.stray?.cat
   require one.homes == other.homes and one.season == other.season and one.wishes == other.wishes
   require one.litter?.parents == other.litter?.parents and (one.unmet() > 0) == (other.unmet() > 0)
   claim if Plan(one, look) returns first {
     if Plan(other, look) returns second { identical(first, second) }
   }
 
-  prove identical(with_visitor(one), with_visitor(other))
+  prove identical(with_stray(one), with_stray(other))
   prove identical(cats_at_home(one), cats_at_home(other))
   prove identical(candidates(one), candidates(other))
 }

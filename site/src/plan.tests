@@ -128,7 +128,7 @@ fn play_out(start: Household, parents: Parents, edit luck: Rng) -> Attempt? {
   }
 
   if parents.has(stray) {
-    household.take_in_visitor()
+    household.take_in_stray()
     steps.push(:take_in(stray))
   }
 
@@ -157,7 +157,7 @@ test "the plan has just the pairs that can really be paired and have the look" (
   }
 
   var family = copy household.family(), expected = List<(Parents, Text, List<Note>)>()
-  if household.visitor is some(stray) { family.add(stray.cat) }
+  if household.stray is some(stray) { family.add(stray.cat) }
   for mother, her in family.cats {
     for father, him in family.cats {
       if her.coat.sex != :female or him.coat.sex != :male { continue }

@@ -14,7 +14,7 @@ pub fn played_for(seasons: Int, seed: Int, uses_shelter: Bool = false) -> Househ
   for _ in 1..seasons {
     if uses_shelter { earn_and_spend(edit household, edit luck) }
     make_room(edit household, edit luck)
-    household.take_in_visitor()
+    household.take_in_stray()
     play_season(edit household, edit luck)
   }
 
@@ -30,7 +30,7 @@ pub fn bred_from_strays(seasons: Int, seed: Int) -> Household {
     }
 
     if possible_pairs(household).is_empty() { make_room(edit household, edit luck) }
-    household.take_in_visitor()
+    household.take_in_stray()
     play_season(edit household, edit luck)
   }
 
@@ -91,11 +91,11 @@ pub fn saved_with(
   cats: [SavedCat],
   wishes: List<Wish> = [],
   litter: Litter? = none,
-  visitor: SavedCat? = none,
+  stray: SavedCat? = none,
   homes: List<Home>? = none,
 ) -> Text {
   seen = cats.map(as_seen)
-  at_door = match visitor {
+  at_door = match stray {
     some(cat) => "\{\"cat\": {json.encode(as_seen(cat))}, \"genome\": {json.encode(cat.genome)}}"
     none => "null"
   }
@@ -107,7 +107,7 @@ pub fn saved_with(
         "genomes": {json.encode(cats.map(cat => cat.genome))}
       },
       "homes": {json.encode(homes else cats.map(_ => Home.here))},
-      "season": {visitor?.season else cats[cats.size - 1].season},
+      "season": {stray?.season else cats[cats.size - 1].season},
       "litter": {json.encode(litter)},
       "visitor": {at_door},
       "wishes": {json.encode(wishes)}
@@ -151,7 +151,7 @@ pub fn before_misty() -> Household {
     first_four + [pip, SavedCat { ..pip, name: "Moss" }],
     wishes: [Wish { person: "Noor", look: :gray, last_season: 3 }],
     litter: Litter { parents: soot_and_bramble, unmet: 1 },
-    visitor: SavedCat { name: "Ash", genome: Genome { ..tom, gray: 2 }, season: 2 },
+    stray: SavedCat { name: "Ash", genome: Genome { ..tom, gray: 2 }, season: 2 },
   )
   json.try_decode<Household>(saved) else panic("it can't be read")
 }
@@ -178,7 +178,7 @@ pub fn with_dot_and_pip() -> Household {
   json.decode<Household>(
     saved_with(
       first_four + [dot, son],
-      visitor: SavedCat { name: "Ash", genome: tom, season: 3 },
+      stray: SavedCat { name: "Ash", genome: tom, season: 3 },
       homes: [gone, :here, gone, :here, :here, :here],
     )
   )
@@ -229,7 +229,7 @@ pub fn saved_with_rusty(is_in: Bool) -> Text {
   saved = if is_in {
     saved_with(cats + [rusty], homes: homes + [Home.here])
   } else {
-    saved_with(cats, visitor: rusty, homes: homes)
+    saved_with(cats, stray: rusty, homes: homes)
   }
 
   saved

@@ -12,10 +12,10 @@ fn Household.next_stray(self, asked_for: Gene?, edit luck: Rng) -> Stray {
 
 pub fn Household.has_room(self) -> Bool { @unmet() == 0 and @staying() < cushions }
 
-pub fn Household.take_in_visitor(edit self) {
+pub fn Household.take_in_stray(edit self) {
   // A stray comes in just when the kittens have all been met and a cushion is free.
   spec is_welcome = all_are_met(old self) and (old @homes).count(home => home == :here) < 6
-  claim if is_welcome and (old @visitor) is some(stray) {
+  claim if is_welcome and (old @stray) is some(stray) {
     @family().cats == (old @bloodline).family.cats + [stray.cat]
       and @homes == old @homes + [Home.here]
       and brings_its_genes(stray, old @bloodline, @bloodline)
@@ -23,14 +23,14 @@ pub fn Household.take_in_visitor(edit self) {
         ..old self,
         bloodline: @bloodline,
         homes: @homes,
-        visitor: none,
+        stray: none,
       })
   } else {
     identical(self, old self)
   }
 
   if not @has_room() { return }
-  stray = @visitor.take() else return
+  stray = @stray.take() else return
   @welcome(stray)
 }
 
@@ -51,14 +51,14 @@ pub fn Household.shortfall(self) -> Shortfall? {
 
 pub fn Household.ask_shelter(edit self, gene: Gene, edit luck: Rng) {
   claim if hearts_to_spend(old self) >= 5 {
-    @visitor is some(stray)
+    @stray is some(stray)
       and has_two_copies(stray, gene)
       and stray.cat.coat.shows(gene)
       and stray.asked_for == gene
       and stray.cat.season == @season
       and identical(self, Household {
         ..old self,
-        visitor: @visitor,
+        stray: @stray,
         spent_hearts: old @spent_hearts + 5,
       })
   } else {
@@ -66,9 +66,9 @@ pub fn Household.ask_shelter(edit self, gene: Gene, edit luck: Rng) {
   }
 
   // The player is never charged without a new stray, or given one for any other price.
-  claim old @hearts() - @hearts() == if @visitor == old @visitor { 0 } else { 5 }
+  claim old @hearts() - @hearts() == if @stray == old @stray { 0 } else { 5 }
 
   if @shortfall() is not none { return }
-  @visitor = @next_stray(gene, edit luck)
+  @stray = @next_stray(gene, edit luck)
   @spent_hearts += shelter_fee
 }

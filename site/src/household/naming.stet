@@ -40,6 +40,6 @@ fn Household.unused_name(self, edit luck: Rng) -> Name {
 // The name of each cat on the chart, by its number, and then that of the stray at the door.
 fn Household.taken_names(self) -> List<Name> {
   var taken: List<Name> = @family().cats.map(cat => cat.name)
-  if @visitor is some(stray) { taken.push(stray.cat.name) }
+  if @stray is some(stray) { taken.push(stray.cat.name) }
   taken
 }

@@ -63,7 +63,7 @@ fn Household.turn_season(edit self, edit luck: Rng) {
   @wishes = topped_up(waiting, @season, edit luck)
   @homes = @homes.map(home => if home is :promised(adopter) { Home.gone(adopter) } else { home })
   @litter = none
-  @visitor = @next_stray(none, edit luck)
+  @stray = @next_stray(none, edit luck)
 }
 
 pub fn Household.meet_kitten(edit self, edit luck: Rng) {

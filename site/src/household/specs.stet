@@ -30,7 +30,7 @@ pub spec fn may_breed(household: Household, id: Size, sex: Sex) -> Bool {
 pub spec fn is_next_season(before: Household, after: Household) -> Bool {
   after.season == before.season + 1
     and identical(after.bloodline, before.bloodline)
-    and after.visitor is not none
+    and after.stray is not none
     and every id, home in before.homes {
       after.homes[id] == if home is :promised(adopter) { Home.gone(adopter) } else { home }
     }
@@ -65,7 +65,7 @@ pub spec fn hearts_on_promise(household: Household) -> Int {
 // The stray at the door goes by the number that it would have on the chart.
 pub spec fn name_of(household: Household, id: Int) -> Name? {
   cats = household.family().cats
-  if id == cats.size { household.visitor?.cat.name } else { cats.get(id)?.name }
+  if id == cats.size { household.stray?.cat.name } else { cats.get(id)?.name }
 }
 
 pub spec fn is_free_for(household: Household, id: Int, name: Name) -> Bool {
@@ -83,6 +83,6 @@ pub spec fn adds_no_namesake(before: Household, after: Household) -> Bool {
 
 pub spec fn cats_called(household: Household, name: Name) -> Int {
   on_chart = household.family().cats.count(cat => names.are_same(cat.name, name))
-  is_at_door = household.visitor is some(stray) and names.are_same(stray.cat.name, name)
+  is_at_door = household.stray is some(stray) and names.are_same(stray.cat.name, name)
   if is_at_door { on_chart + 1 } else { on_chart }
 }

@@ -141,7 +141,7 @@ fn likeness(tab: BrowserTab, place: Str) -> List<Text?> {
 test "a cat has the same face wherever it's drawn" {
   set_time_limit(120s)
   household = first_litter_where(
-    it => it.family().album().get(:calico) == 4 and it.visitor?.cat.coat.base == Base.tortoiseshell
+    it => it.family().album().get(:calico) == 4 and it.stray?.cat.coat.base == Base.tortoiseshell
   )
   tab = open_game(household)
   (kitten, stray) = (likeness(tab, "#medallion-4"), likeness(tab, "#door"))

@@ -281,7 +281,7 @@ test "a house of twelve has all 36 of its rows on one page, and ties go by who c
     genome: if id < 6 { Genome { ..tom, fathers_x: :black } } else { tom },
   })
 
-  tab = open_saved(saved_with(cats[..11], visitor: cats[11]))
+  tab = open_saved(saved_with(cats[..11], stray: cats[11]))
   plan_for(tab, "gray")
   expect tab.texts(css(".planner .cat-name"))
     == cats[..6].flat_map(mother => cats[6..].flat_map(father => [

@@ -56,7 +56,7 @@ view Resident(id: Size) {
 
 view Door() {
   <li id="door" tabindex="-1">
-    if game.house.visitor is some(stray) {
+    if game.house.stray is some(stray) {
       <div class="doorway"><Portrait coat={stray.cat.coat} seed={stray.cat.markings}/></div>
       <h3><CatName cat={stray.cat}/></h3>
       <p>"A stray at the door: {looks.describe(stray.cat.coat)}."</p>
@@ -76,7 +76,7 @@ view Door() {
           class="small"
           aria-label="Take in {stray.cat.name}"
           disabled={not game.house.has_room()}
-          on.click={game.take_in_visitor()}
+          on.click={game.take_in_stray()}
         >
           "Take in"
         </button>

@@ -37,7 +37,7 @@ pub view Shelter() {
       <div id="shelter-warning" role="status">
         if @shortfall is some(reason) {
           <p class="notice">{words.shortfall(reason, game.house.hearts())}</p>
-        } else if game.house.visitor is some(stray) {
+        } else if game.house.stray is some(stray) {
           <p class="notice">"{stray.cat.name} is at the door, and would go to make way."</p>
         }
       </div>

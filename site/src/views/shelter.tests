@@ -36,7 +36,7 @@ fn with_ash() -> Household {
   household.grant(copy household.wishes[1], 6)
   household.find_home(4, edit luck)
   household.rest(edit luck)
-  name = household.visitor?.cat.name else panic("nobody came")
+  name = household.stray?.cat.name else panic("nobody came")
   json.decode<Household>(json.encode(household).replace(json.encode(name), `"Ash"`))
 }
 
@@ -47,7 +47,7 @@ fn after_asking(gene: Gene, is_wanted: fn(Cat) -> Bool) -> Household {
   loop {
     var household = copy start
     household.ask_shelter(gene, edit luck)
-    if household.visitor is some(stray) and is_wanted(stray.cat) { return household }
+    if household.stray is some(stray) and is_wanted(stray.cat) { return household }
   }
 }
 
@@ -222,7 +222,7 @@ test "the shelter can be asked twice with a kitten unmet, and its stray goes wit
   ask_for(tab, :gray)
   second = stray_name(tab)
   expect hearts(tab) == "1 heart" and second != first
-  expect saved_game(tab).visitor?.cat.coat.is_gray == true
+  expect saved_game(tab).stray?.cat.coat.is_gray == true
 
   meet_litter(tab)
   tab.click("Find a home for {kitten_names(tab).last() else ""}")
