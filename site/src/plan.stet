@@ -49,7 +49,7 @@ pub fn Plan.new(household: Household, look: Look) -> Plan {
 
   claim every at in 1..result.rows.size { may_lead(result.rows[at - 1], result.rows[at]) }
 
-  family = with_stray(household)
+  family = household.family_with_stray()
   at_home = cats_at_home(household)
   pairs = pairs_among(family, candidates(household))
   prove every parents: Parents {
@@ -101,19 +101,12 @@ pub fn Plan.first_row_of(self, id: Size) -> read Row? {
   @rows.first_where(row => row.parents.has(id))
 }
 
-// The record as it would be if the stray at the door were taken in.
-fn with_stray(household: Household) -> Family {
-  var family = copy household.family()
-  if household.stray is some(stray) { family.add(stray.cat) }
-  family
-}
-
 // The stray at the door is one of them.
 fn cats_at_home(household: Household) -> List<Size> {
   claim every id: Size { result.has(id) == is_at_home(household, id) }
 
   var ids = household.family().ids().filter(id => household.homes[id] is not :gone(_))
-  if household.stray is not none { ids.push(household.homes.size) }
+  if household.stray is not none { ids.push(household.stray_id()) }
   ids
 }
 
@@ -157,7 +150,7 @@ fn notes_for(household: Household, parents: Parents, look: Look) -> List<Note> {
   }
 
   pair = [parents.mother, parents.father]
-  strays = pair.filter(id => id == household.homes.size)
+  strays = pair.filter(id => id == household.stray_id())
   promised = pair.filter(id => household.homes.get(id) is some(:promised(_)))
   kittens = pair.filter(id => id < household.homes.size and household.stage(id) == :kitten)
   seasons_to_go = if kittens.is_empty() { 1 } else { 2 }
@@ -280,7 +273,7 @@ pub proof fn plans_are_only_what_was_seen(one: Household, other: Household, look
     if Plan(other, look) returns second { identical(first, second) }
   }
 
-  prove identical(with_stray(one), with_stray(other))
+  prove identical(one.family_with_stray(), other.family_with_stray())
   prove identical(cats_at_home(one), cats_at_home(other))
   prove identical(candidates(one), candidates(other))
 }

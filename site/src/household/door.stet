@@ -5,6 +5,18 @@ pub const shelter_fee = 5
 
 pub type Shortfall = too_few_hearts | promised_hearts
 
+// The stray goes by the number that it would have on the chart, which is one past the last cat's.
+pub fn Household.stray_id(self) -> Size { @homes.size }
+
+// The record as it would be if the stray were taken in.
+pub fn Household.family_with_stray(self) -> Family {
+  claim result.cats.get(@stray_id()) == @stray?.cat
+
+  var family = copy @family()
+  if @stray is some(stray) { family.add(stray.cat) }
+  family
+}
+
 fn Household.next_stray(self, asked_for: Gene?, edit luck: Rng) -> Stray {
   sex: Sex = if luck.chance(0.5) { :female } else { :male }
   Stray(@unused_name(edit luck), sex, @season, edit luck, asked_for: asked_for)

@@ -34,12 +34,10 @@ pub fn Household.namesake(self, id: Size, name: Name) -> Name? {
 }
 
 fn Household.unused_name(self, edit luck: Rng) -> Name {
+  claim cats_called(self, result) == 0
+
   names.unused_name(@taken_names(), edit luck)
 }
 
-// The name of each cat on the chart, by its number, and then that of the stray at the door.
-fn Household.taken_names(self) -> List<Name> {
-  var taken: List<Name> = @family().cats.map(cat => cat.name)
-  if @stray is some(stray) { taken.push(stray.cat.name) }
-  taken
-}
+// Each cat's name, by its number. The stray at the door is one of them.
+fn Household.taken_names(self) -> List<Name> { @family_with_stray().cats.map(cat => cat.name) }

@@ -65,7 +65,7 @@ view Door() {
           "Has two copies of {gene.label.lower_ascii()}."
         </p>
       }
-      <BestMate id={game.record.cats.size}/>
+      <BestMate id={game.house.stray_id()}/>
       <div class="home-buttons">
         if game.house.unmet() > 0 {
           <small>"Meet the litter first"</small>
