@@ -4,7 +4,8 @@ import ./forecast { Forecast }
 import ./genes { Gene, Genome }
 import ./looks { Look }
 import ./playing {
-  kitten_names, let_season_pass, meet_litter, open_game, open_saved, raise_one_kitten,
+  kitten_names, let_season_pass, meet_litter, open_game, open_saved, raise_one_kitten, saved_text,
+  stray_name,
 }
 import ./sample_chances { height_of }
 import ./sample_games { SavedCat, first_litter_where, played_for, saved_with }
@@ -157,7 +158,7 @@ test "a stray can be taken in only when there's a cushion for it" {
   }
 
   let_season_pass(tab)
-  name = tab.texts(css("#door .cat-name"))[0]
+  name = stray_name(tab)
   expect tab.is_disabled("Take in {name}")
   tab.click("Find a home for Bramble")
   tab.click("Take in {name}")
@@ -273,7 +274,7 @@ test "a new game in another tab closes the profile of a cat that's no longer the
 test "a saved game whose coats don't match its genes is refused" {
   tab = open_tab("/")
   tab.click("Find a home for Soot")
-  saved = tab.stored(:unsent, "household") else ""
+  saved = saved_text(tab)
   tab.store(:unsent, "household", saved.replace(`"is_gray":true`, `"is_gray":false`))
   tab.reload()
   expect tab.is_visible("Your saved game couldn’t be read, so this is a new one.")
@@ -411,7 +412,7 @@ test "the forecast promises an orange mother only orange sons" {
       and stray.cat.coat.base == :orange
   )
   tab = open_game(household)
-  name = tab.texts(css("#door .cat-name"))[0]
+  name = stray_name(tab)
   for kitten in kitten_names(tab) { tab.click("Find a home for {kitten}") }
   tab.click("Take in {name}")
   tab.click("Next pairing")

@@ -4,6 +4,7 @@ import ./household { Household }
 import ./looks { Look }
 import ./plan { Plan }
 import ./playing { open_saved, plan_for }
+import ./sample_chances { is_about }
 import ./sample_games { played_for, possible_pairs, with_hearts }
 import ./words
 
@@ -51,12 +52,12 @@ test "strays that are asked for gray have all else as often as any stray" {
   set_time_limit(120s)
   strays = strays_asked_for(:gray)
   expect strays.all(stray => stray.cat.coat.is_gray)
-  expect is_about(50, strays, stray => stray.cat.coat.sex == :female)
-  expect is_about(20, strays, stray => stray.cat.coat.base == :orange)
-  expect is_about(12, strays, stray => stray.cat.coat.is_long)
-  expect is_about(6, strays, stray => stray.cat.coat.is_pointed)
+  expect is_about(50.0, strays, stray => stray.cat.coat.sex == :female)
+  expect is_about(20.0, strays, stray => stray.cat.coat.base == :orange)
+  expect is_about(12.0, strays, stray => stray.cat.coat.is_long)
+  expect is_about(6.0, strays, stray => stray.cat.coat.is_pointed)
   short_haired = strays.filter(stray => not stray.cat.coat.is_long)
-  expect is_about(52, short_haired, stray => stray.genome.long == 1)
+  expect is_about(52.0, short_haired, stray => stray.genome.long == 1)
 }
 
 test "strays that are asked for chocolate or plain show it, and half are still female" {
@@ -64,17 +65,13 @@ test "strays that are asked for chocolate or plain show it, and half are still f
   gene = each(Gene.chocolate, Gene.plain)
   strays = strays_asked_for(gene)
   expect strays.all(stray => stray.cat.coat.shows(gene) and stray.cat.coat.base != :orange)
-  expect is_about(50, strays, stray => stray.cat.coat.sex == :female)
-  expect is_about(16, strays, stray => stray.cat.coat.is_gray)
-  expect is_about(36, strays, stray => stray.cat.coat.white > 0)
+  expect is_about(50.0, strays, stray => stray.cat.coat.sex == :female)
+  expect is_about(16.0, strays, stray => stray.cat.coat.is_gray)
+  expect is_about(36.0, strays, stray => stray.cat.coat.white > 0)
 
   // Of all females, 42% are tortoiseshells and 49% are black.
   females = strays.filter(stray => stray.cat.coat.sex == :female)
-  expect is_about(46, females, stray => stray.cat.coat.base == :tortoiseshell)
-}
-
-fn is_about(percent: Int, strays: [Stray], is_counted: fn(Stray) -> Bool) -> Bool {
-  (100.0 * F64(strays.count(is_counted)) / F64(strays.size) - F64(percent)).abs() < 2.0
+  expect is_about(46.0, females, stray => stray.cat.coat.base == :tortoiseshell)
 }
 
 test "a stray at the door comes back from a save as it was, with its request" (

@@ -5,16 +5,13 @@ import ./genes { Sex }
 import ./sample_chances { height_of }
 import ./sample_coats { every_coat }
 import ./sample_games { played_for }
+import ./sample_litters { family_of, mum_and_dad }
 
-const pair = Parents { mother: 0, father: 1 }
 const black_mother = Coat { sex: :female, base: :black }
 const black_father = Coat { sex: :male, base: :black }
 
 fn forecast_after(mother: Coat, father: Coat, kittens: [Coat]) -> Forecast {
-  var family = Family()
-  for coat in [mother, father] { family.add(Cat { name: "Parent", coat }) }
-  for coat in kittens { family.add(Cat { name: "Kitten", coat, parents: pair }) }
-  Forecast(family, pair)
+  Forecast(family_of(mother, father, kittens), mum_and_dad)
 }
 
 test "sons follow their mother, and daughters both parents" {
@@ -84,8 +81,8 @@ const pedigree: List<(Sex, Parents?)> = [
   (:male, none),
   (:female, none),
   (:male, none),
-  (:female, pair),
-  (:male, pair),
+  (:female, mum_and_dad),
+  (:male, mum_and_dad),
   (:female, Parents { mother: 4, father: 3 }),
   (:male, Parents { mother: 2, father: 5 }),
   (:female, cousins),
@@ -184,7 +181,7 @@ fn chance_of_coat(coat: Coat, mother: Coat, father: Coat, chances_of_two: [F64])
 test "each coat's chance agrees with trying every explanation, for cousins too" (seed: u16) {
   whole = family_with_cousins(seed)
   for family in [whole.first(8), whole] {
-    for parents in [pair, cousins] {
+    for parents in [mum_and_dad, cousins] {
       chances_of_two = Gene.all.map(gene => {
         (seen, with_two) = weigh(family, parents, gene, [])
         with_two / seen

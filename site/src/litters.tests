@@ -1,17 +1,14 @@
 import random
-import ./family { Cat }
 import ./genes { Coat, Genome }
 import ./sample_games { played_for }
+import ./sample_litters { family_of, mum_and_dad }
 
-const pair = Parents { mother: 0, father: 1 }
 const black_mother = Coat { sex: :female, base: :black }
 const gray_father = Coat { sex: :male, base: :black, is_gray: true }
 
 fn chances_after(mother: Coat, father: Coat, kittens: [Coat], look: Look) -> Text {
-  var family = Family()
-  for coat in [mother, father] { family.add(Cat { name: "Parent", coat }) }
-  for coat in kittens { family.add(Cat { name: "Kitten", coat, parents: pair }) }
-  found = outlook(family, summarize(family, [0, 1]), pair, look) else return "no chance"
+  family = family_of(mother, father, kittens)
+  found = outlook(family, summarize(family, [0, 1]), mum_and_dad, look) else return "no chance"
   "{found.each_kitten}, {found.litter.label()}"
 }
 
@@ -110,16 +107,11 @@ fn chances_of_looks(mother: Genome, father: Genome) -> List<F64> {
 
 test "a litter's chance agrees with trying every genome, before kittens and after" (seed: u16) {
   set_time_limit(120s)
-  var luck = random.new(seed), family = Family()
+  var luck = random.new(seed)
   (her, him) = (genes.stray(:female, edit luck), genes.stray(:male, edit luck))
-  for genome in [her, him] { family.add(Cat { name: "Parent", coat: genome.coat() }) }
-  for _ in 0..luck.below(4) {
-    family.add(Cat {
-      name: "Kitten",
-      coat: genes.conceive(her, him, edit luck).coat(),
-      parents: pair,
-    })
-  }
+  var kittens = List<Coat>()
+  for _ in 0..luck.below(4) { kittens.push(genes.conceive(her, him, edit luck).coat()) }
+  family = family_of(her.coat(), him.coat(), kittens)
 
   var totals = List.filled(Look.all.size, 0.0), whole = 0.0
   for mother in guesses(her.coat()) {
@@ -143,13 +135,13 @@ test "a litter's chance agrees with trying every genome, before kittens and afte
   }
 
   summaries = summarize(family, family.ids())
-  joints = summaries.map(summary => summary.joint_spread(pair))
+  joints = summaries.map(summary => summary.joint_spread(mum_and_dad))
   for look in Look.all {
     expected = totals[Int(look)] / whole
     chance = at_least_one(chances_by_genes(her.coat(), him.coat(), look), joints)
     expect (chance - expected).abs() < 0.000000001
     shown: LitterChance = if expected > 0.999999999 { :certain } else { :maybe(Chance(expected)) }
-    expect outlook(family, summaries, pair, look)?.litter
+    expect outlook(family, summaries, mum_and_dad, look)?.litter
       == if expected > 0.0 { shown } else { none }
   }
 }

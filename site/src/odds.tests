@@ -1,35 +1,31 @@
 import random
 import ./evidence { Clue, Parents }
 import ./genes { Sign }
+import ./sample_litters { evidence_of }
 
-// The marks for a mother, a father and their kittens, when four copies in ten are recessive.
-fn litter(mother: Sign, father: Sign, kittens: [Sign]) -> List<Text> {
-  var clues: List<Clue> = [Clue { sign: mother }, Clue { sign: father }]
-  for sign in kittens {
-    clues.push(Clue { sign, parents: Parents { mother: 0, father: 1 } })
-  }
-
-  readings(Evidence(clues), 0.4).map(reading => reading.mark().label())
+// Each cat's mark, when four copies in ten are recessive.
+fn marks(evidence: Evidence) -> List<Text> {
+  readings(evidence, 0.4).map(reading => reading.mark().label())
 }
 
 test "each black kitten by a gray father halves the odds that their mother carries gray" {
   // Among strays, carriers and clear cats are 48 to 36. That becomes 24 to 36, and then 12 to 36.
-  expect litter(:not_shown, :shown, []) == ["57%", "shows"]
-  expect litter(:not_shown, :shown, [:not_shown]) == ["40%", "shows", "certain"]
-  expect litter(:not_shown, :shown, [:not_shown, :not_shown])[0] == "25%"
+  expect marks(evidence_of(:not_shown, :shown, [])) == ["57%", "shows"]
+  expect marks(evidence_of(:not_shown, :shown, [:not_shown])) == ["40%", "shows", "certain"]
+  expect marks(evidence_of(:not_shown, :shown, [:not_shown, :not_shown]))[0] == "25%"
 }
 
 test "the littermate of a gray kitten carries gray two times in three" {
-  expect litter(:not_shown, :not_shown, [:shown, :not_shown])
+  expect marks(evidence_of(:not_shown, :not_shown, [:shown, :not_shown]))
     == ["certain", "certain", "shows", "67%"]
 }
 
 test "a masked coat leaves a stray's odds as they were" {
-  expect litter(:masked, :masked, [:masked]) == ["64%", "64%", "64%"]
+  expect marks(evidence_of(:masked, :masked, [:masked])) == ["64%", "64%", "64%"]
 }
 
 test "long odds are never rounded to a certainty" {
-  expect litter(:not_shown, :shown, List.filled(2000, Sign.not_shown))[0] == "<1%"
+  expect marks(evidence_of(:not_shown, :shown, List.filled(2000, Sign.not_shown)))[0] == "<1%"
   expect Reading { finding: :open, spread: [0.0, 1.0, 0.0] }.mark().label() == ">99%"
 }
 
@@ -129,11 +125,9 @@ test "a birth moves the odds over grandparents and an aunt, but not over a stran
   var clues: List<Clue> = [stray, stray, daughter, daughter, Clue { sign: :shown }, stray]
 
   // Neither, one or both of the first two carry it, as 9 to 24 to 9.
-  expect readings(Evidence(clues), 0.4).map(reading => reading.mark().label())
-    == ["50%", "50%", "43%", "43%", "shows", "57%"]
+  expect marks(Evidence(clues)) == ["50%", "50%", "43%", "43%", "shows", "57%"]
 
   // Once a daughter is known to, that's 0 to 12 to 6.
   clues.push(Clue { sign: :shown, parents: Parents { mother: 2, father: 4 } })
-  expect readings(Evidence(clues), 0.4).map(reading => reading.mark().label())
-    == ["67%", "67%", "certain", "56%", "shows", "57%", "shows"]
+  expect marks(Evidence(clues)) == ["67%", "67%", "certain", "56%", "shows", "57%", "shows"]
 }

@@ -13,6 +13,14 @@ pub fn open_saved(saved: Str) -> BrowserTab {
   tab
 }
 
+pub fn saved_text(tab: BrowserTab) -> Text {
+  tab.stored(:unsent, "household") else panic("no game is saved")
+}
+
+pub fn saved_game(tab: BrowserTab) -> Household { json.decode<Household>(saved_text(tab)) }
+
+pub fn stray_name(tab: BrowserTab) -> Text { tab.texts(css("#door .cat-name"))[0] }
+
 pub fn meet_litter(tab: BrowserTab) {
   while tab.count(css("#meet")) > 0 { tab.click(css("#meet")) }
 }

@@ -7,3 +7,8 @@ pub fn height_of(label: Str) -> Int {
     else => label.strip_suffix("%")?.to_int() else panic("not a chance")
   }
 }
+
+// Whether the share of the items that are counted is within two points of a percentage.
+pub fn is_about<T>(percent: F64, items: [T], is_counted: fn(T) -> Bool) -> Bool {
+  (100.0 * F64(items.count(is_counted)) / F64(items.size) - percent).abs() < 2.0
+}

@@ -1,14 +1,12 @@
 import test_tabs { BrowserTab, css, open_tab }
-import ../playing { kitten_names, let_season_pass, meet_litter, open_game, open_saved }
+import ../playing {
+  kitten_names, let_season_pass, meet_litter, open_game, open_saved, saved_text, stray_name,
+}
 import ../sample_games { with_misty_and_fog }
 
 with test_tabs
 
 fn chart_names(tab: BrowserTab) -> List<Text> { tab.texts(css(".medallion .name")) }
-
-fn stray_name(tab: BrowserTab) -> Text { tab.texts(css("#door .cat-name"))[0] }
-
-fn saved_game(tab: BrowserTab) -> Text { tab.stored(:unsent, "household") else panic("no game") }
 
 fn rename(tab: BrowserTab, cat: Str, name: Str) {
   tab.click("About {cat}")
@@ -22,9 +20,9 @@ fn expect_refusal(tab: BrowserTab, typed: Str, namesake: Str) {
 }
 
 fn expect_refusal_saying(tab: BrowserTab, typed: Str, why: Str) {
-  before = saved_game(tab)
+  before = saved_text(tab)
   tab.press_in("Name", "enter")
-  expect saved_game(tab) == before and tab.value("Name") == typed and tab.is_disabled("Rename")
+  expect saved_text(tab) == before and tab.value("Name") == typed and tab.is_disabled("Rename")
   expect tab.attribute("Name", "aria-invalid") == "true"
   note = tab.attribute("Name", "aria-describedby") else panic("no description")
   expect tab.texts(css("#{note}[role=status]")) == [why]
@@ -84,7 +82,7 @@ test "a name that another tab has given away is refused, even before this tab he
   tab = open_tab("/")
   tab.click("About Soot")
   tab.type("Name", "pudding")
-  tab.store(:unsent, "household", saved_game(tab).replace("Juniper", "Pudding"), is_heard: false)
+  tab.store(:unsent, "household", saved_text(tab).replace("Juniper", "Pudding"), is_heard: false)
   tab.click("Rename")
   expect_refusal(tab, "pudding", "Pudding")
   expect chart_names(tab) == ["Soot", "Marmalade", "Pudding", "Bramble"]
@@ -92,7 +90,7 @@ test "a name that another tab has given away is refused, even before this tab he
 
 test "a saved game with two Soots plays on, and either can be given a free name" {
   set_time_limit(120s)
-  tab = open_saved(saved_game(open_tab("/")).replace("Juniper", "Soot"))
+  tab = open_saved(saved_text(open_tab("/")).replace("Juniper", "Soot"))
   var expected: List<Text> = ["Soot", "Marmalade", "Soot", "Bramble"]
   expect chart_names(tab) == expected and tab.count(css(".notice")) == 0
   tab.click(css("#pair"))
@@ -113,7 +111,7 @@ test "a stray whose name a saved game gave to another cat can still be taken in"
   earlier = open_tab("/")
   let_season_pass(earlier)
   stray = stray_name(earlier)
-  tab = open_saved(saved_game(earlier).replace("Juniper", stray))
+  tab = open_saved(saved_text(earlier).replace("Juniper", stray))
   tab.click("Take in {stray}")
   expect chart_names(tab) == ["Soot", "Marmalade", stray, "Bramble", stray]
 }
@@ -147,7 +145,7 @@ test "a name that turns text round or can't be seen is refused, and the profile 
 
 test "a saved game that has such names plays on, and those cats can be renamed" {
   set_time_limit(120s)
-  saved = saved_game(open_tab("/")).replace("Soot", "\u{2800}").replace("Juniper", "\u{202e}evil")
+  saved = saved_text(open_tab("/")).replace("Soot", "\u{2800}").replace("Juniper", "\u{202e}evil")
   tab = open_saved(saved)
   expect tab.count(css(".notice")) == 0
   tab.click(css("#pair"))

@@ -6,7 +6,8 @@ import ../genes { Coat, Gene }
 import ../household { Household }
 import ../looks { Look }
 import ../playing {
-  kitten_names, let_season_pass, meet_litter, open_game, open_saved, plan_for, rows,
+  kitten_names, let_season_pass, meet_litter, open_game, open_saved, plan_for, rows, saved_game,
+  stray_name,
 }
 import ../sample_games { saved_with_hearts, saved_with_rusty, with_hearts, with_misty_and_fog }
 
@@ -22,12 +23,6 @@ fn ask_for(tab: BrowserTab, gene: Gene) {
 fn choose(tab: BrowserTab, gene: Gene) { tab.click(css("dialog .gene-{gene.name} input")) }
 
 fn hearts(tab: BrowserTab) -> Text { tab.texts(css("#hearts"))[0].replace("♥ ", "") }
-
-fn stray_name(tab: BrowserTab) -> Text { tab.texts(css("#door .cat-name"))[0] }
-
-fn saved_game(tab: BrowserTab) -> Household {
-  json.decode<Household>(tab.stored(:unsent, "household") else "")
-}
 
 // Misty, Fog and Pip have left, for 5 hearts, and Ash is at the door.
 fn with_ash() -> Household {
