@@ -118,6 +118,12 @@ test "a game that was saved before there were goals has none" {
   expect not saved.contains("goal") and json.decode<Household>(saved).goal is none
 }
 
+test "a save with just its cats and their homes opens in the first season" {
+  household = played_for(1, 1)
+  saved = json.object().put("bloodline", household.bloodline).put("homes", household.homes).finish()
+  expect json.decode<Household>(saved) == Household { ..household, wishes: [] }
+}
+
 test "the stray at the door is saved under the name that every version has used" {
   household = before_misty()
   expect json.encode(household).contains(`"visitor":` + json.encode(household.stray))

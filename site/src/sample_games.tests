@@ -1,8 +1,8 @@
 // Games for tests, played at random or written out by hand.
-import json
+import json { Json }
 import random { Rng }
 import ./evidence { Parents }
-import ./family { Cat, Name }
+import ./family { Name }
 import ./genes { Coat, Gene, Genome }
 import ./household { Adopter, Home, Household, Litter, cushions }
 import ./looks { Look }
@@ -83,40 +83,61 @@ pub fn possible_pairs(household: Household) -> List<Parents> {
   pairs.filter(parents => household.obstacle_to(parents) is none)
 }
 
-pub data SavedCat { name: Name, genome: Genome, parents: Parents? = none, season: Int = 1 }
+pub data SavedCat {
+  name: Name,
+  genome: Genome,
+  parents: Parents? = none,
+  season: Int = 1,
+  markings: Int = 0,
+  asked_for: Gene? = none,
+}
 
-// The text of a game that was saved in the last cat's season, before there were goals or hearts to
-// spend. All the cats are staying, unless their homes are given.
+// The text of a game that was saved in its newest cat's season. It has no goal, and no field for
+// spent hearts unless they're given. All the cats are staying, unless their homes are given.
+//
+// It doesn't use the program's own writer, so a change to the saved form can't go unnoticed.
 pub fn saved_with(
   cats: [SavedCat],
   wishes: List<Wish> = [],
   litter: Litter? = none,
   stray: SavedCat? = none,
   homes: List<Home>? = none,
+  spent_hearts: Size? = none,
 ) -> Text {
-  seen = cats.map(as_seen)
   at_door = match stray {
-    some(cat) => "\{\"cat\": {json.encode(as_seen(cat))}, \"genome\": {json.encode(cat.genome)}}"
+    some(cat) => "\{\"cat\": {json.encode(Entry(cat))}, \"genome\": {json.encode(cat.genome)}}"
     none => "null"
   }
 
+  spending = if spent_hearts is some(hearts) { ", \"spent_hearts\": {hearts}" } else { "" }
   """
     \{
       "bloodline": \{
-        "family": \{"cats": {json.encode(seen)}},
+        "family": \{"cats": {json.encode(cats.map(cat => Entry(cat)))}},
         "genomes": {json.encode(cats.map(cat => cat.genome))}
       },
       "homes": {json.encode(homes else cats.map(_ => Home.here))},
       "season": {stray?.season else cats[cats.size - 1].season},
       "litter": {json.encode(litter)},
       "visitor": {at_door},
-      "wishes": {json.encode(wishes)}
+      "wishes": {json.encode(wishes)}{spending}
     }
     """
 }
 
-fn as_seen(cat: SavedCat) -> Cat {
-  Cat { name: cat.name, coat: cat.genome.coat(), parents: cat.parents, season: cat.season }
+// A cat's own fields in a save.
+data Entry is Json {
+  name: Name,
+  coat: Coat,
+  parents: Parents?,
+  season: Int,
+  markings: Int,
+  asked_for: Gene?,
+}
+
+fn Entry.new(cat: SavedCat) -> Entry {
+  SavedCat { name, genome, parents, season, markings, asked_for } = cat
+  Entry { name, coat: genome.coat(), parents, season, markings, asked_for }
 }
 
 pub const soot_and_bramble = Parents { mother: 0, father: 3 }
@@ -215,26 +236,39 @@ pub fn with_misty_and_fog() -> Household {
   )
 }
 
-// That litter has left, and its 5 hearts went on chocolate when the shelter could still send a
-// ginger tom for it.
+// The homes once that litter has left, for 5 hearts.
+const homes_after_fog: List<Home> = List.filled(4, Home.here) + [
+  Home.gone(Adopter { person: "Yuki" }),
+  Home.gone(Adopter { person: "Noor", wished_for: Look.gray }),
+  Home.gone(Adopter { person: "Ivo", wished_for: Look.cloud }),
+]
+
+// Those hearts are still to be spent, and Ash is at the door.
+pub fn with_ash() -> Household {
+  json.decode<Household>(
+    saved_with(
+      first_four + [pip, misty, fog],
+      wishes: [
+        Wish { person: "Priya", look: :calico, last_season: 6 },
+        Wish { person: "Mateo", look: :dark_point, last_season: 8 },
+        Wish { person: "Kwame", look: :lilac, last_season: 10 },
+      ],
+      stray: SavedCat { name: "Ash", genome: tom, season: 3 },
+      homes: homes_after_fog,
+    )
+  )
+}
+
+// Those hearts went on chocolate, when the shelter could still send a ginger tom for it.
 pub fn saved_with_rusty(is_in: Bool) -> Text {
-  rusty = SavedCat { name: "Rusty", genome: Genome { mothers_x: :orange, chocolate: 2 }, season: 3 }
+  genome = Genome { mothers_x: :orange, chocolate: 2 }
+  rusty = SavedCat { name: "Rusty", genome, season: 3, asked_for: Gene.chocolate }
   cats = first_four + [pip, misty, fog]
-  homes = List.filled(4, Home.here) + [
-    Home.gone(Adopter { person: "Yuki" }),
-    Home.gone(Adopter { person: "Noor", wished_for: Look.gray }),
-    Home.gone(Adopter { person: "Ivo", wished_for: Look.cloud }),
-  ]
-
-  saved = if is_in {
-    saved_with(cats + [rusty], homes: homes + [Home.here])
+  if is_in {
+    saved_with(cats + [rusty], homes: homes_after_fog + [Home.here], spent_hearts: 5)
   } else {
-    saved_with(cats, stray: rusty, homes: homes)
+    saved_with(cats, stray: rusty, homes: homes_after_fog, spent_hearts: 5)
   }
-
-  saved
-    .replace(`"name":"Rusty"`, `"name":"Rusty","asked_for":"chocolate"`)
-    .replace(`"wishes":`, `"spent_hearts": 5, "wishes":`)
 }
 
 // The first four cats are staying, and nobody is at the door. Each of these hearts was earned by a

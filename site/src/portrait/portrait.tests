@@ -1,12 +1,10 @@
 // A portrait is how the player sees the evidence, so these put every coat on the page and read back
 // what's drawn. The colors are written out again, so that a slip in one table can't hide.
-import json
 import test_tabs { BrowserTab, css }
-import ../family { Cat }
 import ../genes { Base, Genome, Pigment }
 import ../playing { open_game, open_saved }
 import ../sample_coats { every_coat }
-import ../sample_games { first_litter_where }
+import ../sample_games { SavedCat, first_litter_where, saved_with }
 
 with test_tabs
 
@@ -26,13 +24,13 @@ fn genome_for(coat: Coat) -> Genome {
 
 // A house with a cat for each coat, named by its position.
 fn open_cat_show(coats: [Coat]) -> BrowserTab {
-  cats = List.filled_by(coats.size, id => Cat { name: "{id}", coat: coats[id], markings: id })
-  open_saved(
-    `{"bloodline":{"family":{"cats":CATS},"genomes":GENOMES},"homes":HOMES}`
-      .replace("CATS", json.encode(cats))
-      .replace("GENOMES", json.encode(coats.map(genome_for)))
-      .replace("HOMES", json.encode(coats.map(_ => "here")))
-  )
+  cats = List.filled_by(coats.size, id => SavedCat {
+    name: "{id}",
+    genome: genome_for(coats[id]),
+    markings: id,
+  })
+
+  open_saved(saved_with(cats))
 }
 
 // Where to find each part of each cat, and the name that goes with it.

@@ -9,7 +9,9 @@ import ../playing {
   kitten_names, let_season_pass, meet_litter, open_game, open_saved, plan_for, rows, saved_game,
   stray_name,
 }
-import ../sample_games { saved_with_hearts, saved_with_rusty, with_hearts, with_misty_and_fog }
+import ../sample_games {
+  saved_with_hearts, saved_with_rusty, with_ash, with_hearts, with_misty_and_fog,
+}
 
 with test_tabs
 
@@ -23,17 +25,6 @@ fn ask_for(tab: BrowserTab, gene: Gene) {
 fn choose(tab: BrowserTab, gene: Gene) { tab.click(css("dialog .gene-{gene.name} input")) }
 
 fn hearts(tab: BrowserTab) -> Text { tab.texts(css("#hearts"))[0].replace("♥ ", "") }
-
-// Misty, Fog and Pip have left, for 5 hearts, and Ash is at the door.
-fn with_ash() -> Household {
-  var luck = random.new(1), household = with_misty_and_fog()
-  household.grant(copy household.wishes[0], 5)
-  household.grant(copy household.wishes[1], 6)
-  household.find_home(4, edit luck)
-  household.rest(edit luck)
-  name = household.stray?.cat.name else panic("nobody came")
-  json.decode<Household>(json.encode(household).replace(json.encode(name), `"Ash"`))
-}
 
 // The game in which the shelter happens to send such a stray in Ash's place.
 fn after_asking(gene: Gene, is_wanted: fn(Cat) -> Bool) -> Household {
