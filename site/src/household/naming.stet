@@ -40,4 +40,8 @@ fn Household.unused_name(self, edit luck: Rng) -> Name {
 }
 
 // Each cat's name, by its number. The stray at the door is one of them.
-fn Household.taken_names(self) -> List<Name> { @family_with_stray().cats.map(cat => cat.name) }
+fn Household.taken_names(self) -> List<Name> {
+  var taken: List<Name> = @family().cats.map(cat => cat.name)
+  if @stray is some(stray) { taken.insert(@stray_id(), stray.cat.name) }
+  taken
+}
