@@ -1,11 +1,10 @@
-import test_tabs { css, open_tab, wait }
+import test_tabs { css, open_tab }
 import ./evidence { Parents }
 import ./forecast { Forecast }
 import ./genes { Gene, Genome }
 import ./looks { Look }
 import ./playing {
-  kitten_names, let_season_pass, meet_litter, open_game, open_saved, raise_one_kitten, saved_text,
-  stray_name,
+  kitten_names, let_season_pass, meet_litter, open_game, open_saved, raise_one_kitten, stray_name,
 }
 import ./sample_chances { height_of }
 import ./sample_games { SavedCat, first_litter_where, played_for, saved_with }
@@ -65,24 +64,6 @@ test "Soot and Marmalade's daughters are patched, and their sons have no orange"
   }
 }
 
-test "a litter that's half met survives a reload, and holds up the next pairing" {
-  tab = open_tab("/")
-  tab.click(css("#pair"))
-  tab.click(css("#meet"))
-  (first, button) = (tab.texts(css(".kitten")), tab.texts(css("#meet")))
-  tab.reload()
-  expect (tab.texts(css(".kitten")), tab.texts(css("#meet"))) == (first, button)
-  tab.click("Next pairing")
-  expect tab.is_visible("Meet the rest of this litter first.") and tab.is_disabled(css("#pair"))
-
-  tab.click("This litter")
-  meet_litter(tab)
-  for name in kitten_names(tab)[3..] { tab.click("Find a home for {name}") }
-  tab.click("Next pairing")
-  expect tab.is_visible("There are only 6 cushions. Find a home for 1 more cat.")
-  expect tab.is_disabled(css("#pair")) and tab.is_disabled("Let a season pass without kittens")
-}
-
 test "a kitten grows up after one quiet season, but can't be paired with its parent" {
   tab = open_tab("/")
   name = raise_one_kitten(tab)
@@ -100,53 +81,6 @@ test "a chosen parent who's promised away drops out of the pairing" {
   expect tab.texts(css("#pair")) == ["Pair Soot and Marmalade"]
   tab.click("Find a home for Soot")
   expect tab.count(css("#pair")) == 0 and tab.has_text(css(".pairing"), "Nobody yet.")
-}
-
-test "each birth updates the odds over its mother" {
-  set_time_limit(120s)
-  tab = open_tab("/")
-  expect tab.texts(css(".tag")) == ["57%", "57%", "57%", "shows"]
-
-  // Each quiet season uses up some luck, so that the litter is a different one.
-  for _ in 0..each(0..5) { let_season_pass(tab) }
-  tab.click("Father: Bramble")
-  tab.click("Pair Soot and Bramble")
-
-  // Bramble is gray, so each kitten that isn't halves Soot's odds, which start at 4 to 3.
-  for percent in [40, 25, 14, 8, 4] {
-    if tab.count(css("#meet")) == 0 { break }
-    tab.click(css("#meet"))
-    are_gray = tab.texts(css(".kitten .coat"))
-      .reversed()
-      .map(coat => coat.contains("gray") or coat.contains("lilac"))
-    (soot, ring) = if are_gray.has(true) { ("certain", 100) } else { ("{percent}%", percent) }
-    tags = tab.texts(css(".tag"))
-    expect tags[..4] == ["57% › {soot}", "57%", "57%", "shows"]
-    for at, is_gray in are_gray {
-      expect tags[4 + at] == if is_gray { "shows" } else { "certain" }
-    }
-
-    expect tab.attribute(css("#medallion-0 .ring"), "stroke-dasharray") == "{ring} 100"
-    expect tab.texts(css("#resident-0 dd"))[0] == soot
-  }
-}
-
-test "the chart follows the chosen gene" {
-  tab = open_tab("/")
-  tab.click("Long hair")
-  expect tab.is_visible("Who carries long hair?")
-  expect tab.texts(css(".tag")) == ["52%", "52%", "shows", "52%"]
-}
-
-test "a litter's threads start at its own parents" {
-  tab = open_tab("/")
-  tab.click("Mother: Juniper")
-  _ = raise_one_kitten(tab)
-  for (role, id) in [("mother", 2), ("father", 1)] {
-    place = tab.attribute(css("#medallion-{id}"), "transform") else ""
-    thread = tab.attribute(css(".threads .{role}"), "d") else "none"
-    expect thread.cut(' ').0 == place.cut(' ').0.replace("translate(", "M")
-  }
 }
 
 test "a stray can be taken in only when there's a cushion for it" {
@@ -176,40 +110,6 @@ test "granting a wish earns its hearts, and keeping the kitten gives them back" 
     and tab.is_visible("{wish.person} gets {name}!")
   tab.click("Keep {name}")
   expect tab.texts(css("#hearts")) == ["♥ 0 hearts"]
-}
-
-test "a cat's profile gives the reason for each of its marks" {
-  tab = open_tab("/")
-  tab.click("Mother: Juniper")
-  name = raise_one_kitten(tab)
-  tab.click(css("#medallion-4"))
-  expect tab.texts(css("dialog .cat-name")) == [name]
-  expect tab.has_text(css("#story"), "Born to Juniper and Marmalade in season 2.")
-  expect tab.texts(css("dialog dt"))[1] == "Long hair certain"
-  expect tab.texts(css("dialog dd"))[1]
-    .ends_with("mother Juniper has two copies, and had to pass one on.")
-  (juniper, marmalade) = (tab.texts(css("#resident-2 dd"))[0], tab.texts(css("#resident-1 dd"))[0])
-  expect tab.texts(css("dialog dd"))[0]
-    .ends_with("Juniper ({juniper}) and Marmalade ({marmalade}).")
-  tab.press("escape")
-  tab.press_in(css("#medallion-1"), "enter")
-  expect tab.texts(css("#story"))
-    == ["Came as a stray in season 1. Has had 1 of at most 4 litters."]
-  expect tab.texts(css("dialog dd"))[2].contains("Orange fur would hide even two copies.")
-}
-
-test "a cat can be renamed, but not to nothing, and a draft doesn't follow to the next cat" {
-  tab = open_tab("/")
-  tab.click("About Soot")
-  tab.type("Name", "  ")
-  expect tab.is_disabled("Rename")
-  tab.click("Close")
-  tab.click("About Bramble")
-  expect tab.value("Name") == "Bramble"
-  tab.type("Name", " Éclair ")
-  tab.click("Rename")
-  tab.click("Close")
-  expect tab.texts(css(".medallion .name")) == ["Soot", "Marmalade", "Juniper", "Éclair"]
 }
 
 test "the first gray kitten of two parents who aren't gray gives them both away" {
@@ -262,24 +162,6 @@ test "a new game asks first" {
   expect tab.texts(css("#season")) == ["Season 1"] and tab.count(css(".medallion")) == 4
 }
 
-test "a new game in another tab closes the profile of a cat that's no longer there" {
-  tab = open_game(played_for(4, 1))
-  tab.click(css(".kitten:first-child .portrait-button"))
-  other = open_tab("/")
-  other.click("New game")
-  other.click("Start over")
-  expect tab.count(css("dialog")) == 0 and tab.count(css(".medallion")) == 4
-}
-
-test "a saved game whose coats don't match its genes is refused" {
-  tab = open_tab("/")
-  tab.click("Find a home for Soot")
-  saved = saved_text(tab)
-  tab.store(:unsent, "household", saved.replace(`"is_gray":true`, `"is_gray":false`))
-  tab.reload()
-  expect tab.is_visible("Your saved game couldn’t be read, so this is a new one.")
-}
-
 test "a long game fits a phone" {
   tab = open_game(played_for(12, 1))
   tab.resize(360, 740)
@@ -293,25 +175,6 @@ test "clicking at random breaks nothing" {
   open_game(played_for(3, 1)).run_random_steps(80)
 }
 
-test "the chart keeps the newest kittens in view, at either size" {
-  set_time_limit(120s)
-  household = played_for(15, each(1, 2))
-  tab = open_game(household)
-  for next_size in ["Larger chart", "Smaller chart"] {
-    wait(1s)
-    frame = tab.bounding_box(css("#chart-frame"))
-    expect household.kittens().size >= 3
-    for id in household.kittens() {
-      disc = tab.bounding_box(css("#medallion-{id} .disc"))
-      expect frame.x < disc.x and disc.x + disc.width < frame.x + frame.width
-      expect frame.y < disc.y and disc.y + disc.height < frame.y + frame.height
-      expect disc.width > 40.0
-    }
-
-    tab.click(next_size)
-  }
-}
-
 test "the forecast marks a wish only while the next litter would be in time for it" {
   household = first_litter_where(it => it.wishes[0].look == :calico)
   tab = open_game(household)
@@ -322,31 +185,6 @@ test "the forecast marks a wish only while the next litter would be in time for 
   expect tab.texts(css("#look-forecast li")).has("calico 25% ♥")
   let_season_pass(tab)
   expect tab.texts(css("#look-forecast li")).has("calico 25%")
-}
-
-test "a reload before the first move brings back the same game" {
-  tab = open_tab("/")
-  before = tab.screen()
-  tab.reload()
-  expect tab.screen() == before
-}
-
-test "each tortoiseshell is drawn with her own patches, on the chart and in her portrait" {
-  household =
-    first_litter_where(it => it.family().cats[4..6].all(cat => cat.coat.base == :tortoiseshell))
-  tab = open_game(household)
-  patches = [4, 5].map(id => tab.attribute(css("#medallion-{id} .patches"), "d"))
-  expect patches[0] != patches[1] and tab.count(css("#medallion-0 .patches")) == 0
-  tab.click("About {household.family().cats[5].name}")
-  expect tab.attribute(css("dialog .portrait > g:last-child .patches"), "d") == patches[1]
-}
-
-test "a portrait has stripes, white and long hair only where the coat does" {
-  tab = open_tab("/")
-  first_cats = [0, 1, 2, 3]
-  expect first_cats.filter(id => tab.count(css("#resident-{id} .stripes")) > 0) == [1, 3]
-  expect first_cats.filter(id => tab.count(css("#resident-{id} .white")) > 0) == [1, 2]
-  expect first_cats.map(id => tab.count(css("#resident-{id} .fur[href*=long]"))) == [0, 0, 3, 0]
 }
 
 test "a bar's length counts two hidden copies as well as one" {
@@ -375,34 +213,6 @@ test "a full album says how long it took" {
   tab = open_game(household)
   tab.click("Album: 18 of 18")
   expect tab.texts(css("#album-progress")) == ["You filled the album in {seasons} seasons!"]
-}
-
-test "in a long game, each cat has its own mark for each gene, after the one that it replaced" {
-  set_time_limit(120s)
-  household = played_for(7, 1)
-  (family, tab) = (household.family(), open_game(household))
-  for gene in Gene.all {
-    tab.click(gene.label)
-    marks = family.readings(gene).map(reading => reading.mark().label())
-    earlier = family.first(household.kittens()[0]).readings(gene).map(it => it.mark().label())
-    expect tab.texts(css(".tag")) == family.ids().map(id => {
-      if earlier.get(id) is some(was) and was != marks[id] {
-        "{was} › {marks[id]}"
-      } else {
-        marks[id]
-      }
-    })
-
-    // The solid and the hollow styles say "certain" and "shows" too.
-    for word in ["certain", "shows"] {
-      expect tab.texts(css(".medallion.{word} .now")) == marks.filter(mark => mark == word)
-      expect tab.texts(css(".gene-bar.{word} dd")) == tab.texts(css(".gene-bar dd", text: word))
-    }
-
-    expect tab.texts(css(".kitten .gene-{gene.name} dd")).reversed() == marks[earlier.size..]
-    residents = family.ids()[..earlier.size].filter(id => household.homes[id] is not :gone(_))
-    expect tab.texts(css(".resident .gene-{gene.name} dd")) == residents.map(id => marks[id])
-  }
 }
 
 test "the forecast promises an orange mother only orange sons" {
@@ -446,32 +256,6 @@ test "a stray can't be taken in while kittens are unmet" {
   tab.click(css("#pair"))
   expect tab.texts(css("#cushions")) == ["4 cats staying, 6 cushions"]
   expect tab.is_visible("Meet the litter first") and tab.is_disabled(css("#door button"))
-}
-
-test "two tabs that take turns at a litter meet each kitten once" {
-  tabs = [open_tab("/"), open_tab("/")]
-  tabs[0].click(css("#pair"))
-  size = tabs[1].count(css(".sleeper"))
-  expect size >= 3
-  for turn in 0..size { tabs[turn % 2].click(css("#meet")) }
-  for tab in tabs {
-    expect tab.count(css("#meet")) == 0 and tab.count(css(".kitten")) == size
-  }
-
-  expect tabs[0].texts(css(".medallion")) == tabs[1].texts(css(".medallion"))
-}
-
-test "a name that can't be seen is refused, and any kind of space is trimmed from one that can" {
-  tab = open_tab("/")
-  tab.click("About Soot")
-  for blank in ["\u{a0}", "\u{3000}", "\u{200b}"] {
-    tab.type("Name", blank)
-    expect tab.is_disabled("Rename")
-  }
-
-  tab.type("Name", "\u{3000}たま\u{3000}")
-  tab.click("Rename")
-  expect tab.attribute(css("dialog"), "aria-label") == "About たま"
 }
 
 fn looks_forecast_for(mother: Genome, father: Genome) -> List<Text> {

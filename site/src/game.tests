@@ -1,6 +1,8 @@
 import json
 import test_tabs { BrowserTab, css, open_blank_tab, open_tab }
-import ./playing { kitten_names, let_season_pass, open_game, raise_one_kitten }
+import ./playing {
+  kitten_names, let_season_pass, meet_litter, open_game, raise_one_kitten, saved_text,
+}
 import ./sample_games { first_litter_where, played_for }
 
 with test_tabs
@@ -60,6 +62,40 @@ test "every kind of move outlasts a crash" {
   })
 }
 
+test "a reload before the first move brings back the same game" {
+  tab = open_tab("/")
+  before = tab.screen()
+  tab.reload()
+  expect tab.screen() == before
+}
+
+test "a litter that's half met survives a reload, and holds up the next pairing" {
+  tab = open_tab("/")
+  tab.click(css("#pair"))
+  tab.click(css("#meet"))
+  (first, button) = (tab.texts(css(".kitten")), tab.texts(css("#meet")))
+  tab.reload()
+  expect (tab.texts(css(".kitten")), tab.texts(css("#meet"))) == (first, button)
+  tab.click("Next pairing")
+  expect tab.is_visible("Meet the rest of this litter first.") and tab.is_disabled(css("#pair"))
+
+  tab.click("This litter")
+  meet_litter(tab)
+  for name in kitten_names(tab)[3..] { tab.click("Find a home for {name}") }
+  tab.click("Next pairing")
+  expect tab.is_visible("There are only 6 cushions. Find a home for 1 more cat.")
+  expect tab.is_disabled(css("#pair")) and tab.is_disabled("Let a season pass without kittens")
+}
+
+test "a saved game whose coats don't match its genes is refused" {
+  tab = open_tab("/")
+  tab.click("Find a home for Soot")
+  saved = saved_text(tab)
+  tab.store(:unsent, "household", saved.replace(`"is_gray":true`, `"is_gray":false`))
+  tab.reload()
+  expect tab.is_visible("Your saved game couldn’t be read, so this is a new one.")
+}
+
 fn open_old_save(saved: Str) -> BrowserTab {
   tab = open_blank_tab()
   tab.store(:local, "household", saved)
@@ -95,6 +131,28 @@ test "kittens that are met while storage is full are saved once there's room" {
   tab.click(css("#meet"))
   tab.reload()
   expect kitten_names(tab)[..2] == met
+}
+
+test "two tabs that take turns at a litter meet each kitten once" {
+  tabs = [open_tab("/"), open_tab("/")]
+  tabs[0].click(css("#pair"))
+  size = tabs[1].count(css(".sleeper"))
+  expect size >= 3
+  for turn in 0..size { tabs[turn % 2].click(css("#meet")) }
+  for tab in tabs {
+    expect tab.count(css("#meet")) == 0 and tab.count(css(".kitten")) == size
+  }
+
+  expect tabs[0].texts(css(".medallion")) == tabs[1].texts(css(".medallion"))
+}
+
+test "a new game in another tab closes the profile of a cat that's no longer there" {
+  tab = open_game(played_for(4, 1))
+  tab.click(css(".kitten:first-child .portrait-button"))
+  other = open_tab("/")
+  other.click("New game")
+  other.click("Start over")
+  expect tab.count(css("dialog")) == 0 and tab.count(css(".medallion")) == 4
 }
 
 test "a name that's being typed outlasts a move in another tab" {

@@ -1,10 +1,85 @@
 import random
 import test_tabs { BrowserTab, css, open_tab, wait }
 import ../household { Household }
-import ../playing { let_season_pass, open_game }
+import ../playing { let_season_pass, open_game, raise_one_kitten }
 import ../sample_games { bred_from_strays, played_for, with_misty_and_fog }
 
 with test_tabs
+
+test "the chart follows the chosen gene" {
+  tab = open_tab("/")
+  tab.click("Long hair")
+  expect tab.is_visible("Who carries long hair?")
+  expect tab.texts(css(".tag")) == ["52%", "52%", "shows", "52%"]
+}
+
+test "each birth updates the odds over its mother" {
+  set_time_limit(120s)
+  tab = open_tab("/")
+  expect tab.texts(css(".tag")) == ["57%", "57%", "57%", "shows"]
+
+  // Each quiet season uses up some luck, so that the litter is a different one.
+  for _ in 0..each(0..5) { let_season_pass(tab) }
+  tab.click("Father: Bramble")
+  tab.click("Pair Soot and Bramble")
+
+  // Bramble is gray, so each kitten that isn't halves Soot's odds, which start at 4 to 3.
+  for percent in [40, 25, 14, 8, 4] {
+    if tab.count(css("#meet")) == 0 { break }
+    tab.click(css("#meet"))
+    are_gray = tab.texts(css(".kitten .coat"))
+      .reversed()
+      .map(coat => coat.contains("gray") or coat.contains("lilac"))
+    (soot, ring) = if are_gray.has(true) { ("certain", 100) } else { ("{percent}%", percent) }
+    tags = tab.texts(css(".tag"))
+    expect tags[..4] == ["57% › {soot}", "57%", "57%", "shows"]
+    for at, is_gray in are_gray {
+      expect tags[4 + at] == if is_gray { "shows" } else { "certain" }
+    }
+
+    expect tab.attribute(css("#medallion-0 .ring"), "stroke-dasharray") == "{ring} 100"
+    expect tab.texts(css("#resident-0 dd"))[0] == soot
+  }
+}
+
+test "in a long game, each cat has its own mark for each gene, after the one that it replaced" {
+  set_time_limit(120s)
+  household = played_for(7, 1)
+  (family, tab) = (household.family(), open_game(household))
+  for gene in Gene.all {
+    tab.click(gene.label)
+    marks = family.readings(gene).map(reading => reading.mark().label())
+    earlier = family.first(household.kittens()[0]).readings(gene).map(it => it.mark().label())
+    expect tab.texts(css(".tag")) == family.ids().map(id => {
+      if earlier.get(id) is some(was) and was != marks[id] {
+        "{was} › {marks[id]}"
+      } else {
+        marks[id]
+      }
+    })
+
+    // The solid and the hollow styles say "certain" and "shows" too.
+    for word in ["certain", "shows"] {
+      expect tab.texts(css(".medallion.{word} .now")) == marks.filter(mark => mark == word)
+      expect tab.texts(css(".gene-bar.{word} dd")) == tab.texts(css(".gene-bar dd", text: word))
+    }
+
+    expect tab.texts(css(".kitten .gene-{gene.name} dd")).reversed() == marks[earlier.size..]
+    residents = family.ids()[..earlier.size].filter(id => household.homes[id] is not :gone(_))
+    expect tab.texts(css(".resident .gene-{gene.name} dd")) == residents.map(id => marks[id])
+  }
+}
+
+test "a litter's threads start at its own parents" {
+  tab = open_tab("/")
+  tab.click("Mother: Juniper")
+  _ = raise_one_kitten(tab)
+  for (role, id) in [("mother", 2), ("father", 1)] {
+    place = tab.attribute(css("#medallion-{id}"), "transform") else ""
+    thread = tab.attribute(css(".threads .{role}"), "d") else "none"
+    expect thread.cut(' ').0 == place.cut(' ').0.replace("translate(", "M")
+  }
+}
 
 test "the keyboard can open the profile of a cat that has left" {
   tab = open_tab("/")
@@ -108,6 +183,25 @@ test "a click after the keyboard opens that cat's profile, and leaves the chart 
   wait(1s)
   expect tab.texts(css("dialog .cat-name")) == [household.family().cats[id].name]
   expect tab.bounding_box(css("#medallion-{id} .disc")) == before
+}
+
+test "the chart keeps the newest kittens in view, at either size" {
+  set_time_limit(120s)
+  household = played_for(15, each(1, 2))
+  tab = open_game(household)
+  for next_size in ["Larger chart", "Smaller chart"] {
+    wait(1s)
+    frame = tab.bounding_box(css("#chart-frame"))
+    expect household.kittens().size >= 3
+    for id in household.kittens() {
+      disc = tab.bounding_box(css("#medallion-{id} .disc"))
+      expect frame.x < disc.x and disc.x + disc.width < frame.x + frame.width
+      expect frame.y < disc.y and disc.y + disc.height < frame.y + frame.height
+      expect disc.width > 40.0
+    }
+
+    tab.click(next_size)
+  }
 }
 
 // The size of the odds over the smallest cat, in pixels. A disc is 76 across where they're 14.

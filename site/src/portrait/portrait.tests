@@ -1,6 +1,6 @@
 // A portrait is how the player sees the evidence, so these put every coat on the page and read back
 // what's drawn. The colors are written out again, so that a slip in one table can't hide.
-import test_tabs { BrowserTab, css }
+import test_tabs { BrowserTab, css, open_tab }
 import ../genes { Base, Genome, Pigment }
 import ../playing { open_game, open_saved }
 import ../sample_coats { every_coat }
@@ -160,4 +160,22 @@ test "a cat has the same face wherever it's drawn" {
   expect likeness(tab, "#resident-{household.homes.size}") == stray
   tab.click("Next pairing")
   expect likeness(tab, "[aria-label='Mother: Juniper']") == likeness(tab, "#medallion-2")
+}
+
+test "a portrait has stripes, white and long hair only where the coat does" {
+  tab = open_tab("/")
+  first_cats = [0, 1, 2, 3]
+  expect first_cats.filter(id => tab.count(css("#resident-{id} .stripes")) > 0) == [1, 3]
+  expect first_cats.filter(id => tab.count(css("#resident-{id} .white")) > 0) == [1, 2]
+  expect first_cats.map(id => tab.count(css("#resident-{id} .fur[href*=long]"))) == [0, 0, 3, 0]
+}
+
+test "each tortoiseshell is drawn with her own patches, on the chart and in her portrait" {
+  household =
+    first_litter_where(it => it.family().cats[4..6].all(cat => cat.coat.base == :tortoiseshell))
+  tab = open_game(household)
+  patches = [4, 5].map(id => tab.attribute(css("#medallion-{id} .patches"), "d"))
+  expect patches[0] != patches[1] and tab.count(css("#medallion-0 .patches")) == 0
+  tab.click("About {household.family().cats[5].name}")
+  expect tab.attribute(css("dialog .portrait > g:last-child .patches"), "d") == patches[1]
 }

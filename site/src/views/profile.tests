@@ -1,6 +1,7 @@
 import test_tabs { BrowserTab, css, open_tab }
 import ../playing {
-  kitten_names, let_season_pass, meet_litter, open_game, open_saved, saved_text, stray_name,
+  kitten_names, let_season_pass, meet_litter, open_game, open_saved, raise_one_kitten, saved_text,
+  stray_name,
 }
 import ../sample_games { with_misty_and_fog }
 
@@ -26,6 +27,53 @@ fn expect_refusal_saying(tab: BrowserTab, typed: Str, why: Str) {
   expect tab.attribute("Name", "aria-invalid") == "true"
   note = tab.attribute("Name", "aria-describedby") else panic("no description")
   expect tab.texts(css("#{note}[role=status]")) == [why]
+}
+
+test "a cat's profile gives the reason for each of its marks" {
+  tab = open_tab("/")
+  tab.click("Mother: Juniper")
+  name = raise_one_kitten(tab)
+  tab.click(css("#medallion-4"))
+  expect tab.texts(css("dialog .cat-name")) == [name]
+  expect tab.has_text(css("#story"), "Born to Juniper and Marmalade in season 2.")
+  expect tab.texts(css("dialog dt"))[1] == "Long hair certain"
+  expect tab.texts(css("dialog dd"))[1]
+    .ends_with("mother Juniper has two copies, and had to pass one on.")
+  (juniper, marmalade) = (tab.texts(css("#resident-2 dd"))[0], tab.texts(css("#resident-1 dd"))[0])
+  expect tab.texts(css("dialog dd"))[0]
+    .ends_with("Juniper ({juniper}) and Marmalade ({marmalade}).")
+  tab.press("escape")
+  tab.press_in(css("#medallion-1"), "enter")
+  expect tab.texts(css("#story"))
+    == ["Came as a stray in season 1. Has had 1 of at most 4 litters."]
+  expect tab.texts(css("dialog dd"))[2].contains("Orange fur would hide even two copies.")
+}
+
+test "a cat can be renamed, but not to nothing, and a draft doesn't follow to the next cat" {
+  tab = open_tab("/")
+  tab.click("About Soot")
+  tab.type("Name", "  ")
+  expect tab.is_disabled("Rename")
+  tab.click("Close")
+  tab.click("About Bramble")
+  expect tab.value("Name") == "Bramble"
+  tab.type("Name", " Éclair ")
+  tab.click("Rename")
+  tab.click("Close")
+  expect tab.texts(css(".medallion .name")) == ["Soot", "Marmalade", "Juniper", "Éclair"]
+}
+
+test "a name that can't be seen is refused, and any kind of space is trimmed from one that can" {
+  tab = open_tab("/")
+  tab.click("About Soot")
+  for blank in ["\u{a0}", "\u{3000}", "\u{200b}"] {
+    tab.type("Name", blank)
+    expect tab.is_disabled("Rename")
+  }
+
+  tab.type("Name", "\u{3000}たま\u{3000}")
+  tab.click("Rename")
+  expect tab.attribute(css("dialog"), "aria-label") == "About たま"
 }
 
 test "a name is refused for as long as it's another cat's, but a cat can change its capitals" {
