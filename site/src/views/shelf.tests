@@ -1,8 +1,39 @@
-import test_tabs { BrowserTab, css }
-import ../playing { open_game, plan_for }
+import test_tabs { BrowserTab, css, open_tab }
+import ../playing { let_season_pass, open_game, plan_for, raise_one_kitten, stray_name }
 import ../sample_games { after_three_litters, with_misty }
 
 with test_tabs
+
+test "the first cats' odds are those of strays with their coats" {
+  tab = open_tab("/")
+  expect tab.texts(css(".resident .cat-name")) == ["Soot", "Marmalade", "Juniper", "Bramble"]
+
+  // A stray that doesn't show a gene of frequency q carries it 2q / (1 + q) of the time.
+  expect tab.texts(css("#resident-0 dd")) == ["57%", "52%", "46%", "40%", "shows"]
+
+  // Orange masks chocolate and plain, which leaves those at 1 - (1 - q)².
+  expect tab.texts(css("#resident-1 dd")) == ["57%", "52%", "51%", "40%", "84%"]
+}
+
+test "a bar's length counts two hidden copies as well as one" {
+  style = open_tab("/").attribute(css("#resident-1 .gene-plain"), "style") else ""
+  expect style.contains(" 84% ")
+}
+
+test "a promised cat can be kept after all, even after a reload" {
+  tab = open_tab("/")
+  tab.click("Find a home for Soot")
+  tab.reload()
+  expect tab.texts(css("#cushions")) == ["3 cats staying, 6 cushions"]
+  tab.click("Keep Soot")
+  expect tab.texts(css("#cushions")) == ["4 cats staying, 6 cushions"]
+}
+
+test "only a kitten that's staying has a cushion saved for it" {
+  tab = open_tab("/")
+  _ = raise_one_kitten(tab)
+  expect tab.texts(css(".spare")) == ["Saved for a kitten", "A free cushion"]
+}
 
 fn story_of(tab: BrowserTab, name: Str) -> Text {
   tab.click("About {name}")
@@ -32,4 +63,27 @@ test "the door says that the stray needs a cushion, until one is free" {
   expect tab.texts(css("#door small")) == ["Needs a cushion"] and tab.is_disabled("Take in Ash")
   tab.click("Find a home for Moss")
   expect tab.count(css("#door small")) == 0 and tab.is_enabled("Take in Ash")
+}
+
+test "a stray can be taken in only when there's a cushion for it" {
+  tab = open_tab("/")
+  for _ in 0..2 {
+    let_season_pass(tab)
+    tab.click(css("#door button"))
+    expect tab.is_visible("A stray will come by next season.")
+  }
+
+  let_season_pass(tab)
+  name = stray_name(tab)
+  expect tab.is_disabled("Take in {name}")
+  tab.click("Find a home for Bramble")
+  tab.click("Take in {name}")
+  expect tab.texts(css(".medallion .name"))[6..] == [name]
+}
+
+test "a stray can't be taken in while kittens are unmet" {
+  tab = open_tab("/")
+  tab.click(css("#pair"))
+  expect tab.texts(css("#cushions")) == ["4 cats staying, 6 cushions"]
+  expect tab.is_visible("Meet the litter first") and tab.is_disabled(css("#door button"))
 }
