@@ -14,6 +14,12 @@ test "a name in any script is kept as it's typed, without the spaces round it" {
 
 expect typed_name("Mrs. Whiskers") is none
 
+test "names don't run out" {
+  var luck = random.new(1), taken = List<Name>()
+  for _ in 0..300 { taken.push(unused_name(taken, edit luck)) }
+  expect Set.of(taken).size == 300
+}
+
 test "a name is taken whatever its capitals or the spaces round it, and so is a numbered one" {
   var luck = random.new(1), taken = List<Name>()
   for name in cat_names.words() {
