@@ -110,6 +110,7 @@ fn cats_at_home(household: Household) -> List<Size> {
   ids
 }
 
+// The cats that could be paired now, or once they've been taken in, been kept or grown up.
 fn candidates(household: Household) -> List<Size> {
   claim every id: Size { result.has(id) == is_candidate(household, id) }
 

@@ -19,7 +19,7 @@ const close_scale = 2.0
 live is_small = game.record.ids()
   .map(id => game.house.homes[id] is :gone(_) and game.record.kittens_of(id).is_empty())
 
-live plan = Layout(game.record, @is_small)
+live layout = Layout(game.record, @is_small)
 
 var zoom = Zoom.new()
 var pointed_at: Size? = none
@@ -35,7 +35,7 @@ pub view Chart() {
 
   // A zoom of 1 fits the whole family in the frame, so the limit depends on the size of both.
   task limit_zoom {
-    restart on @plan.width, @plan.height
+    restart on @layout.width, @layout.height
 
     await page.watch_rect("#chart-frame", frame => {
       if frame is some(box) {
@@ -45,7 +45,7 @@ pub view Chart() {
   }
 
   // It's never below the present zoom, which the next drag would then shrink.
-  live most = max(max(4.0 + @plan.height / 150.0, @closest_zoom), @zoom.scale)
+  live most = max(max(4.0 + @layout.height / 150.0, @closest_zoom), @zoom.scale)
 
   task follow_newest_cats {
     restart on game.record.cats.size, @is_tall
@@ -94,25 +94,27 @@ pub view Chart() {
 
 // Fits the latest litter and its parents in a frame of this size.
 fn zoom_to_newest(width: F64, height: F64) -> Zoom {
-  litter = @plan.groups.last_where(group => group.parents is not none) else return Zoom.new()
-  area = @plan.area_round(litter.cats + game.record.parents_of(litter.cats[0]))
+  litter = @layout.groups.last_where(group => group.parents is not none) else return Zoom.new()
+  area = @layout.area_round(litter.cats + game.record.parents_of(litter.cats[0]))
   wanted = min(width / area.width, height / area.height).clamp(smallest_scale, readable_scale)
   scale = max(fitted_scale(width, height), wanted)
 
   // Where the parents are too far away to fit, it's the kittens that stay in view.
-  kittens = @plan.area_round(litter.cats)
+  kittens = @layout.area_round(litter.cats)
   x = if area.width > width / scale + 1.0 { kittens.x } else { area.x }
   y = kittens.y + (kittens.height - height / scale) / 2.0
   zoom_to(Place { x, y }, scale, width, height)
 }
 
 // The scale at which the whole chart just fits a frame of this size.
-fn fitted_scale(width: F64, height: F64) -> F64 { min(width / @plan.width, height / @plan.height) }
+fn fitted_scale(width: F64, height: F64) -> F64 {
+  min(width / @layout.width, height / @layout.height)
+}
 
 fn zoom_to(middle: Place, scale: F64, width: F64, height: F64) -> Zoom {
   fitted = fitted_scale(width, height)
-  x = offset_within(middle.x, width / scale, @plan.width)
-  y = offset_within(middle.y, height / scale, @plan.height)
+  x = offset_within(middle.x, width / scale, @layout.width)
+  y = offset_within(middle.y, height / scale, @layout.height)
   Zoom.new(scale: scale / fitted, x: 0.5 + x * fitted / width, y: 0.5 + y * fitted / height)
 }
 
@@ -123,17 +125,17 @@ fn offset_within(wanted: F64, visible: F64, whole: F64) -> F64 {
 }
 
 view Drawing() {
-  <svg viewBox="0 0 {@plan.width} {@plan.height}" class="family">
-    for group in @plan.groups key group.cats[0] {
+  <svg viewBox="0 0 {@layout.width} {@layout.height}" class="family">
+    for group in @layout.groups key group.cats[0] {
       if group.parents is some(parents) { <Threads parents={parents} kittens={group.cats}/> }
     }
-    for id, place in @plan.places key id { <Medallion id={id} place={place}/> }
+    for id, place in @layout.places key id { <Medallion id={id} place={place}/> }
   </svg>
 }
 
 // A thread from each parent meets at a knot, and the litter hangs from that.
 view Threads(parents: Parents, kittens: List<Size>) {
-  middle = @plan.area_round(kittens)
+  middle = @layout.area_round(kittens)
   knot = Place { x: middle.x, y: middle.y - 80.0 }
   is_lit = match @traced {
     some(id) => parents.has(id) or kittens.has(id)
@@ -141,11 +143,11 @@ view Threads(parents: Parents, kittens: List<Size>) {
   }
 
   <g class="threads" class.lit={is_lit}>
-    <path class="mother" d={thread(@plan.places[parents.mother], knot)}/>
-    <path class="father" d={thread(@plan.places[parents.father], knot)}/>
+    <path class="mother" d={thread(@layout.places[parents.mother], knot)}/>
+    <path class="father" d={thread(@layout.places[parents.father], knot)}/>
     <path
       class="brood"
-      d={kittens.map(id => "M{knot.x} {knot.y} H{@plan.places[id].x} v36").join(" ")}
+      d={kittens.map(id => "M{knot.x} {knot.y} H{@layout.places[id].x} v36").join(" ")}
     />
     <circle cx={knot.x} cy={knot.y} r="4"/>
   </g>
@@ -170,7 +172,7 @@ fn step_from(id: Size, event: KeyEvent) {
   direction = direction_of(event.key) else return
   event.prevent_default()
   event.stop_propagation()
-  if @plan.next_to(id, direction) is some(next) { Window.focus("medallion-{next}") }
+  if @layout.next_to(id, direction) is some(next) { Window.focus("medallion-{next}") }
 }
 
 fn follow_keyboard_to(id: Size) {
@@ -179,7 +181,7 @@ fn follow_keyboard_to(id: Size) {
   @keyboard_at = id
   frame = page.rect("#chart-frame") else return
   scale = @zoom.scale * fitted_scale(frame.width, frame.height)
-  @zoom = zoom_to(@plan.places[id], scale, frame.width, frame.height)
+  @zoom = zoom_to(@layout.places[id], scale, frame.width, frame.height)
 }
 
 view Medallion(id: Size, place: Place) {

@@ -4,7 +4,8 @@ import ../focus
 import ../game
 import ../looks { Look }
 import ../portrait/portrait { Portrait }
-import ./cat_parts { DialogTop, Hearts }
+import ./cat_parts { Hearts }
+import ./dialog_top { DialogTop }
 
 pub view Album(on.close) {
   <dialog.Dialog class="album" aria-label="Album" on.close={on.close()}>

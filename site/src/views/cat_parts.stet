@@ -1,4 +1,4 @@
-// The small pieces that several views share.
+// The small pieces that several views use to show a cat, and what it's worth to the neighbors.
 import icons { Icon }
 import ../family { Cat }
 import ../focus
@@ -74,11 +74,4 @@ pub view Hearts(count: Int) {
   <span class="hearts" role="img" aria-label={count.with_noun("heart", "hearts")}>
     {"♥".repeat(count)}
   </span>
-}
-
-pub view DialogTop(children: view(), on.close) {
-  <header class="dialog-top">
-    <h2>children()</h2>
-    <button class="small" on.click={on.close()}>"Close"</button>
-  </header>
 }

@@ -3,7 +3,8 @@ import widgets/dialog
 import ../genes { Gene }
 import ../household { cushions, most_litters, shelter_fee }
 import ../looks { Look }
-import ./cat_parts { DialogTop, FaceIcon }
+import ./cat_parts { FaceIcon }
+import ./dialog_top { DialogTop }
 
 table effect(gene: Gene) -> (Look, Str) {
   :gray      => (:gray, "softens black to gray, and orange to cream.")

@@ -8,7 +8,8 @@ import ../pointer
 import ../words
 import ./cat_parts { FaceIcon }
 
-fn candidates(sex: Sex) -> List<Size> {
+// Unlike the plan's candidates, these have nothing to wait for.
+fn ready_to_pair(sex: Sex) -> List<Size> {
   game.record.ids()
     .filter(id => game.record.cats[id].coat.sex == sex and game.house.can_be_parent(id))
 }
@@ -16,8 +17,8 @@ fn candidates(sex: Sex) -> List<Size> {
 pub view Pairing() {
   var picked_mother: Size? = none
   var picked_father: Size? = none
-  live mothers = candidates(:female)
-  live fathers = candidates(:male)
+  live mothers = ready_to_pair(:female)
+  live fathers = ready_to_pair(:male)
 
   // Until the player picks, or if their pick leaves, the first mother stands in, with a father who
   // isn't her close kin if there is one.
@@ -43,7 +44,7 @@ pub view Pairing() {
       on.pick={@picked_father = value}
     />
     if (@mother, @father) is (some(mother), some(father)) {
-      <Plan parents={Parents { mother, father }}/>
+      <ChosenPair parents={Parents { mother, father }}/>
     }
     // The pause keeps a key that's pressed twice from costing two seasons.
     <button
@@ -91,7 +92,7 @@ view Picker(role: Str, ids: List<Size>, chosen: Size?, mate: Size?, on.pick: Siz
   </div>
 }
 
-view Plan(parents: Parents) {
+view ChosenPair(parents: Parents) {
   obstacle = game.house.obstacle_to(parents)
 
   if obstacle is some(reason) {

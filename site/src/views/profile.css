@@ -5,7 +5,7 @@ p { margin: 0 }
 
 form { display: flex; flex-direction: row; gap: 0.4rem }
 input { flex: 1; width: 0 }
-#name-taken { min-height: 1lh; font-size: 0.82rem }
+#name-refusal { min-height: 1lh; font-size: 0.82rem }
 
 dl { display: grid; gap: 0.75rem; margin: 0 0 0.5rem }
 dt { display: flex; justify-content: space-between; margin: 0; border-bottom: 2px solid; color: var(--gene); font-size: 1rem; font-weight: 600 }

@@ -8,7 +8,8 @@ import ../looks
 import ../names
 import ../portrait/portrait { Portrait }
 import ../words
-import ./cat_parts { CatName, DialogTop, HomeButtons }
+import ./cat_parts { CatName, HomeButtons }
+import ./dialog_top { DialogTop }
 
 pub view Profile(id: Size) {
   cat = game.record.cats[id]
@@ -55,7 +56,7 @@ view Renaming(id: Size, name: Name) {
   <form on.submit={game.rename(id, @new_name else return)}>
     <input
       aria-label="Name"
-      aria-describedby="name-taken"
+      aria-describedby="name-refusal"
       aria-invalid={@flaw is not none or @namesake is not none}
       maxlength={longest_name}
       value={edit @draft}
@@ -66,7 +67,7 @@ view Renaming(id: Size, name: Name) {
   </form>
 
   // It's there while it's empty too, or a screen reader might not hear it change.
-  <p id="name-taken" class="danger" role="status">
+  <p id="name-refusal" class="danger" role="status">
     if @flaw is some(flaw) { {words.flaw(flaw)} }
     if @namesake is some(spelling) { "There’s already a cat called {spelling}." }
   </p>

@@ -8,12 +8,12 @@ pub view WishList() {
   <section class="panel" aria-label="Wishes">
     <h2>"Neighbors are hoping for…"</h2>
     <ul>
-      for wish in game.house.wishes { <Note wish={wish}/> }
+      for wish in game.house.wishes { <WishCard wish={wish}/> }
     </ul>
   </section>
 }
 
-view Note(wish: Wish) {
+view WishCard(wish: Wish) {
   promised = game.house.promised_for(wish)
 
   <li class="wish" class.granted={promised is not none}>
