@@ -116,11 +116,12 @@ fn candidates(household: Household) -> List<Size> {
 
   (family, season) = (household.family(), household.season)
   expecting = if household.unmet() > 0 { household.litter?.parents } else { none }
-  cats_at_home(household).filter(id => not has_retired(family, season, expecting, id))
+  cats_at_home(household).filter(id => not has_begun_last_litter(family, season, expecting, id))
 }
 
-// A litter isn't on the chart until its first kitten is met, but it counts already.
-fn has_retired(family: Family, season: Int, expecting: Parents?, id: Size) -> Bool {
+// This is true sooner than `household.has_retired`, on purpose. A cat isn't called retired until a
+// kitten of its last litter is met, but it can't be planned for once that litter is on its way.
+fn has_begun_last_litter(family: Family, season: Int, expecting: Parents?, id: Size) -> Bool {
   var seasons = family.litter_seasons(id)
   if expecting is some(parents) and parents.has(id) { _ = seasons.add(season) }
   seasons.size >= most_litters

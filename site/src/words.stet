@@ -2,7 +2,7 @@
 import ./evidence { Parents }
 import ./family { Family }
 import ./genes { Gene }
-import ./household { Obstacle, Shortfall, cushions, most_litters, shelter_fee }
+import ./household { Obstacle, Shortfall, cushions, has_retired, most_litters, shelter_fee }
 import ./names { Flaw }
 import ./odds { Reading }
 import ./plan { Note, Plan }
@@ -59,7 +59,7 @@ pub fn story(family: Family, id: Size) -> Text {
   }
 
   litters = family.litter_count(id)
-  career = if litters >= most_litters {
+  career = if has_retired(family, id) {
     "Retired after {litters} litters"
   } else if litters == 0 {
     "No litters"

@@ -7,8 +7,11 @@ pub type Obstacle = unmet_kittens | crowded | unavailable | close_kin
 pub fn Household.stage(self, id: Size) -> Stage {
   cat = @family().cats[id]
   if cat.parents is not none and cat.season == @season { return :kitten }
-  if @family().litter_count(id) >= most_litters { :retired } else { :grown }
+  if has_retired(@family(), id) { :retired } else { :grown }
 }
+
+// A litter counts once its first kitten has been met.
+pub fn has_retired(family: Family, id: Size) -> Bool { family.litter_count(id) >= most_litters }
 
 pub fn Household.can_be_parent(self, id: Size) -> Bool {
   @homes.get(id) == Home.here and @stage(id) == :grown
