@@ -5,7 +5,7 @@ import ../game
 import ../portrait/portrait { Face }
 import ./current
 import ./keyboard
-import ./layout { Place }
+import ./layout { Place, small_cat_scale }
 
 var pointed_at: Size? = none
 
@@ -49,6 +49,7 @@ fn thread(parent: Place, knot: Place) -> Text {
 view Medallion(id: Size, place: Place) {
   live cat = game.record.cats[id]
   live reading = game.reading(id, focus.gene)
+  scale = if current.is_small[id] { small_cat_scale } else { 1.0 }
 
   <g
     id="medallion-{id}"
@@ -56,7 +57,7 @@ view Medallion(id: Size, place: Place) {
     class.away={game.house.homes[id] != :here}
     class.shows={@reading.mark() == :shows}
     class.certain={@reading.mark() == :certain}
-    transform="translate({place.x} {place.y}) scale({if current.is_small[id] { 0.76 } else { 1.0 }})"
+    transform="translate({place.x} {place.y}) scale({scale})"
     role="button"
     tabindex={if keyboard.is_tab_stop(id) { 0 } else { -1 }}
     aria-label="{@cat.name}, {focus.gene.noun}: {@reading.mark().label()}"

@@ -9,6 +9,9 @@ const large_width = 96.0
 const small_width = 72.0
 const gap_between_groups = 22.0
 
+// A small cat is drawn at this share of the usual size.
+pub const small_cat_scale = 0.76
+
 pub data Place { x: F64, y: F64 }
 
 // x and y are its middle.

@@ -9,13 +9,14 @@ import ./layout { Place }
 const readable_scale = 0.85
 const smallest_scale = 0.55
 
-// The player can always zoom in this far, where even the smallest type is over 14 px.
+// The player can always zoom in this far, where the smallest type is over 14 px even on a cat
+// that's drawn at `small_cat_scale`. A test holds the two together.
 const close_scale = 2.0
 
 var zoom = Zoom.new()
 
 pub view ZoomFrame(is_tall: Bool, children: view()) {
-  var closest_zoom = 1.0
+  var zoom_for_reading = 1.0
 
   // A zoom of 1 fits the whole family in the frame, so the limit depends on the size of both.
   task limit_zoom {
@@ -23,13 +24,17 @@ pub view ZoomFrame(is_tall: Bool, children: view()) {
 
     await page.watch_rect("#chart-frame", frame => {
       if frame is some(box) {
-        @closest_zoom = close_scale / fitted_scale(box.width, box.height)
+        @zoom_for_reading = close_scale / fitted_scale(box.width, box.height)
       }
     })
   }
 
+  // A small family in a large frame can be read with little or no zoom, and the player may still
+  // want a close look at a face. So there's always this much, which grows with each generation.
+  live zoom_for_faces = 4.0 + current.layout.height / 150.0
+
   // It's never below the present zoom, which the next drag would then shrink.
-  live most = max(max(4.0 + current.layout.height / 150.0, @closest_zoom), @zoom.scale)
+  live most = max(max(@zoom_for_faces, @zoom_for_reading), @zoom.scale)
 
   task follow_newest_cats {
     restart on game.record.cats.size, is_tall

@@ -2,8 +2,15 @@ import test_tabs { BrowserTab, css, wait }
 import ../household { Household }
 import ../playing { open_game }
 import ../sample_games { bred_from_strays, played_for }
+import ./layout { small_cat_scale }
 
 with test_tabs
+
+test "at the close scale, a small cat's smallest type is over 14 px" {
+  // That's the mark that a litter has replaced, which is `.before` in drawing.css.
+  smallest_type = 10.5
+  expect smallest_type * small_cat_scale * close_scale > 14.0
+}
 
 test "the chart keeps the newest kittens in view, at either size" {
   set_time_limit(120s)
