@@ -1,4 +1,6 @@
-// The player's taps, anywhere on the page.
+// The player's taps, anywhere on the page, and which of them may end a season.
+import ./evidence { Parents }
+import ./game
 import ./taps { Taps, Touch }
 
 var heard = Taps()
@@ -12,6 +14,18 @@ fn touch_of(event: PointerEvent) -> Touch {
 }
 
 // A key makes a click too, but with no count.
-pub fn is_second_tap(click: PointerEvent) -> Bool {
+fn is_second_tap(click: PointerEvent) -> Bool {
   click.click_count > 0 and @heard.is_repeat_at(click.time_stamp)
+}
+
+// Every button that ends a season does it through this. The next season has a litter if `parents`
+// are given. It returns false, and does nothing, if the click is the second half of a double tap.
+pub fn end_season(click: PointerEvent, parents: Parents?) -> Bool {
+  if is_second_tap(click) { return false }
+  match parents {
+    some(pair) => game.pair(pair)
+    none => game.rest()
+  }
+
+  true
 }

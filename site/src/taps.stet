@@ -1,12 +1,12 @@
 // Telling the second half of a double tap from a tap of its own. A mouse's click is a tap too.
 
-const double_tap_ms = 400.0
+pub const double_tap_time = 400ms
 
 // A finger doesn't come down on quite the same pixel twice.
 const same_spot_pixels = 30.0
 
-// Where a pointer went down or came up, and when. On a slow device, the page hears of it long
-// after.
+// Where a pointer went down or came up, and when, in milliseconds. On a slow device, the page hears
+// of it long after.
 pub data Touch { x: F64, y: F64, time: F64 }
 
 data Press { time: F64, is_repeat: Bool }
@@ -18,7 +18,7 @@ pub fn Taps.new() -> Taps { Taps {} }
 
 pub fn Taps.press(edit self, touch: Touch) {
   is_repeat = @last_lift is some(last)
-    and touch.time - last.time <= double_tap_ms
+    and touch.time - last.time <= F64(double_tap_time.ms())
     and (touch.x - last.x).hypot(touch.y - last.y) <= same_spot_pixels
   @presses.push(Press { time: touch.time, is_repeat })
 }

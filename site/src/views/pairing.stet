@@ -5,6 +5,7 @@ import ../game
 import ../genes { Base, Gene, Sex }
 import ../looks { Look }
 import ../pointer
+import ../taps { double_tap_time }
 import ../words
 import ./cat_parts { FaceIcon }
 
@@ -46,15 +47,12 @@ pub view Pairing() {
     if (@mother, @father) is (some(mother), some(father)) {
       <ChosenPair parents={Parents { mother, father }}/>
     }
-    // The pause keeps a key that's pressed twice from costing two seasons.
+    // Unlike a "Pair" button, this one is still there in the next season, and a key isn't a tap. So
+    // it takes no presses for as long as a double tap lasts, in case a key is pressed twice.
     <button
       class="ghost small"
       disabled={game.house.unfinished() is not none}
-      on.click={
-        if pointer.is_second_tap(event) { return }
-        game.rest()
-        await sleep(400ms)
-      }
+      on.click={if pointer.end_season(event, none) { await sleep(double_tap_time) }}
     >
       "Let a season pass without kittens"
     </button>
@@ -102,7 +100,7 @@ view ChosenPair(parents: Parents) {
     id="pair"
     class="primary"
     disabled={obstacle is not none}
-    on.click={if not pointer.is_second_tap(event) { game.pair(parents) }}
+    on.click={_ = pointer.end_season(event, parents)}
   >
     "Pair {words.couple(game.record, parents)}"
   </button>

@@ -128,8 +128,7 @@ view Parent(cat: Cat) {
 action pair_and_show(parents: Parents, click: PointerEvent) {
   skip if running
 
-  if pointer.is_second_tap(click) { return }
-  game.pair(parents)
+  if not pointer.end_season(click, parents) { return }
   focus.hide_plan()
   await next_draw()
   Window.focus("meet")
