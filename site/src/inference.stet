@@ -13,17 +13,10 @@ pub type Spread = [F64; 3]
 pub fn spreads(evidence: Evidence, frequency: F64) -> List<Spread> {
   order = elimination_order(evidence)
   turns = turns_in(order, order.size)
-
-  // Each table waits with the first of its cats to be summed out.
-  var tables = List.filled(order.size, Factor.one())
-  for cat, clue in evidence.clues {
-    hand_on(likelihood(cat, clue, frequency), turns, edit tables)
-  }
-
+  var tables = waiting_tables(likelihoods(evidence, frequency), turns)
   for cat in order {
-    rest = tables[cat].summed_to(tables[cat].cats.filter(other => other != cat))
+    rest = sum_out(cat, turns, edit tables)
     tables[cat] = tables[cat].as_shares_of(rest)
-    hand_on(rest, turns, edit tables)
   }
 
   for cat in reverse order {
@@ -51,15 +44,15 @@ pub fn Summary.new(evidence: Evidence, frequency: F64, at_home: [Size]) -> Summa
   order = elimination_order(evidence)
   cats = order.filter(cat => at_home.has(cat))
   family_size = order.size
-  factors = List.filled_by(family_size, cat => likelihood(cat, evidence.clues[cat], frequency))
-  Summary { cats, factors: sum_out(factors, order, cats, family_size), family_size }
+  factors = keep_only(likelihoods(evidence, frequency), order, cats, family_size)
+  Summary { cats, factors, family_size }
 }
 
 pub fn Summary.joint_spread(self, parents: Parents) -> JointSpread {
   require @cats.has(parents.mother) and @cats.has(parents.father)
 
   pair = [parents.father, parents.mother]
-  left = sum_out(@factors, @cats, pair, @family_size)
+  left = keep_only(@factors, @cats, pair, @family_size)
   weights = left[0].times(left[1]).summed_to(pair).normalized().weights
   var joint = [[0.0; 3]; 3]
   for at, weight in weights { joint[at / 3][at % 3] = weight }
@@ -67,17 +60,26 @@ pub fn Summary.joint_spread(self, parents: Parents) -> JointSpread {
 }
 
 // Sums out the cats in `order` that aren't `kept`, and gives a table for each one that is.
-fn sum_out(factors: [Factor], order: [Size], kept: [Size], family_size: Size) -> List<Factor> {
+fn keep_only(factors: [Factor], order: [Size], kept: [Size], family_size: Size) -> List<Factor> {
   others = order.filter(cat => not kept.has(cat))
   turns = turns_in(others + kept, family_size)
-  var tables = List.filled(family_size, Factor.one())
-  for factor in factors { hand_on(factor, turns, edit tables) }
-  for cat in others {
-    rest = tables[cat].summed_to(tables[cat].cats.filter(other => other != cat))
-    hand_on(rest, turns, edit tables)
-  }
-
+  var tables = waiting_tables(factors, turns)
+  for cat in others { _ = sum_out(cat, turns, edit tables) }
   kept.map(cat => tables[cat])
+}
+
+// Gives a table for each cat. Each factor waits with the first of its cats to be summed out.
+fn waiting_tables(factors: [Factor], turns: [Int]) -> List<Factor> {
+  var tables = List.filled(turns.size, Factor.one())
+  for factor in factors { hand_on(factor, turns, edit tables) }
+  tables
+}
+
+// Sums a cat out of its own table, hands on what's left, and returns that too.
+fn sum_out(cat: Size, turns: [Int], edit tables: List<Factor>) -> Factor {
+  rest = tables[cat].summed_to(tables[cat].cats.filter(other => other != cat))
+  hand_on(rest, turns, edit tables)
+  rest
 }
 
 // Each cat's place in `order`.
@@ -105,6 +107,10 @@ fn elimination_order(evidence: Evidence) -> List<Size> {
 
   cats: List<Size> = List.filled_by(last_kitten.size, cat => cat)
   cats.sorted_by(cat => last_kitten[cat])
+}
+
+fn likelihoods(evidence: Evidence, frequency: F64) -> List<Factor> {
+  List.filled_by(evidence.clues.size, cat => likelihood(cat, evidence.clues[cat], frequency))
 }
 
 // The chance of this cat's copies and its coat, for each number of copies in its parents.
