@@ -1,6 +1,6 @@
 // The chance of each coat in a pair's next kitten, from the family's record alone.
 import ./certainty
-import ./evidence { Clue, Evidence, Parents, allows }
+import ./evidence { Evidence, Parents, allows }
 import ./family { Family }
 import ./genes {
   Base, Coat, Copies, Gene, Genome, Pigment, can_inherit, follows_orange_rule, with_copies,
@@ -13,7 +13,8 @@ import ./odds { Chance, rank_of_certainty }
 // even if its chance rounds to zero.
 pub data Forecast { chances: Map<Coat, F64> }
 
-data Outcome { genome: Genome, chance: F64 }
+// One way that a kitten could turn out.
+pub data Outcome { genome: Genome, chance: F64 }
 
 // What the family's record says about one gene in the next kitten.
 data Prospect { spread: Spread, must_have_two: Bool }
@@ -31,7 +32,11 @@ pub fn Forecast.new(family: Family, parents: Parents) -> Forecast {
     }
   }
 
-  prospects = Gene.all.map(gene => Prospect(family.evidence(gene), parents, gene.frequency))
+  prospects = Gene.all.map(gene => {
+    evidence = family.evidence(gene)
+    Prospect(evidence, parents, inference.unborn_spread(evidence, gene.frequency, parents))
+  })
+
   combine(family.cats[parents.mother].coat, family.cats[parents.father].coat, prospects)
 }
 
@@ -45,12 +50,20 @@ pub fn Forecast.from_joints(family: Family, parents: Parents, joints: [JointSpre
     every coat: Coat { result.chances.has(coat) == usual.chances.has(coat) }
   }
 
-  prospects = Gene.all.map(gene => Prospect {
-    spread: inference.kitten_spread(joints[Int(gene)]),
-    must_have_two: both_have_two(family.evidence(gene), parents),
-  })
-
+  prospects = Gene.all.map(
+    gene => Prospect(family.evidence(gene), parents, inference.kitten_spread(joints[Int(gene)]))
+  )
   combine(family.cats[parents.mother].coat, family.cats[parents.father].coat, prospects)
+}
+
+// The odds may come from either kind of sum, but what's certain always comes from deduction.
+fn Prospect.new(evidence: Evidence, parents: Parents, spread: Spread) -> Prospect {
+  Prospect { spread, must_have_two: both_have_two(evidence, parents) }
+}
+
+fn both_have_two(evidence: Evidence, parents: Parents) -> Bool {
+  has_two = certainty.must_have_two(evidence)
+  has_two[parents.mother] and has_two[parents.father]
 }
 
 fn combine(mother: Coat, father: Coat, prospects: [Prospect]) -> Forecast {
@@ -180,38 +193,8 @@ pub fn Forecast.possible_looks(self) -> List<Look> {
   Look.all.filter(look => @allows(coat => look.matches(coat))).sorted_by(look => -ranks[Int(look)])
 }
 
-// An unborn kitten is one more cat in the family, whose coat says nothing yet. Working it out this
-// way allows for parents whose odds depend on each other, as they do after a litter together.
-fn Prospect.new(evidence: Evidence, parents: Parents, frequency: F64) -> Prospect {
-  require parents.mother < evidence.clues.size and parents.father < evidence.clues.size
-
-  with_kitten = Evidence(evidence.clues + [Clue { sign: :masked, parents }])
-  Prospect {
-    spread: inference.spreads(with_kitten, frequency)[evidence.clues.size],
-    must_have_two: both_have_two(evidence, parents),
-  }
-}
-
-fn both_have_two(evidence: Evidence, parents: Parents) -> Bool {
-  has_two = certainty.must_have_two(evidence)
-  has_two[parents.mother] and has_two[parents.father]
-}
-
-// A kitten's chance of a look, for each set of the genes that it might have two copies of. A
-// position is a number in base 2, whose highest digit is the last gene.
-pub fn chances_by_genes(mother: Coat, father: Coat, look: Look) -> List<F64> {
-  var kittens: List<List<Outcome>> = [visible_outcomes(mother, father)]
-  for gene in Gene.all {
-    kittens += kittens.map(outcomes => outcomes.map(outcome => outcome.having(gene, 2, 1.0)))
-  }
-
-  kittens.map(
-    outcomes => outcomes.filter(it => look.matches(it.genome.coat())).sum(it => it.chance)
-  )
-}
-
 // Orange and white never hide, so the parents' coats say just what they have to pass on.
-fn visible_outcomes(mother: Coat, father: Coat) -> List<Outcome> {
+pub fn visible_outcomes(mother: Coat, father: Coat) -> List<Outcome> {
   claim every genome: Genome {
     lists(result, genome) == is_outcome(genome, mother, father, [], 0)
   }
@@ -238,7 +221,7 @@ table pigments(base: Base) -> [Pigment; 2] {
   :tortoiseshell => [:black, :orange]
 }
 
-fn Outcome.having(self, gene: Gene, copies: Copies, chance: F64) -> Outcome {
+pub fn Outcome.having(self, gene: Gene, copies: Copies, chance: F64) -> Outcome {
   Outcome { genome: with_copies(@genome, gene, copies), chance: @chance * chance }
 }
 

@@ -97,7 +97,7 @@ test "cousins' kittens get two copies as often as Wright's formula says" {
     family.add(Cat { name: "Cat", coat: Coat { sex, base: :orange }, parents })
   }
 
-  spread = Prospect(family.evidence(:chocolate), cousins, 0.3).spread
+  spread = inference.unborn_spread(family.evidence(:chocolate), 0.3, cousins)
   expect (spread[2] - (0.09 + 0.21 / 16.0)).abs() < 0.000000001
 }
 

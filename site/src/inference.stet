@@ -31,6 +31,15 @@ pub fn spreads(evidence: Evidence, frequency: F64) -> List<Spread> {
   })
 }
 
+// An unborn kitten is one more cat in the family, whose coat says nothing yet. Working it out this
+// way allows for parents whose odds depend on each other, as they do after a litter together.
+pub fn unborn_spread(evidence: Evidence, frequency: F64, parents: Parents) -> Spread {
+  require parents.mother < evidence.clues.size and parents.father < evidence.clues.size
+
+  with_kitten = Evidence(evidence.clues + [Clue { sign: :masked, parents }])
+  spreads(with_kitten, frequency)[evidence.clues.size]
+}
+
 // What all the evidence says about the cats at home, with every other cat summed out. It's small,
 // so it's quick to ask about one pair after another.
 pub type Summary { cats: List<Size>, factors: List<Factor>, family_size: Size }

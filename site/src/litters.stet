@@ -1,8 +1,8 @@
 // The chance that a pair's next litter has a certain look, from the family's record alone.
 import ./evidence { Parents }
 import ./family { Family }
-import ./forecast { Forecast, chances_by_genes }
-import ./genes { Gene }
+import ./forecast { Forecast, Outcome, visible_outcomes }
+import ./genes { Coat, Gene }
 import ./inference { JointSpread, Summary }
 import ./looks { Look }
 import ./odds { Chance, rank_of_certainty }
@@ -63,8 +63,24 @@ pub fn outlook(family: Family, summaries: [Summary], parents: Parents, look: Loo
   Outlook { each_kitten: coats.label(coat => look.matches(coat)), litter }
 }
 
+// A kitten's chance of a look, for each set of the genes that it might have two copies of. A
+// position is a number in base 2, whose highest digit is the last gene. So the kittens in the first
+// half lack two copies of that gene, those in the second have them, and each half is ordered
+// likewise.
+fn chances_by_genes(mother: Coat, father: Coat, look: Look) -> List<F64> {
+  var kittens: List<List<Outcome>> = [visible_outcomes(mother, father)]
+  for gene in Gene.all {
+    kittens += kittens.map(outcomes => outcomes.map(outcome => outcome.having(gene, 2, 1.0)))
+  }
+
+  kittens.map(
+    outcomes => outcomes.filter(it => look.matches(it.genome.coat())).sum(it => it.chance)
+  )
+}
+
 // Littermates are independent only once their parents' genes are given. So this supposes each thing
-// that the parents could have of the last gene, and goes on to the genes before it.
+// that the parents could have of the last gene, and goes on to the genes before it. It relies on
+// `chances` being in the order of `chances_by_genes`, with a digit for each of `joints`.
 fn at_least_one(chances: [F64], joints: [JointSpread]) -> F64 {
   joint = joints.last() else return among_littermates(chances[0])
   earlier = joints[..joints.size - 1]

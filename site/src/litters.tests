@@ -1,5 +1,5 @@
 import random
-import ./genes { Coat, Genome }
+import ./genes { Genome }
 import ./sample_games { played_for }
 import ./sample_litters { family_of, mum_and_dad }
 
