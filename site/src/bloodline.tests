@@ -229,7 +229,7 @@ fn all_the_odds(household: Household) -> List<Text> {
 
   for look in [Look.gray, :chocolate, :black] {
     said += Plan(household, look).rows
-      .map(row => "{row.outlook.each_kitten}, {row.outlook.litter.label()}")
+      .map(row => "{row.outlook.each_kitten.share_label()}, {row.outlook.litter.label()}")
   }
 
   said

@@ -7,7 +7,7 @@ import ./genes {
 }
 import ./inference { JointSpread, Spread }
 import ./looks { Look }
-import ./odds { Chance, rank_of_certainty }
+import ./odds { Chance, Likelihood }
 
 // It lists just the coats that could be born. That's settled by deduction, so a coat stays listed
 // even if its chance rounds to zero.
@@ -168,19 +168,19 @@ pub fn Forecast.chance(self, is_wanted: fn(Coat) -> Bool) -> F64 {
   total
 }
 
+// It's none if no kitten can have such a coat.
+pub fn Forecast.likelihood(self, is_wanted: fn(Coat) -> Bool) -> Likelihood? {
+  if not @allows(is_wanted) { return none }
+  if @allows(coat => not is_wanted(coat)) { :maybe(Chance(@chance(is_wanted))) } else { :certain }
+}
+
 pub fn Forecast.label(self, is_wanted: fn(Coat) -> Bool) -> Text {
   claim (result == "none") == every coat, _ in @chances { not is_wanted(coat) }
   claim if @chances.size > 0 {
     (result == "all") == every coat, _ in @chances { is_wanted(coat) }
   }
 
-  if not @allows(is_wanted) { return "none" }
-  if @allows(coat => not is_wanted(coat)) { Chance(@chance(is_wanted)).label() } else { "all" }
-}
-
-fn Forecast.rank(self, look: Look) -> Int {
-  if not @allows(coat => not look.matches(coat)) { return rank_of_certainty }
-  Chance(@chance(coat => look.matches(coat))).rank()
+  @likelihood(is_wanted)?.share_label() else "none"
 }
 
 // The likeliest comes first, and looks whose shown chances tie stay in the album's order.
@@ -189,8 +189,10 @@ pub fn Forecast.possible_looks(self) -> List<Look> {
     result.has(look) == any coat, _ in @chances { look.matches(coat) }
   }
 
-  ranks = Look.all.map(look => @rank(look))
-  Look.all.filter(look => @allows(coat => look.matches(coat))).sorted_by(look => -ranks[Int(look)])
+  ranks = Look.all.map(look => @likelihood(coat => look.matches(coat))?.rank())
+  Look.all
+    .filter(look => ranks[Int(look)] is not none)
+    .sorted_by(look => -(ranks[Int(look)] else panic("it has no rank")))
 }
 
 // Orange and white never hide, so the parents' coats say just what they have to pass on.

@@ -5,32 +5,13 @@ import ./forecast { Forecast, Outcome, visible_outcomes }
 import ./genes { Coat, Gene }
 import ./inference { JointSpread, Summary }
 import ./looks { Look }
-import ./odds { Chance, rank_of_certainty }
+import ./odds { Chance, Likelihood }
 
 // They're equally likely.
 pub const litter_sizes: [Size; 3] = [3, 4, 5]
 
-// The chance of at least one kitten with the look.
-pub type LitterChance = certain | maybe(Chance)
-
-// `each_kitten` is in the forecast's own words.
-pub data Outlook { each_kitten: Text, litter: LitterChance }
-
-pub fn LitterChance.label(self) -> Text {
-  claim (result == "certain") == (self == :certain)
-
-  match self {
-    :certain => "certain"
-    :maybe(chance) => chance.label()
-  }
-}
-
-pub fn LitterChance.rank(self) -> Int {
-  match self {
-    :certain => rank_of_certainty
-    :maybe(chance) => chance.rank()
-  }
-}
+// How likely a look is in each kitten, and in at least one of the litter.
+pub data Outlook { each_kitten: Likelihood, litter: Likelihood }
 
 // Gives a summary for each gene.
 pub fn summarize(family: Family, at_home: [Size]) -> List<Summary> {
@@ -48,19 +29,17 @@ pub fn outlook(family: Family, summaries: [Summary], parents: Parents, look: Loo
     (found.litter == :certain) == every coat, _ in usual.chances { look.matches(coat) }
   }
 
-  claim if result is some(found) { (found.litter == :certain) == (found.each_kitten == "all") }
+  claim if result is some(found) {
+    (found.litter == :certain) == (found.each_kitten == :certain)
+  }
 
   joints = summaries.map(summary => summary.joint_spread(parents))
   coats = Forecast.from_joints(family, parents, joints)
-  if not coats.allows(coat => look.matches(coat)) { return none }
-  litter: LitterChance = if coats.allows(coat => not look.matches(coat)) {
-    (mother, father) = (family.cats[parents.mother].coat, family.cats[parents.father].coat)
-    :maybe(Chance(at_least_one(chances_by_genes(mother, father, look), joints)))
-  } else {
-    :certain
-  }
-
-  Outlook { each_kitten: coats.label(coat => look.matches(coat)), litter }
+  each_kitten = try coats.likelihood(coat => look.matches(coat))
+  if each_kitten == :certain { return Outlook { each_kitten, litter: :certain } }
+  (mother, father) = (family.cats[parents.mother].coat, family.cats[parents.father].coat)
+  chance = at_least_one(chances_by_genes(mother, father, look), joints)
+  Outlook { each_kitten, litter: :maybe(Chance(chance)) }
 }
 
 // A kitten's chance of a look, for each set of the genes that it might have two copies of. A

@@ -9,7 +9,7 @@ const gray_father = Coat { sex: :male, base: :black, is_gray: true }
 fn chances_after(mother: Coat, father: Coat, kittens: [Coat], look: Look) -> Text {
   family = family_of(mother, father, kittens)
   found = outlook(family, summarize(family, [0, 1]), mum_and_dad, look) else return "no chance"
-  "{found.each_kitten}, {found.litter.label()}"
+  "{found.each_kitten.share_label()}, {found.litter.label()}"
 }
 
 test "littermates share a mother, who may not carry gray at all" {
@@ -140,7 +140,7 @@ test "a litter's chance agrees with trying every genome, before kittens and afte
     expected = totals[Int(look)] / whole
     chance = at_least_one(chances_by_genes(her.coat(), him.coat(), look), joints)
     expect (chance - expected).abs() < 0.000000001
-    shown: LitterChance = if expected > 0.999999999 { :certain } else { :maybe(Chance(expected)) }
+    shown: Likelihood = if expected > 0.999999999 { :certain } else { :maybe(Chance(expected)) }
     expect outlook(family, summaries, mum_and_dad, look)?.litter
       == if expected > 0.0 { shown } else { none }
   }

@@ -8,6 +8,9 @@ import ./inference { Spread }
 pub type Percent = Int where 1 <= it <= 99
 pub type Chance = under_one | about(Percent) | over_ninety_nine
 
+// How likely a thing is, given that it can happen at all. Only deduction makes it certain.
+pub type Likelihood = certain | maybe(Chance)
+
 pub type Mark = shows | certain | maybe(Chance)
 
 pub data Reading { finding: Finding, spread: Spread }
@@ -34,14 +37,39 @@ pub fn Chance.label(self) -> Text {
   }
 }
 
-// For putting chances in order as they're shown. A certainty ranks above them all.
+// For putting chances in order as they're shown.
 pub table Chance.rank(self) -> Int {
   :under_one        => 0
   :about(percent)   => percent
   :over_ninety_nine => 100
 }
 
-pub const rank_of_certainty = 101
+pub fn Likelihood.label(self) -> Text {
+  claim (result == "certain") == (self == :certain)
+
+  match self {
+    :certain => "certain"
+    :maybe(chance) => chance.label()
+  }
+}
+
+// The same in the forecast's words, as a share of the kittens.
+pub fn Likelihood.share_label(self) -> Text {
+  claim (result == "all") == (self == :certain) and result != "none"
+
+  match self {
+    :certain => "all"
+    :maybe(chance) => chance.label()
+  }
+}
+
+// A certainty ranks above every chance.
+pub fn Likelihood.rank(self) -> Int {
+  match self {
+    :certain => Chance.over_ninety_nine.rank() + 1
+    :maybe(chance) => chance.rank()
+  }
+}
 
 pub fn Mark.label(self) -> Text {
   claim (result == "shows") == (self == :shows)

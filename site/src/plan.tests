@@ -14,7 +14,7 @@ fn lines(household: Household, look: Look) -> List<Text> {
   plan.rows.map(row => {
     notes = row.notes.map(note => ", {words.note(plan.family, note)}").join("")
     couple = words.couple(plan.family, row.parents)
-    "{couple}, {row.outlook.each_kitten}, {row.outlook.litter.label()}{notes}"
+    "{couple}, {row.outlook.each_kitten.share_label()}, {row.outlook.litter.label()}{notes}"
   })
 }
 
@@ -180,7 +180,7 @@ test "the plan has just the pairs that can really be paired and have the look" (
   rows = Plan(household, look).rows
   expect rows
       .sorted_by(row => (row.parents.mother, row.parents.father))
-      .map(row => (row.parents, row.outlook.each_kitten, row.notes))
+      .map(row => (row.parents, row.outlook.each_kitten.share_label(), row.notes))
     == expected
 
   places = rows.map(
@@ -188,7 +188,8 @@ test "the plan has just the pairs that can really be paired and have the look" (
   )
   expect places == places.sorted()
   for row in rows {
-    expect (row.outlook.litter.label() == "certain") == (row.outlook.each_kitten == "all")
-    expect height_of(row.outlook.litter.label()) >= height_of(row.outlook.each_kitten)
+    expect (row.outlook.litter.label() == "certain")
+      == (row.outlook.each_kitten.share_label() == "all")
+    expect height_of(row.outlook.litter.label()) >= height_of(row.outlook.each_kitten.share_label())
   }
 }

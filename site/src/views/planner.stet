@@ -71,7 +71,7 @@ view Pairs(plan: Plan) {
   live lines = plan.rows.map(row => Line {
     mother: row.parents.mother,
     father: row.parents.father,
-    each_kitten: row.outlook.each_kitten,
+    each_kitten: row.outlook.each_kitten.share_label(),
     litter: row.outlook.litter.label(),
     notes: row.notes.map(note => words.note(plan.family, note)).join("\n"),
   })
