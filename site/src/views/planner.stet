@@ -64,7 +64,7 @@ view GoalPicker() {
 }
 
 // A row of the plan, in words.
-data Line { mother: Size, father: Size, each_kitten: Text, litter: Text, notes: Text }
+data Line { mother: Size, father: Size, each_kitten: Text, litter: Text, notes: List<Text> }
 Line is fields.Fields
 
 view Pairs(plan: Plan) {
@@ -73,7 +73,7 @@ view Pairs(plan: Plan) {
     father: row.parents.father,
     each_kitten: row.outlook.each_kitten.share_label(),
     litter: row.outlook.litter.label(),
-    notes: row.notes.map(note => words.note(plan.family, note)).join("\n"),
+    notes: row.notes.map(note => words.note(plan.family, note)),
   })
 
   // The rows keep the plan's order, and are all on one page.
@@ -101,7 +101,7 @@ view Pairs(plan: Plan) {
         "father" => <Parent cat={plan.family.cats[line.father]}/>
         "each_kitten" => <span class="each-kitten">{line.each_kitten}</span>
         "litter" => <b class="litter">{line.litter}</b>
-        "notes" => for i, note in line.notes.lines() key i { <small class="note">{note}</small> }
+        "notes" => for i, note in line.notes key i { <small class="note">{note}</small> }
         else => {
           parents = Parents { mother: line.mother, father: line.father }
           <button
