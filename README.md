@@ -46,6 +46,9 @@ The plan opens in the chart's place, or above it on a narrow screen, and the res
 - Moves slow down as the chart grows. Timed by hand in Chromium, with a goal and twelve cats in season 50, meeting a kitten takes about 0.2 s and most other moves about 0.1 s. By season 200 it's about three times that.
 - Opening the shelter, or paying it, takes up to about 0.3 s in season 50, since it's a dialog. With enough hearts, any number of strays can be taken in and promised away in one season. With 25 of them, the plan has some 250 rows, and a move takes 0.3 to 0.8 s.
 - Capitals follow Unicode's general rules, which don't pair the Turkish İ with i, or I with ı.
+- After "Larger chart", the plan leaves the cats at home and the door hidden. To get them back, close the plan and press "Smaller chart".
+- Closing the plan drops the keyboard's focus if the wish that opened it has gone.
+- The heading of the "New game" question overlaps the line below it.
 
 ## The genes
 
